@@ -1,0 +1,47 @@
+// A tank's card says what's in the tank, and what it's to be given.
+import json { Json }
+import ./baths { Bath, Rhythm, bath_count }
+import ./bottle { BottleId }
+
+pub const longest_bath_minutes = 240
+
+pub type BathSeconds = Int where 5 <= it <= longest_bath_minutes * 60
+
+pub data Roll is Json { member: Text, film: Text = "" }
+
+// `seconds` is the supplied time, before any adjustment. With no bottle, the chemistry is one-shot.
+pub data Step is Json { seconds: BathSeconds, bottle: BottleId? = none }
+
+// `number` is the tank's name on the board, and its key. `steps` has one for each bath.
+pub data Card is Json {
+  number: Int,
+  rolls: List<Roll>,
+  steps: [Step; bath_count],
+  rhythm: Rhythm = :each_minute,
+}
+
+pub fn Card.step(self, bath: Bath) -> Step { @steps[Int(bath)] }
+
+// How many rolls this tank puts through a bottle.
+pub fn Card.rolls_for(self, id: BottleId) -> Size {
+  if @step(id.bath).bottle == id { @rolls.size } else { 0 }
+}
+
+// Only the developer's rhythm changes the picture, so the card chooses only that.
+pub fn Card.rhythm_in(self, bath: Bath) -> Rhythm {
+  match bath {
+    :develop => @rhythm
+    :fix => :each_minute
+    :stop | :wash => :still
+  }
+}
+
+// The members who have film in the tank, each named once.
+pub fn Card.owners(self) -> Text {
+  var names = List<Text>()
+  for roll in @rolls {
+    if not names.has(roll.member) { names.push(roll.member) }
+  }
+
+  names.join(" & ")
+}

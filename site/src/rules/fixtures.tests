@@ -1,0 +1,27 @@
+// Cards and bottles that the rules' tests share.
+import ./bottle { BottleId }
+import ./card { BathSeconds, Card, Roll, Step }
+
+pub const developer = BottleId { bath: :develop, serial: 1 }
+pub const fixer = BottleId { bath: :fix, serial: 2 }
+
+// After its developer, this has a minute of stop, three of fixer and five of washing.
+pub fn plain_card(number: Int, develop: BathSeconds = 240, rolls: Size = 1) -> Card {
+  Card {
+    number,
+    rolls: List.filled(rolls, Roll { member: "Ada" }),
+    steps: [
+      Step { seconds: develop },
+      Step { seconds: 60 },
+      Step { seconds: 180 },
+      Step { seconds: 300 },
+    ],
+  }
+}
+
+pub fn bottled_card(number: Int, develop: BathSeconds = 240, rolls: Size = 1) -> Card {
+  var made = plain_card(number, develop: develop, rolls: rolls)
+  made.steps[0].bottle = developer
+  made.steps[2].bottle = fixer
+  made
+}
