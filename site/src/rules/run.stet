@@ -1,0 +1,145 @@
+// One tank's timetable: when each of its pours and shakes is due, and how far it has got.
+import json { Json }
+import ./baths { Bath, Pace, Rhythm, bath_count }
+import ./card { Card }
+import ./spans { Span, are_clear, first_fit, first_gap }
+
+// One pour begins each bath, and a last one empties the wash.
+pub const pour_count = bath_count + 1
+
+pub type PoursMade = Int where 0 <= it <= pour_count
+
+// The seconds that each bath needs, with the club's adjustments.
+pub type Times = [Int; bath_count]
+
+pub type Timing = early | on_time | late
+
+// The first `made` pours are history, and the rest are still planned.
+pub type Run {
+  pub readonly card: Card,
+  pub readonly pace: Pace,
+  pub readonly times: Times,
+  pub readonly pours: [Span; pour_count],
+  pub readonly shakes: List<Span>,
+  pub readonly made: PoursMade,
+}
+  // No bath that's under way or still to come is planned to end before its time is up.
+  claim every bath in 0..bath_count {
+    if bath + 1 >= @made { @pours[bath + 1].from - @pours[bath].from >= @times[bath] }
+  }
+  // A developing film can't wait, so it's planned to get exactly its time.
+  claim if @made <= 1 { @pours[1].from - @pours[0].from == @times[0] }
+
+pub Run is Json
+
+// Plans a tank with every bath at its exact time, at the first start that keeps it clear of `busy`.
+pub fn Run.new(card: Card, times: Times, pace: Pace, earliest: Int, busy: [Span]) -> Run {
+  claim result.card == card and result.times == times and result.made == 0
+  claim result.pours[0].from >= earliest and result.is_clear_of(busy)
+  claim every bath: Bath { result.seconds_in(bath) == times[Int(bath)] }
+
+  var pours = [pour_at(0, pace); pour_count], shakes = List<Span>()
+  for index, bath in Bath.all {
+    pours[index + 1] = pour_at(pours[index].from + times[index], pace)
+    shakes.append(shakes_between(pours[index], pours[index + 1], card.rhythm_in(bath), pace, []))
+  }
+
+  start = first_fit(pours + shakes, earliest, busy)
+  for edit pour in pours { pour = pour.shifted(start) }
+  Run { card, pace, times, pours, shakes: shakes.map(shake => shake.shifted(start)), made: 0 }
+}
+
+pub fn pour_at(time: Int, pace: Pace) -> Span {
+  Span { from: time, to: time + pace.pour_seconds + pace.leeway }
+}
+
+// The shakes in one bath. Each waits for a gap in `busy`, and is dropped if the bath ends first.
+fn shakes_between(
+  opening: Span,
+  closing: Span,
+  rhythm: Rhythm,
+  pace: Pace,
+  busy: [Span],
+) -> List<Span> {
+  claim are_clear(result, busy)
+
+  var shakes = List<Span>(), beat = opening.from, free_from = opening.to
+  while rhythm != :still and beat < closing.from {
+    beat += rhythm.period
+    if beat < free_from { continue }
+    shake = first_gap(Span { from: beat, to: beat + rhythm.shake_seconds + pace.leeway }, busy)
+    if shake.to > closing.from { break }
+    shakes.push(shake)
+    free_from = shake.to
+  }
+
+  shakes
+}
+
+// Everything that this tank asks hands for: the pours that it hasn't had, and its shakes.
+pub fn Run.jobs(self) -> List<Span> { @pours[@made..] + @shakes }
+
+pub fn Run.is_clear_of(self, busy: [Span]) -> Bool {
+  are_clear(@pours[@made..], busy) and are_clear(@shakes, busy)
+}
+
+pub fn Run.start(self) -> Int { @pours[0].from }
+pub fn Run.end(self) -> Int { @pours[bath_count].from }
+pub fn Run.is_done(self) -> Bool { @made == pour_count }
+pub fn Run.is_wet(self) -> Bool { 0 < @made < pour_count }
+
+// The bath that the film is in.
+pub fn Run.bath(self) -> Bath? {
+  if @is_wet() { Bath.all[@made - 1] } else { none }
+}
+
+// When the next pour is due.
+pub fn Run.due(self) -> Int? { @pours.get(@made)?.from }
+
+// How long the film was in a bath, or is planned to be.
+pub fn Run.seconds_in(self, bath: Bath) -> Int {
+  @pours[Int(bath) + 1].from - @pours[Int(bath)].from
+}
+
+// How the next pour would count, if it were made now.
+pub fn Run.timing(self, now: Int) -> Timing? {
+  lateness = now - try @due()
+  if lateness.abs() < @pace.leeway { :on_time } else if lateness < 0 { :early } else { :late }
+}
+
+// Whether the developer could go in now and still come out on time.
+pub fn Run.can_start(self, now: Int, busy: [Span]) -> Bool {
+  @timing(now) == :on_time
+    or are_clear([pour_at(now, @pace), pour_at(now + @times[0], @pace)], busy)
+}
+
+// Records the next pour. One that's on time leaves the timetable as it is.
+pub fn Run.pour(edit self, now: Int, busy: [Span]) {
+  proved require not @is_done() and @is_clear_of(busy)
+  proved require @made > 0 or @can_start(now, busy)
+  claim @made == old @made + 1 and @card == old @card and @times == old @times
+  claim @is_clear_of(busy)
+  claim if old @timing(now) == :on_time {
+    @pours == old @pours and @shakes == old @shakes
+  } else {
+    @pours[old @made].from == now
+  }
+
+  if @timing(now) != :on_time {
+    // The baths that are left run from the real pour. The other tanks can't move, so if one of
+    // them is in the way, this film waits in its stop, fixer or wash, where that does no harm.
+    bath_ended = min(now, @pours[@made].from)
+    @shakes.retain(shake => shake.to <= bath_ended)
+    @pours[@made] = pour_at(now, @pace)
+    for index in @made..bath_count {
+      opening = @pours[index]
+      closing = first_gap(pour_at(opening.from + @times[index], @pace), busy)
+      @pours[index + 1] = closing
+      @shakes.append(
+        shakes_between(opening, closing, @card.rhythm_in(Bath.all[index]), @pace, busy)
+      )
+    }
+  }
+
+  @made += 1
+}
