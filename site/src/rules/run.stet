@@ -79,8 +79,17 @@ fn shakes_between(
 // Everything that this tank asks hands for: the pours that it hasn't had, and its shakes.
 pub fn Run.jobs(self) -> List<Span> { @pours[@made..] + @shakes }
 
+pub spec fn Run.has_jobs_in(self, spans: [Span]) -> Bool {
+  (every pour in @pours[@made..] { spans.has(pour) })
+    and every shake in @shakes { spans.has(shake) }
+}
+
 pub fn Run.is_clear_of(self, busy: [Span]) -> Bool {
   are_clear(@pours[@made..], busy) and are_clear(@shakes, busy)
+}
+
+pub fn Run.avoids(self, other: Run) -> Bool {
+  @is_clear_of(other.pours[other.made..]) and @is_clear_of(other.shakes)
 }
 
 pub fn Run.start(self) -> Int { @pours[0].from }

@@ -1,0 +1,123 @@
+// Several tanks' timetables, which share one pair of hands.
+import json { Json }
+import ./baths { Pace }
+import ./card { Card }
+import ./run { Run, Times, pour_at }
+import ./spans { Span }
+
+pub type Schedule { pub readonly runs: List<Run> }
+  // No job of one tank overlaps a job of another.
+  // allow(slow-guard): One person starts only a dozen or so tanks in an evening.
+  claim every i, one in @runs {
+    every j, other in @runs { i == j or one.avoids(other) }
+  }
+
+pub Schedule is Json
+
+// The same rule from the volunteer's side: in any one second, at most one tank wants them.
+pub proof fn one_tank_at_a_time(schedule: Schedule, time: Int) {
+  claim every i, one in schedule.runs {
+    every j, other in schedule.runs {
+      if wants_hands(one, time) and wants_hands(other, time) { i == j }
+    }
+  }
+}
+
+spec fn wants_hands(tank: Run, time: Int) -> Bool {
+  is_poured = any pour in tank.pours[tank.made..] { pour.from <= time < pour.to }
+  is_shaken = any shake in tank.shakes { shake.from <= time < shake.to }
+  is_poured or is_shaken
+}
+
+pub fn Schedule.new() -> Schedule { Schedule { runs: [] } }
+
+pub fn Schedule.position(self, number: Int) -> Size? {
+  @runs.find_where(tank => tank.card.number == number)
+}
+
+// Every job, along with any pour that's still in hand or is overdue.
+fn Schedule.busy(self, now: Int) -> List<Span> {
+  claim every tank in @runs { tank.has_jobs_in(result) }
+
+  var busy = List<Span>()
+  for tank in @runs {
+    busy.append(tank.jobs())
+    if tank.made > 0 { busy.push(tank.pours[tank.made - 1]) }
+    if tank.is_wet() and tank.timing(now) == :late { busy.push(pour_at(now, tank.pace)) }
+  }
+
+  busy
+}
+
+fn Schedule.jobs_of_others(self, index: Size) -> List<Span> {
+  claim every other, tank in @runs { other == index or tank.has_jobs_in(result) }
+
+  var jobs = List<Span>()
+  for other, tank in @runs {
+    if other != index { jobs.append(tank.jobs()) }
+  }
+
+  jobs
+}
+
+// The timetable that one more tank would get, if it started after all those here.
+fn Schedule.next_run(self, card: Card, times: Times, pace: Pace, now: Int, busy: [Span]) -> Run {
+  claim result.card == card and result.times == times and result.made == 0
+  claim result.start() > now - pace.leeway
+  claim result.is_clear_of(busy)
+
+  if @runs.last() is some(ahead) and ahead.made == 0 {
+    return Run(card, times, pace, max(now, ahead.start()), busy)
+  }
+
+  // A start that has just come due is held for the leeway, so that there's time to press its key.
+  lapsed = now - pace.leeway
+  held = Run(card, times, pace, lapsed, busy)
+  if held.start() > lapsed { held } else { Run(card, times, pace, now, busy) }
+}
+
+pub fn Schedule.add(edit self, card: Card, times: Times, pace: Pace, now: Int) {
+  claim @runs.size == old @runs.size + 1 and @runs[..old @runs.size] == old @runs
+  spec last = old @runs.size
+  claim @runs[last].card == card and @runs[last].times == times and @runs[last].made == 0
+  claim @runs[last].start() > now - pace.leeway
+
+  @runs.push(@next_run(card, times, pace, now, @busy(now)))
+}
+
+// Adds a tank whose developer goes in now. Returns false if the others leave no room for that.
+pub fn Schedule.start(edit self, card: Card, times: Times, pace: Pace, now: Int) -> Bool {
+  claim if result {
+    @runs.size == old @runs.size + 1
+      and @runs[..old @runs.size] == old @runs
+      and @runs[old @runs.size].card == card
+      and @runs[old @runs.size].made == 1
+  } else {
+    identical(self, old self)
+  }
+
+  busy = @busy(now)
+  var tank = @next_run(card, times, pace, now, busy)
+  if not tank.can_start(now, busy) { return false }
+  tank.pour(now, busy)
+  @runs.push(tank)
+  true
+}
+
+// Records a started tank's next pour. However late that is, no other tank moves.
+pub fn Schedule.pour(edit self, index: Size, now: Int) {
+  proved require index < @runs.size and @runs[index].is_wet()
+  claim @runs.size == old @runs.size
+  claim every other, tank in old @runs { other == index or identical(@runs[other], tank) }
+  claim @runs[index].card == old @runs[index].card
+    and @runs[index].made == old @runs[index].made + 1
+
+  busy = @jobs_of_others(index)
+  @runs[index].pour(now, busy)
+}
+
+pub fn Schedule.remove(edit self, index: Size) {
+  proved require index < @runs.size
+
+  _ = @runs.remove(index)
+}

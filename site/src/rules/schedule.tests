@@ -1,0 +1,42 @@
+import ./fixtures { plain_card }
+
+const times = [240, 60, 180, 300]
+
+// Its pours are due at 240, 300, 480 and 780, and its shakes at 60, 120, 180, 360 and 420.
+fn one_developing() -> Schedule {
+  var schedule = Schedule()
+  _ = schedule.start(plain_card(1), times, Pace {}, 0)
+  schedule
+}
+
+fn second_start(take schedule: Schedule, now: Int) -> Int {
+  schedule.add(plain_card(2), times, Pace {}, now)
+  schedule.runs[1].start()
+}
+
+test "a second tank starts as soon as the first has been poured" {
+  expect second_start(one_developing(), 0) == 25
+}
+
+test "a start is held for the leeway, stays open while there's room, and then moves on" {
+  starts = [29, 30, 35, 36].map(now => second_start(one_developing(), now))
+  expect starts == [25, 30, 35, 85]
+}
+
+test "no tank is told to start while a pour is overdue" {
+  expect second_start(one_developing(), 5000) == 5025
+}
+
+test "a tank can't start during another's pour or shake" {
+  var schedule = one_developing()
+  expect not schedule.start(plain_card(2), times, Pace {}, each(1, 20, 40, 65))
+  expect schedule.runs.size == 1
+}
+
+test "a late tank gives way to one that's on time" {
+  var schedule = one_developing()
+  expect schedule.start(plain_card(2), times, Pace {}, 27)
+  schedule.pour(0, 250)
+  expect schedule.runs[0].pours.map(pour => pour.from) == [0, 250, 350, 530, 830]
+  expect schedule.runs[1].pours.map(pour => pour.from) == [25, 265, 325, 505, 805]
+}
