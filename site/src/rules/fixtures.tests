@@ -1,5 +1,6 @@
 // Cards and bottles that the rules' tests share.
-import ./bottle { BottleId }
+import ./board { Board }
+import ./bottle { Adjustment, Bottle, BottleId }
 import ./card { BathSeconds, Card, Roll, Step }
 
 pub const developer = BottleId { bath: :develop, serial: 1 }
@@ -24,4 +25,26 @@ pub fn bottled_card(number: Int, develop: BathSeconds = 240, rolls: Size = 1) ->
   made.steps[0].bottle = developer
   made.steps[2].bottle = fixer
   made
+}
+
+// Its developer has had one roll of six, and adds 10% for each. Its fixer adds 25% for every four.
+pub fn stocked_board() -> Board {
+  var board = Board()
+  board.put_bottle(Bottle {
+    id: developer,
+    name: "ID-11",
+    capacity: 6,
+    treated: 1,
+    adjustment: Adjustment { percent: 10 },
+  })
+
+  board.put_bottle(Bottle {
+    id: fixer,
+    name: "Rapid",
+    capacity: 20,
+    treated: 3,
+    adjustment: Adjustment { percent: 25, per_rolls: 4 },
+  })
+
+  board
 }

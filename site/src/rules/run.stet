@@ -1,6 +1,7 @@
 // One tank's timetable: when each of its pours and shakes is due, and how far it has got.
 import json { Json }
 import ./baths { Bath, Pace, Rhythm, bath_count }
+import ./bottle { BottleId }
 import ./card { Card }
 import ./spans { Span, are_clear, first_fit, first_gap }
 
@@ -108,6 +109,11 @@ pub fn Run.due(self) -> Int? { @pours.get(@made)?.from }
 // How long the film was in a bath, or is planned to be.
 pub fn Run.seconds_in(self, bath: Bath) -> Int {
   @pours[Int(bath) + 1].from - @pours[Int(bath)].from
+}
+
+// The rolls that this tank has yet to put through a bottle.
+pub fn Run.rolls_to_come(self, id: BottleId) -> Int {
+  if @made <= Int(id.bath) { @card.rolls_for(id) } else { 0 }
 }
 
 // How the next pour would count, if it were made now.

@@ -1,0 +1,166 @@
+// The whole evening: the bottles on the shelf, the tanks that have started and those that wait.
+// A waiting tank has no times of its own. They're worked out afresh by `plan`, round the others.
+import json { Json }
+import ./baths { Bath, Pace, bath_count }
+import ./bottle { Bottle, BottleId, lengthened }
+import ./card { Card }
+import ./run { Run, Times }
+import ./schedule { Schedule }
+
+pub type Refusal =
+  | over_capacity(name: Text, assigned: Int, capacity: Int)
+  | bottle_in_use(name: Text)
+  | no_room_to_start(number: Int)
+  | out_of_date  // What was asked for no longer applies, as when another tab got there first.
+
+pub type Board {
+  pub pace: Pace,
+  pub readonly bottles: List<Bottle>,
+  pub readonly started: Schedule,
+  pub readonly waiting: List<Card>,
+}
+  // A bottle is never assigned more rolls than its stated capacity.
+  // allow(slow-guard): A club has only a handful of bottles and tanks.
+  claim every bottle in @bottles {
+    bottle.treated
+        + @started.runs.sum(tank => tank.rolls_to_come(bottle.id))
+        + @waiting.sum(card => Int(card.rolls_for(bottle.id)))
+      <= bottle.capacity
+  }
+
+pub Board is Json
+
+// The rolls that are meant for a bottle and haven't yet been in it.
+fn rolls_to_come(started: [Run], waiting: [Card], id: BottleId) -> Int {
+  started.sum(tank => tank.rolls_to_come(id)) + waiting.sum(card => Int(card.rolls_for(id)))
+}
+
+pub fn Board.new() -> Board {
+  Board { pace: Pace {}, bottles: [], started: Schedule(), waiting: [] }
+}
+
+pub fn Board.bottle(self, id: BottleId?) -> Bottle? { @bottles.first_where(it => id == it.id) }
+
+pub fn Board.reserved(self, id: BottleId) -> Int { rolls_to_come(@started.runs, @waiting, id) }
+
+pub fn Board.place_in_queue(self, number: Int) -> Size? {
+  @waiting.find_where(card => card.number == number)
+}
+
+// A card's times, adjusted for all the rolls that its bottles have had or will have had first.
+fn Board.times_for(self, card: Card, ahead: [Card]) -> Times {
+  var times = [0; bath_count]
+  for index, step in card.steps {
+    times[index] = step.seconds
+    bottle = @bottle(step.bottle) else continue
+    rolls = bottle.treated + rolls_to_come(@started.runs, ahead, bottle.id)
+    times[index] = lengthened(step.seconds, bottle.adjustment.percent_after(rolls))
+  }
+
+  times
+}
+
+// The evening as it stands: the started tanks just as they are, and then the queue, in its order.
+pub fn Board.plan(self, now: Int) -> Schedule {
+  spec begun = @started.runs.size
+  claim result.runs.size == begun + @waiting.size and result.runs[..begun] == @started.runs
+  claim every place, card in @waiting {
+    result.runs[begun + place].card == card
+      and result.runs[begun + place].start() > now - @pace.leeway
+  }
+
+  var plan = @started
+  for place, card in @waiting {
+    plan.add(card, @times_for(card, @waiting[..place]), @pace, now)
+  }
+
+  plan
+}
+
+// Replaces the queue. Adding, changing, reordering and removing a card all come through here.
+pub fn Board.set_waiting(edit self, cards: List<Card>) {
+  claim succeeds == every it in old @bottles {
+    it.treated + rolls_to_come(old @started.runs, cards, it.id) <= it.capacity
+  }
+
+  claim if fails {
+    identical(self, old self)
+  } else {
+    @waiting == cards and @started == old @started
+  }
+
+  for bottle in @bottles { check_capacity(bottle, @started.runs, cards) }
+  @waiting = cards
+}
+
+fn check_capacity(bottle: Bottle, started: [Run], waiting: [Card]) {
+  assigned = bottle.treated + rolls_to_come(started, waiting, bottle.id)
+  if assigned > bottle.capacity {
+    fail Refusal.over_capacity(bottle.name, assigned, bottle.capacity)
+  }
+}
+
+// Adds a bottle, or replaces the one that has its id.
+pub fn Board.put_bottle(edit self, bottle: Bottle) {
+  claim succeeds == (bottle.treated + old @reserved(bottle.id) <= bottle.capacity)
+  claim if fails {
+    identical(self, old self)
+  } else {
+    @bottles.has(bottle) and @started == old @started
+  }
+
+  check_capacity(bottle, @started.runs, @waiting)
+  match @bottles.find_where(it => it.id == bottle.id) {
+    some(index) => @bottles[index] = bottle
+    none => @bottles.push(bottle)
+  }
+}
+
+pub fn Board.remove_bottle(edit self, id: BottleId) {
+  index = @bottles.find_where(it => it.id == id) else return
+  if @reserved(id) > 0 { fail Refusal.bottle_in_use(@bottles[index].name) }
+  _ = @bottles.remove(index)
+}
+
+// Takes a tank off the board. The rolls that its bottles have treated stay counted.
+pub fn Board.remove_tank(edit self, number: Int) {
+  claim @bottles == old @bottles
+
+  if @started.position(number) is some(index) { @started.remove(index) }
+  if @place_in_queue(number) is some(place) { _ = @waiting.remove(place) }
+}
+
+// Moves a tank to its next bath, and counts its rolls against that bath's bottle.
+pub fn Board.pour(edit self, number: Int, now: Int) {
+  claim if fails { identical(self, old self) }
+
+  // However late the pour is, no other tank that has started is shifted.
+  claim every index, tank in old @started.runs {
+    tank.card.number == number or @started.runs.get(index) == tank
+  }
+
+  if @place_in_queue(number) is some(place) { return @start(place, now) }
+  @move_on(@started.position(number) else fail Refusal.out_of_date, now)
+}
+
+fn Board.start(edit self, place: Size, now: Int) {
+  card = copy @waiting[place]
+  if not @started.start(card, @times_for(card, []), @pace, now) {
+    fail Refusal.no_room_to_start(card.number)
+  }
+
+  _ = @waiting.remove(place)
+  @bottles = @bottles.map(bottle => after_pour(bottle, card, 0))
+}
+
+fn Board.move_on(edit self, index: Size, now: Int) {
+  tank = copy @started.runs[index]
+  if not tank.is_wet() { fail Refusal.out_of_date }
+  @started.pour(index, now)
+  @bottles = @bottles.map(bottle => after_pour(bottle, tank.card, tank.made))
+}
+
+fn after_pour(bottle: Bottle, card: Card, pour: Int) -> Bottle {
+  if Int(bottle.id.bath) != pour { return bottle }
+  Bottle { ..bottle, treated: bottle.treated + card.rolls_for(bottle.id) }
+}

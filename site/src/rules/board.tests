@@ -1,0 +1,55 @@
+import ./fixtures { bottled_card, developer, fixer, plain_card, stocked_board }
+
+fn evening() -> Board {
+  var board = stocked_board()
+  board.set_waiting([bottled_card(1, rolls: 2), plain_card(2), bottled_card(3, rolls: 3)])
+  board
+}
+
+fn treated(board: Board) -> List<Int> { board.bottles.map(bottle => Int(bottle.treated)) }
+
+test "times are adjusted for the rolls ahead, whether or not those have started" {
+  expected = [[264, 60, 180, 300], [240, 60, 180, 300], [312, 60, 225, 300]]
+  var board = evening()
+  expect board.plan(0).runs.map(tank => tank.times) == expected
+  board.pour(1, 0)
+  expect board.plan(0).runs.map(tank => tank.times) == expected
+}
+
+test "a tank that jumps the queue gets the fresher bottle's times" {
+  var board = evening()
+  board.pour(3, 0)
+  expect board.plan(0).runs.map(tank => tank.times[0]) == [264, 336, 240]
+}
+
+test "rolls are counted as they go into each bottle, and stay counted" {
+  var board = evening()
+  board.pour(1, 0)
+  board.pour(1, 264)
+  expect treated(board) == [3, 3] and board.reserved(fixer) == 5
+  board.pour(1, 324)
+  expect treated(board) == [3, 5] and board.reserved(fixer) == 3
+  board.remove_tank(1)
+  expect treated(board) == [3, 5]
+}
+
+test "a full bottle takes no more rolls, and can't shrink or leave" {
+  var board = evening()
+  expect board.set_waiting(board.waiting + [bottled_card(4)]) fails Refusal.over_capacity(
+    "ID-11",
+    7,
+    6,
+  )
+  expect board.put_bottle(Bottle { ..board.bottles[0], capacity: 5 }) fails Refusal.over_capacity(
+    "ID-11",
+    6,
+    5,
+  )
+  expect board.remove_bottle(developer) fails Refusal.bottle_in_use("ID-11")
+}
+
+test "a tank that's finished or unknown can't be poured" {
+  var board = evening()
+  for now in 0..5 { board.pour(1, now) }
+  expect board.pour(each(1, 9), 5) fails Refusal.out_of_date
+}
