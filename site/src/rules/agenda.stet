@@ -1,0 +1,61 @@
+// Turns a schedule into a list of what the volunteer has to do, with the most pressing job first.
+import ./baths { Bath }
+import ./run { Run, pour_count }
+import ./schedule { Schedule }
+
+pub type Chore = pour(Bath) | shake | hang_up
+
+// A job that's `due` or `late` is waiting for its key press.
+pub type Stage = ahead | due | late | under_way
+
+// `until` is when the work itself should end, and so leaves out the leeway.
+pub data Job { number: Int, chore: Chore, stage: Stage, at: Int, until: Int }
+
+pub fn Job.awaits_press(self) -> Bool { @stage is :due | :late }
+
+// What's done at the pour that has this index.
+pub fn chore_of_pour(index: Int) -> Chore {
+  if Bath.all.get(index) is some(bath) { :pour(bath) } else { :hang_up }
+}
+
+pub fn jobs_to_do(plan: Schedule, now: Int) -> List<Job> {
+  plan.runs
+    .flat_map(tank => jobs_of(tank, now))
+    .sorted_by(job => (rank(job.chore, job.stage), job.at))
+}
+
+// A film that's overstaying its developer comes before anything else. Any other pour that's already
+// late can be a little later, so it gives way to the jobs that can still be done on time.
+table rank(chore: Chore, stage: Stage) -> Int {
+  :pour(:stop) | :late              => 0
+  _            | :due or :under_way => 1
+  _            | :late              => 2
+  _            | :ahead             => 3
+}
+
+fn jobs_of(tank: Run, now: Int) -> List<Job> {
+  // Nothing after a late pour has a time, until that pour is made.
+  if tank.timing(now) == :late { return [pour_job(tank, tank.made, :late)] }
+
+  var jobs = List<Job>()
+  if tank.made > 0 { jobs.push(pour_job(tank, tank.made - 1, :under_way)) }
+  for shake in tank.shakes {
+    stage: Stage = if shake.from <= now { :under_way } else { :ahead }
+    until = shake.to - tank.pace.leeway
+    jobs.push(Job { number: tank.card.number, chore: :shake, stage, at: shake.from, until })
+  }
+
+  jobs.retain(job => now < job.until)
+  for index in tank.made..pour_count {
+    is_due = index == tank.made and tank.timing(now) == :on_time
+    jobs.push(pour_job(tank, index, if is_due { :due } else { :ahead }))
+  }
+
+  jobs
+}
+
+fn pour_job(tank: Run, index: Int, stage: Stage) -> Job {
+  at = tank.pours[index].from
+  until = at + tank.pace.pour_seconds
+  Job { number: tank.card.number, chore: chore_of_pour(index), stage, at, until }
+}

@@ -1,0 +1,83 @@
+// Plays whole evenings with generated tanks, and checks them as a bystander with a stopwatch would.
+import ./agenda { Job, jobs_to_do }
+import ./baths { Bath, Pace, Rhythm }
+import ./board { Board }
+import ./bottle { Bottle }
+import ./card { Card }
+import ./fixtures { bottled_card, stocked_board }
+import ./schedule { Schedule }
+
+// Short baths and few tanks keep an evening quick to play.
+type ShortBath = Int where 5 <= it <= 400
+type FewRolls = Size where 1 <= it <= 3
+data Order { seconds: [ShortBath; 4], rolls: FewRolls, rhythm: Rhythm }
+type Orders = List<Order> where it.size <= 5
+
+fn board_for(orders: [Order], pace: Pace) -> Board {
+  var board = stocked_board(), cards = List<Card>()
+  board.pace = pace
+  board.put_bottle(Bottle { ..board.bottles[0], capacity: 16 })
+  for index, order in orders {
+    var card = Card { ..bottled_card(index + 1, rolls: order.rolls), rhythm: order.rhythm }
+    for bath, seconds in order.seconds { card.steps[bath].seconds = seconds }
+    cards.push(card)
+  }
+
+  board.set_waiting(cards)
+  board
+}
+
+fn next_pour(board: Board, now: Int) -> Job? {
+  jobs_to_do(board.plan(now), now)
+    .first_where(job => job.chore != :shake and job.stage != :under_way)
+}
+
+fn needs_two_people(plan: Schedule) -> Bool {
+  var tank_at = Map<Int, Int>()
+  for tank in plan.runs {
+    for job in tank.jobs() {
+      for second in job.from..job.to {
+        if tank_at.get_or_insert(second, tank.card.number) != tank.card.number { return true }
+      }
+    }
+  }
+
+  false
+}
+
+test "a volunteer who keeps within the leeway gets exactly the first plan" (
+  orders: Orders,
+  pace: Pace,
+  reaction: u8,
+) {
+  var board = board_for(orders, pace), now = 0
+  promised = board.plan(0).runs.map(tank => tank.pours)
+  while next_pour(board, now) is some(job) {
+    if job.at > 0 { now = max(now, job.at + reaction % pace.leeway) }
+    board.pour(job.number, now)
+    expect board.plan(now).runs.map(tank => tank.pours) == promised
+  }
+
+  expect board.started.runs.count(tank => tank.is_done()) == orders.size
+}
+
+test "a volunteer who runs late is never wanted twice, and no film is cut short" (
+  orders: Orders,
+  pace: Pace,
+  delays: [u8; 7],
+) {
+  var board = board_for(orders, pace), now = 0, presses = 0
+  while next_pour(board, now) is some(job) {
+    // After a while they catch up, so that the evening is sure to end.
+    now = max(now, job.at) + if presses < 30 { Int(delays[presses % 7]) } else { 0 }
+    presses += 1
+    board.pour(job.number, now) catch :no_room_to_start(_) { continue }
+    expect not needs_two_people(board.plan(now))
+  }
+
+  rolls = orders.sum(order => Int(order.rolls))
+  expect board.bottles.map(bottle => Int(bottle.treated)) == [1 + rolls, 3 + rolls]
+  for tank in board.started.runs {
+    expect Bath.all.all(bath => tank.seconds_in(bath) >= tank.card.step(bath).seconds)
+  }
+}
