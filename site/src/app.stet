@@ -1,14 +1,21 @@
 // A board that carries several film tanks through their baths, with one pair of hands.
+import widgets/dialog
+import widgets/toasts
 import widgets/tooltips
+import ./keys
+import ./views/cue { Cue }
 import ./views/tanks { Tanks }
 import ./views/top_bar { TopBar }
 
 view Page() {
-  <div class="darkroom dark">
+  <div class="darkroom dark" on.keydown={keys.hear(event)}>
     <TopBar/>
     <main>
+      <Cue/>
       <Tanks/>
     </main>
+    <dialog.ConfirmDialog/>
+    <toasts.ToastList/>
     <tooltips.Tooltips/>
   </div>
 }

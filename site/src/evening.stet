@@ -1,6 +1,9 @@
 // The board that the page shows, and the plan that follows from it.
 import storage
 import ./clock
+import ./rules/agenda
+import ./rules/board { Board, Refusal }
+import ./rules/run { Run }
 import ./rules/sample
 
 const sample_board = sample.evening()
@@ -11,3 +14,11 @@ live saved = storage.slot("board", sample_board, area: :unsent)
 pub live board = @saved.value
 pub live now = clock.now
 pub live plan = @board.plan(@now)
+pub live jobs = agenda.jobs_to_do(@plan, @now)
+
+pub fn tank(number: Int) -> Run? { @plan.runs.first_where(it => it.card.number == number) }
+
+// Every change to the board comes through here. One that's refused changes nothing.
+pub fn change(make_change: pure fn(edit Board) fails Refusal) {
+  @saved.change(it => make_change(edit it))
+}

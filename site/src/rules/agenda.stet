@@ -5,6 +5,10 @@ import ./schedule { Schedule }
 
 pub type Chore = pour(Bath) | shake | hang_up
 
+pub fn Chore.bath(self) -> Bath? {
+  if self is :pour(bath) { bath } else { none }
+}
+
 // A job that's `due` or `late` is waiting for its key press.
 pub type Stage = ahead | due | late | under_way
 

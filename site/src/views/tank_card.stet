@@ -1,11 +1,13 @@
 // One tank on the board: its rolls, its countdown and its baths.
 import ../evening
+import ../pouring
+import ../rules/agenda
 import ../rules/baths { Bath }
 import ../rules/card { Card }
 import ../rules/minutes
 import ../rules/run { Run }
 import ./tank_picture { TankPicture }
-import ./words
+import ../words
 
 pub view TankCard(tank: Run) {
   live is_shaking = tank.is_wet()
@@ -33,6 +35,16 @@ pub view TankCard(tank: Run) {
     <ol>
       for bath in Bath.all { <BathRow tank={tank} bath={bath}/> }
     </ol>
+    if not tank.is_done() {
+      label = words.instruction(agenda.chore_of_pour(tank.made))
+      <button
+        aria-label="Tank {tank.card.number}: {label}"
+        on.click={pouring.press(tank.card.number)}
+      >
+        {label}
+        if pouring.has_key(tank.card.number) { <kbd>"{tank.card.number}"</kbd> }
+      </button>
+    }
   </article>
 }
 

@@ -1,0 +1,33 @@
+// A small evening in round numbers, and the questions that the page's tests share.
+import json
+import test_tabs { BrowserTab, css, open_tab, wait }
+import ./rules/board { Board }
+import ./rules/fixtures { plain_card }
+
+pub fn open_board(board: Board) -> BrowserTab {
+  tab = open_tab("/")
+  tab.store(:unsent, "board", json.encode(board))
+  tab.reload()
+  tab
+}
+
+// Each tank is poured 0:00, 4:00, 5:00, 8:00 and 13:00 after it starts.
+pub fn open_tanks(count: Int) -> BrowserTab {
+  var board = Board()
+  board.set_waiting(List.filled_by(count, index => plain_card(index + 1)))
+  open_board(board)
+}
+
+// Waits for each of these pauses in turn, and presses Space after it.
+pub fn pour_after(tab: BrowserTab, pauses: [Duration]) {
+  for pause in pauses {
+    wait(pause)
+    tab.press("space")
+  }
+}
+
+pub fn cue(tab: BrowserTab) -> List<Text> {
+  tab.texts(css(".countdown, .instruction h2, .instruction p"))
+}
+
+pub fn states(tab: BrowserTab) -> List<Text> { tab.texts(css(".state p")) }

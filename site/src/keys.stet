@@ -1,0 +1,30 @@
+// The keyboard, which is how someone with wet hands works the board.
+import widgets/shortcuts { Command }
+import ./evening
+import ./pouring
+
+pub type Key = pour_due | pour_tank(Int)
+
+var listener = shortcuts.Listener()
+
+pub live commands =
+  [Command { id: Key.pour_due, label: "Begin the pour that's due", keys: "space" }] + @tank_commands
+
+live tank_commands = evening.plan.runs
+  .filter(tank => not tank.is_done() and pouring.has_key(tank.card.number))
+  .map(tank => tank_command(tank.card.number))
+
+fn tank_command(number: Int) -> Command<Key> {
+  Command { id: :pour_tank(number), label: "Move tank {number} to its next bath", keys: "{number}" }
+}
+
+pub fn hear(event: KeyEvent) {
+  key = @listener.press(event, @commands) else return
+
+  // A key that's leaned on mustn't record each pour as it comes due.
+  if event.repeat { return }
+  match key {
+    :pour_due => pouring.press_most_urgent()
+    :pour_tank(number) => pouring.press(number)
+  }
+}

@@ -1,0 +1,62 @@
+// What happens when a key or a button says that a pour is beginning.
+import widgets/dialog
+import widgets/toasts
+import ./clock
+import ./evening
+import ./rules/minutes
+import ./rules/run { Run }
+import ./words
+
+// Nobody makes two pours this close together, so the second press is a slip of a wet finger.
+const bounce = 1500ms
+
+var last_poured: Moment? = none
+
+pub fn has_key(number: Int) -> Bool { 1 <= number <= 9 }
+
+pub fn press_most_urgent() {
+  clock.catch_up()
+  match evening.jobs.first_where(job => job.awaits_press())?.number {
+    some(number) => press(number)
+    none => toasts.show("No pour is due yet.")
+  }
+}
+
+pub action press(number: Int) {
+  skip if running
+
+  if @last_poured is some(last) and last <= Clock.now() < last + bounce { return }
+  clock.catch_up()
+  tank = evening.tank(number) else return
+  if tank.timing(evening.now) == :early and not await may_cut_short(tank) { return }
+
+  // Another tab may have made this pour while the question was open.
+  if evening.tank(number)?.made == tank.made { record(number) }
+}
+
+fn may_cut_short(tank: Run) -> Bool {
+  (some(bath), some(due)) = (tank.bath(), tank.due()) else return true
+  await dialog.confirm(
+    "Move tank {tank.card.number} on early?",
+    detail: "It has {minutes.spell(due - evening.now)} left in the {bath.chemical}.",
+    accept: "Move it on",
+    decline: "Wait",
+    is_destructive: true,
+  )
+}
+
+fn record(number: Int) {
+  clock.catch_up()
+  now = evening.now
+  tank = evening.tank(number) else return
+  evening.change(board => board.pour(number, now)) catch refusal {
+    return toasts.show(words.explain(refusal), kind: :warning)
+  }
+
+  @last_poured = Clock.now()
+  if tank.is_wet() and tank.timing(now) == :late and tank.due() is some(due) {
+    toasts.show(
+      "Tank {number} was {minutes.spell(now - due)} late. No other started tank has moved."
+    )
+  }
+}

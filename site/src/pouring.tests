@@ -1,0 +1,83 @@
+import test_tabs { css, open_tab, wait }
+import ./bench { cue, open_tanks, pour_after, states }
+
+with test_tabs
+
+test "Space carries a tank through its baths" {
+  tab = open_tanks(1)
+  expect cue(tab) == ["It's time Now", "Pour the developer", "Tank 1 · Ada"]
+  tab.press("space")
+  expect cue(tab) == ["Keep going for 0:20", "Pour the developer", "Tank 1 · Ada"]
+  wait(30s)
+  expect cue(tab) == ["Hands free for 0:30", "Shake", "Tank 1 · Ada"]
+  expect tab.texts(css(".preview li"))
+    == ["1 Shake in 1:30", "1 Shake in 2:30", "1 Pour the stop bath in 3:30"]
+  for (pause, state) in [(210s, "Stopping 1:00"), (1m, "Fixing 3:00"), (3m, "Washing 5:00")] {
+    pour_after(tab, [pause])
+    expect states(tab) == [state]
+  }
+
+  pour_after(tab, [5m])
+  wait(20s)
+  expect cue(tab)[0] == "1 roll hanging to dry"
+}
+
+test "a late pour moves the waiting tank, and not the other one that has started" {
+  tab = open_tanks(3)
+  pour_after(tab, [0s, 25s])
+  wait(205s)
+
+  // Hanging up both films takes longer than the gap between shakes, so the third tank follows that.
+  expect states(tab) == ["Developing 0:10", "Developing 0:35", "Starts at 9:13 AM, in 10:00"]
+  wait(20s)
+  expect cue(tab) == ["Late by 0:10", "Pour the stop bath", "Tank 1 · Ada"]
+  tab.press("1")
+  expect states(tab) == ["Stopping 1:40", "Developing 0:15", "Starts at 9:14 AM, in 10:05"]
+  expect tab.is_visible("Tank 1 was 10 s late. No other started tank has moved.")
+}
+
+test "a start that would collide is refused" {
+  tab = open_tanks(2)
+  pour_after(tab, [0s, 10s])
+  expect tab.is_visible("No pour is due yet.")
+  tab.press("2")
+  expect tab.has_text(css(".toasts"), "Don't start tank 2 yet.")
+  expect states(tab)[1] == "Starts at 9:00 AM, in 0:15"
+}
+
+test "cutting a bath short takes a second thought" {
+  tab = open_tanks(1)
+  tab.press("1")
+  wait(90s)
+  tab.press("1")
+  expect tab.is_visible("It has 2 min 30 s left in the developer.")
+  tab.click("Wait")
+  expect states(tab) == ["Developing 2:30"]
+  tab.click("Tank 1: Pour the stop bath")
+  wait(10s)
+  tab.click("Move it on")
+  expect tab.texts(css("article time")) == ["1:40", "1:00", "3:00", "5:00"]
+}
+
+test "a double press records one pour, even when two are overdue" {
+  tab = open_tanks(2)
+  pour_after(tab, [0s, 25s, 275s, 200ms])
+  expect states(tab)[1] == "Developing, over by 0:35"
+}
+
+test "the countdown survives a reload" {
+  tab = open_tanks(1)
+  tab.press("space")
+  wait(100s)
+  tab.reload()
+  expect states(tab) == ["Developing 2:20"]
+}
+
+test "a pour that two tabs both confirm is made once" {
+  (one, other) = (open_tanks(1), open_tab("/"))
+  one.press("1")
+  wait(1m)
+  for tab in [one, other] { tab.press("1") }
+  for tab in [one, other] { tab.click("Move it on") }
+  expect states(one) == ["Stopping 1:00"] and states(other) == ["Stopping 1:00"]
+}

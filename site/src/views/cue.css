@@ -1,0 +1,37 @@
+section {
+  --accent: var(--bath, var(--paper));
+  overflow: hidden;
+  border: 1px solid var(--border);
+  border-radius: var(--panel-radius);
+  background: var(--card);
+  transition: background-color 0.3s, border-color 0.3s;
+}
+section[data-stage="late"] { --accent: var(--alarm) }
+section[data-stage]:not([data-stage="ahead"]) {
+  border-color: var(--accent);
+  background: color-mix(in srgb, var(--accent) 12%, var(--card));
+}
+
+.cue { display: flex; gap: 0.6rem 2rem; align-items: center; min-height: 9.6rem; padding: 0.8rem 1.5rem }
+p { margin: 0 }
+
+.countdown { flex: none; min-width: 13rem }
+.countdown span { color: var(--muted-foreground); font-size: 0.8rem; letter-spacing: 0.12em; text-transform: uppercase }
+.countdown strong { display: block; color: var(--accent); font-size: 5.6rem; letter-spacing: -0.03em; line-height: 1 }
+
+.instruction { flex: 1; min-width: 0; overflow-wrap: anywhere }
+.instruction h2 { margin: 0; font-size: clamp(1.7rem, 4vw, 2.7rem); line-height: 1.1 }
+.instruction p { font-size: 1.15rem }
+.instruction button { margin-top: 0.5rem }
+
+.preview { --bath: var(--foreground); display: grid; flex: 0 0 17rem; gap: 0.5rem; margin: 0; padding: 0; list-style: none }
+.preview li { display: flex; gap: 0.6rem; align-items: center; margin: 0; font-size: 0.92rem }
+.preview b { flex: 1; color: var(--bath); font-weight: 500 }
+.preview time { color: var(--muted-foreground) }
+.preview .late time { color: var(--alarm) }
+
+@media (max-width: 60rem) {
+  .cue { flex-wrap: wrap; padding-inline: 1rem }
+  .instruction { flex-basis: 16rem; min-height: 6.8rem }
+  .preview { flex-basis: 100% }
+}

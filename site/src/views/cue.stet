@@ -1,0 +1,89 @@
+// The one thing to do next, large enough to read from the sink.
+import ../evening
+import ../pouring
+import ../rules/agenda { Job }
+import ../rules/minutes
+import ../words
+
+const jobs_previewed = 3
+
+pub view Cue() {
+  live job = evening.jobs.first()
+
+  <section aria-label="Next job" data-stage={@job?.stage} data-bath={@job?.chore.bath()}>
+    <div class="cue">
+      if @job is some(job) {
+        <Instruction job={job}/>
+        <Preview/>
+      } else {
+        <NothingToDo/>
+      }
+    </div>
+  </section>
+}
+
+view Instruction(job: Job) {
+  (caption, figure) = countdown(job, evening.now)
+
+  <p class="countdown" role="timer"><span>"{caption} "</span><strong>{figure}</strong></p>
+  <div class="instruction" aria-live="polite">
+    <h2>{words.instruction(job.chore)}</h2>
+    <p>{subject(job)}</p>
+    if job.awaits_press() {
+      <button class="primary" on.click={pouring.press(job.number)}>
+        "Press as you begin " <kbd>"Space"</kbd>
+      </button>
+    }
+  </div>
+}
+
+view Preview() {
+  <ol class="preview" aria-label="After that">
+    for index, job in evening.jobs key index {
+      if not (1 <= index <= jobs_previewed) { continue }
+      <li data-bath={job.chore.bath()} class.late={job.stage == :late}>
+        <span class="tank-number">"{job.number}"</span>
+        <b>" {words.instruction(job.chore)} "</b>
+        <time>{when(job, evening.now)}</time>
+      </li>
+    }
+  </ol>
+}
+
+view NothingToDo() {
+  live rolls = evening.plan.runs.sum(tank => Int(tank.card.rolls.size))
+
+  <div class="instruction">
+    if @rolls == 0 {
+      <h2>"The bench is clear"</h2>
+      <p>"Add tonight's tanks, and the board will find a start time for each."</p>
+    } else {
+      <h2>"{words.rolls(@rolls)} hanging to dry"</h2>
+      <p>"Every tank is done, and the bottles' counts are up to date."</p>
+    }
+  </div>
+}
+
+fn countdown(job: Job, now: Int) -> (Text, Text) {
+  match job.stage {
+    :ahead => ("Hands free for", minutes.show(job.at - now))
+    :due if job.at > now => ("Get ready", minutes.show(job.at - now))
+    :due => ("It's time", "Now")
+    :late => ("Late by", minutes.show(now - job.at))
+    :under_way => ("Keep going for", minutes.show(job.until - now))
+  }
+}
+
+fn when(job: Job, now: Int) -> Text {
+  if job.stage == :late { return "{minutes.show(now - job.at)} late" }
+  if job.at <= now { "now" } else { "in {minutes.show(job.at - now)}" }
+}
+
+// Names the tank, and the bottle to reach for.
+fn subject(job: Job) -> Text {
+  card = evening.tank(job.number)?.card else return ""
+  name = "Tank {job.number} · {card.owners()}"
+  bath = job.chore.bath() else return name
+  bottle = evening.board.bottle(card.step(bath).bottle) else return name
+  "{name} · from {bottle.name}"
+}

@@ -1,0 +1,31 @@
+// Wording that several parts of the page share.
+import locale
+import ./rules/agenda { Chore }
+import ./rules/board { Refusal }
+
+pub fn time_of_day(seconds: Int, with_seconds: Bool = false) -> Text {
+  moment = Moment.checked_from_ms(seconds * 1000) else panic("every time comes from the clock")
+  locale.moment_time(moment, style: if with_seconds { :medium } else { :short })
+}
+
+pub fn rolls(count: Int) -> Text { count.with_noun("roll", "rolls") }
+
+pub fn instruction(chore: Chore) -> Text {
+  match chore {
+    :pour(:wash) => "Start the wash"
+    :pour(bath) => "Pour the {bath.chemical}"
+    :shake => "Shake"
+    :hang_up => "Hang up the film"
+  }
+}
+
+pub fn explain(refusal: Refusal) -> Text {
+  match refusal {
+    :over_capacity(name, assigned, capacity) =>
+      "{name} is good for {rolls(capacity)}, and that would give it {assigned}."
+    :bottle_in_use(name) => "A tank on the board still needs {name}."
+    :no_room_to_start(number) =>
+      "Don't start tank {number} yet. One of its developer's pours would collide with another tank."
+    :out_of_date => "The board has changed since then, so nothing was done."
+  }
+}
