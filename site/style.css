@@ -41,3 +41,6 @@ main { display: grid; grid-template-columns: minmax(0, 1fr); gap: 1.1rem }
   color: var(--ink);
   font-weight: 700;
 }
+
+.form-dialog { width: 34rem }
+.field-pair { display: grid; grid-template-columns: repeat(2, minmax(0, 1fr)); gap: 0.8rem; align-items: start }

@@ -4,7 +4,9 @@ import widgets/toasts
 import widgets/tooltips
 import ./keys
 import ./views/cue { Cue }
+import ./views/shelf { Shelf }
 import ./views/tanks { Tanks }
+import ./views/timeline { Timeline }
 import ./views/top_bar { TopBar }
 
 view Page() {
@@ -12,7 +14,9 @@ view Page() {
     <TopBar/>
     <main>
       <Cue/>
+      <Timeline/>
       <Tanks/>
+      <Shelf/>
     </main>
     <dialog.ConfirmDialog/>
     <toasts.ToastList/>

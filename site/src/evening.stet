@@ -1,10 +1,12 @@
 // The board that the page shows, and the plan that follows from it.
 import storage
+import widgets/toasts
 import ./clock
 import ./rules/agenda
 import ./rules/board { Board, Refusal }
 import ./rules/run { Run }
 import ./rules/sample
+import ./words
 
 const sample_board = sample.evening()
 
@@ -21,4 +23,9 @@ pub fn tank(number: Int) -> Run? { @plan.runs.first_where(it => it.card.number =
 // Every change to the board comes through here. One that's refused changes nothing.
 pub fn change(make_change: pure fn(edit Board) fails Refusal) {
   @saved.change(it => make_change(edit it))
+}
+
+// This is for a change that has no form in which to show a refusal.
+pub fn change_or_warn(make_change: pure fn(edit Board) fails Refusal) {
+  change(make_change) catch refusal { toasts.show(words.explain(refusal), kind: :warning) }
 }

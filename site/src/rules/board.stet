@@ -47,6 +47,19 @@ pub fn Board.place_in_queue(self, number: Int) -> Size? {
   @waiting.find_where(card => card.number == number)
 }
 
+// The lowest number that no tank has, so that a new tank gets a key if there's one to be had.
+pub fn Board.free_number(self) -> Int {
+  var number = 1
+  while @place_in_queue(number) is not none or @started.position(number) is not none { number += 1 }
+  number
+}
+
+// A started tank may still name a bottle that's been discarded, so its serial isn't free yet.
+pub fn Board.free_serial(self) -> Int {
+  named = @started.runs.flat_map(tank => tank.card.steps.filter_map(step => step.bottle?.serial))
+  ((named + @bottles.map(it => it.id.serial)).max() else 0) + 1
+}
+
 // A card's times, adjusted for all the rolls that its bottles have had or will have had first.
 fn Board.times_for(self, card: Card, ahead: [Card]) -> Times {
   var times = [0; bath_count]
@@ -91,6 +104,18 @@ pub fn Board.set_waiting(edit self, cards: List<Card>) {
 
   for bottle in @bottles { check_capacity(bottle, @started.runs, cards) }
   @waiting = cards
+}
+
+pub fn Board.add_card(edit self, card: Card) {
+  @set_waiting(@waiting + [Card { ..card, number: @free_number() }])
+}
+
+// Once a tank has started, it's too late to change its card.
+pub fn Board.replace_card(edit self, card: Card) {
+  place = @place_in_queue(card.number) else fail Refusal.out_of_date
+  var cards = copy @waiting
+  cards[place] = card
+  @set_waiting(cards)
 }
 
 fn check_capacity(bottle: Bottle, started: [Run], waiting: [Card]) {

@@ -1,4 +1,7 @@
 // One tank on the board: its rolls, its countdown and its baths.
+import icons { Icon }
+import widgets/dialog
+import widgets/menus
 import ../evening
 import ../pouring
 import ../rules/agenda
@@ -9,7 +12,7 @@ import ../rules/run { Run }
 import ./tank_picture { TankPicture }
 import ../words
 
-pub view TankCard(tank: Run) {
+pub view TankCard(tank: Run, on.revise) {
   live is_shaking = tank.is_wet()
     and tank.timing(evening.now) != :late
     and tank.shakes.any(shake => shake.from <= evening.now < shake.to - tank.pace.leeway)
@@ -26,6 +29,15 @@ pub view TankCard(tank: Run) {
         <h3>{tank.card.owners()}</h3>
         <p class="films">{films(tank.card)}</p>
       </div>
+      <menus.Menu aria-label="More for tank {tank.card.number}" class="ghost icon small">
+        view label() { <Icon name={icons.ellipsis}/> }
+        if tank.made == 0 {
+          <menus.MenuItem on.click={on.revise()}>"Edit the card"</menus.MenuItem>
+        }
+        <menus.MenuItem on.click={take_off(tank.card.number, tank.is_wet())}>
+          "Take off the board"
+        </menus.MenuItem>
+      </menus.Menu>
     </header>
     <div class="state">
       <TankPicture rolls={tank.card.rolls.size} bath={tank.bath()} is_shaking={@is_shaking}/>
@@ -46,6 +58,22 @@ pub view TankCard(tank: Run) {
       </button>
     }
   </article>
+}
+
+action take_off(number: Int, is_wet: Bool) {
+  skip if running
+
+  if is_wet
+      and not await dialog.confirm(
+        "Stop timing tank {number}?",
+        detail: "Its film is still in a bath.",
+        accept: "Stop timing it",
+        is_destructive: true,
+      ) {
+    return
+  }
+
+  evening.change_or_warn(board => board.remove_tank(number))
 }
 
 view BathRow(tank: Run, bath: Bath) {

@@ -1,12 +1,27 @@
 // Every tank's card, in the order in which they start.
+import icons { Icon }
 import ../evening
+import ../rules/card_draft { CardDraft }
 import ./tank_card { TankCard }
+import ./tank_form { TankForm }
+
+var draft: CardDraft? = none
+
+pub fn add_tank() { @draft = card_draft.blank(evening.plan.runs.last()?.card) }
 
 pub view Tanks() {
   <section aria-label="Tanks">
-    <header class="section-head"><h2>"Tanks"</h2></header>
+    <header class="section-head">
+      <h2>"Tanks"</h2>
+      <p>"A tank's number is its key. Press it first, and then pour."</p>
+      <button class="small" on.click={add_tank()}><Icon name={icons.plus}/>"Add a tank"</button>
+    </header>
     <div class="cards">
-      for tank in evening.plan.runs key tank.card.number { <TankCard tank={tank}/> }
+      for tank in evening.plan.runs key tank.card.number {
+        <TankCard tank={tank} on.revise={@draft = card_draft.from_card(tank.card)}/>
+      }
     </div>
+    if evening.plan.runs.is_empty() { <p class="empty">"No tanks are loaded."</p> }
+    if @draft is some(first) { <TankForm first={first} on.close={@draft = none}/> }
   </section>
 }

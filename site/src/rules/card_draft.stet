@@ -1,0 +1,50 @@
+// A tank's card while it's being filled in, when its times are still text.
+import ./baths { Bath, Rhythm, bath_count }
+import ./bottle { BottleId }
+import ./card { BathSeconds, Card, Roll, Step, longest_bath_minutes }
+import ./minutes
+
+pub data StepDraft { time: Text, serial: Int? = none }
+
+// A new tank has no number until it's on the board.
+pub data CardDraft { number: Int?, rolls: List<Roll>, steps: List<StepDraft>, rhythm: Rhythm }
+
+pub data Mistake { message: Text }
+
+pub fn from_card(card: Card) -> CardDraft {
+  steps = card.steps.map(step => StepDraft {
+    time: minutes.show(step.seconds),
+    serial: step.bottle?.serial,
+  })
+
+  CardDraft { number: card.number, rolls: card.rolls, steps, rhythm: card.rhythm }
+}
+
+// A new card borrows the last tank's baths, but never its developing time, which is the film's own.
+pub fn blank(last: Card?) -> CardDraft {
+  var steps = ["", "1:00", "5:00", "10:00"].map(time => StepDraft { time })
+  if last is some(card) { steps = from_card(card).steps }
+  steps[0].time = ""
+  CardDraft { number: none, rolls: [Roll { member: "" }], steps, rhythm: :each_minute }
+}
+
+pub fn CardDraft.to_card(self) -> Card {
+  rolls = @rolls.map(roll => Roll { member: roll.member.trim(), film: roll.film.trim() })
+  if rolls.any(roll => roll.member.is_empty()) {
+    fail Mistake { message: "Say whose each roll is." }
+  }
+
+  steps: [Step; bath_count] = [@step(:develop), @step(:stop), @step(:fix), @step(:wash)]
+  Card { number: @number else 0, rolls, steps, rhythm: @rhythm }
+}
+
+fn CardDraft.step(self, bath: Bath) -> Step {
+  typed = @steps[Int(bath)]
+  seconds = parse_time(typed.time) else fail Mistake {
+    message: "{bath.label} needs a time such as 7:30, from 0:05 to {longest_bath_minutes}:00.",
+  }
+
+  Step { seconds, bottle: typed.serial.map(serial => BottleId { bath, serial }) }
+}
+
+fn parse_time(text: Str) -> BathSeconds? { BathSeconds.of(try minutes.parse(text)) }

@@ -1,0 +1,16 @@
+// The frame that the page's forms share. A stray click outside it doesn't lose what's been typed.
+import widgets/dialog
+
+pub view FormDialog(title: Str, problem: Text?, children: view(), on.save, on.close) {
+  <dialog.AlertDialog aria-label={title} class="form-dialog" on.close={on.close()}>
+    <form on.submit={on.save()}>
+      <h2>{title}</h2>
+      children()
+      if problem is some(message) { <p class="alert danger" role="alert">{message}</p> }
+      <footer>
+        <button type="button" on.click={on.close()}>"Cancel"</button>
+        <button class="primary">"Save"</button>
+      </footer>
+    </form>
+  </dialog.AlertDialog>
+}

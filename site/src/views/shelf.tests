@@ -1,0 +1,50 @@
+import test_tabs { css, open_tab }
+
+with test_tabs
+
+test "a pour turns a bottle's reserved rolls into treated ones" {
+  tab = open_tab("/")
+  expect tab.texts(css(".promised"))
+    == ["5 reserved, 3 free", "6 reserved, 1 free", "6 reserved, 9 free"]
+  tab.press("space")
+  expect tab.texts(css(".count"))
+    == ["4 of 10 rolls treated", "8 of 15 rolls treated", "9 of 24 rolls treated"]
+  expect tab.texts(css(".promised"))[0] == "3 reserved, 3 free"
+  expect tab.texts(css(".rule"))[0] == "+10% per 2 rolls, now +20%"
+  expect tab.attribute(css("[data-bath=develop] .free"), "height") == "16"
+}
+
+test "a fresh batch shortens only the tanks that haven't started" {
+  tab = open_tab("/")
+  tab.press("space")
+  tab.click("More for ID-11 stock")
+  tab.click("Mix a fresh batch")
+  expect tab.texts(css("article li[data-bath=develop] time")) == ["7:59", "8:20", "7:42", "20:00"]
+}
+
+test "a bottle that's promised to tanks can't shrink or be discarded" {
+  tab = open_tab("/")
+  tab.click("More for Citric stop")
+  tab.click("Edit the bottle")
+  tab.type("Capacity in rolls", "13")
+  tab.click("Save")
+  expect tab.is_visible("Citric stop is good for 13 rolls, and that would give it 14.")
+  tab.click("Cancel")
+  tab.click("More for Citric stop")
+  tab.click("Discard")
+  expect tab.is_visible("A tank on the board still needs Citric stop.")
+}
+
+test "a new bottle needs a capacity, and can be discarded while it's unused" {
+  tab = open_tab("/")
+  tab.click("Add a bottle")
+  tab.type("Name", "Xtol")
+  tab.click("Save")
+  expect tab.is_visible("Fill in every field.")
+  tab.type("Capacity in rolls", "15")
+  tab.click("Save")
+  expect tab.texts(css(".promised"))[3] == "0 reserved, 15 free"
+  tab.click("More for Xtol")
+  tab.click("Discard")
+  expect tab.count(css(".promised")) == 3
+}

@@ -1,0 +1,54 @@
+import test_tabs { css, open_tab }
+import ../bench { open_tanks, states }
+
+with test_tabs
+
+test "a card is saved only once it has an owner and a readable time" {
+  tab = open_tanks(0)
+  tab.click("Add a tank")
+  tab.click("Save")
+  expect tab.is_visible("Say whose each roll is.")
+  tab.type("Member for roll 1", " Ines ")
+  tab.type("Develop time", "7.30")
+  tab.click("Save")
+  expect tab.is_visible("Develop needs a time such as 7:30, from 0:05 to 240:00.")
+  tab.type("Develop time", "7:30")
+  for _ in 0..2 { tab.click("Add a roll") }
+  tab.click("Remove roll 3")
+  tab.click("Save")
+  expect tab.texts(css("article h3, .films")) == ["Ines", "2 rolls"]
+  expect tab.texts(css("article time")) == ["7:30", "1:00", "5:00", "10:00"]
+}
+
+test "a card that would overfill a bottle is refused, until it's made one-shot" {
+  tab = open_tab("/")
+  tab.click("More for tank 3")
+  tab.click("Edit the card")
+  for _ in 0..4 { tab.click("Add a roll") }
+  tab.click("Save")
+  expect tab.is_visible("ID-11 stock is good for 10 rolls, and that would give it 11.")
+  tab.type("Develop bottle", "One-shot")
+  tab.click("Save")
+  expect tab.is_visible("Citric stop is good for 15 rolls, and that would give it 18.")
+  tab.type("Stop bottle", "One-shot")
+  tab.click("Save")
+  expect tab.texts(css("article li[data-bath=develop] time"))[2] == "7:00"
+}
+
+test "a key that's pressed in a form starts no tank" {
+  tab = open_tanks(1)
+  tab.click("Add a tank")
+  tab.press_in("Develop time", "1")
+  tab.click("Cancel")
+  expect states(tab) == ["Can start now Ready"]
+}
+
+test "a wet tank is taken off the board only after a question" {
+  tab = open_tanks(1)
+  tab.press("1")
+  tab.click("More for tank 1")
+  tab.click("Take off the board")
+  expect states(tab) == ["Developing 4:00"]
+  tab.click("Stop timing it")
+  expect tab.is_visible("No tanks are loaded.")
+}
