@@ -44,3 +44,14 @@ main { display: grid; grid-template-columns: minmax(0, 1fr); gap: 1.1rem }
 
 .form-dialog { width: 34rem }
 .field-pair { display: grid; grid-template-columns: repeat(2, minmax(0, 1fr)); gap: 0.8rem; align-items: start }
+
+.banner {
+  display: flex;
+  flex-wrap: wrap;
+  gap: 0.4rem 1rem;
+  align-items: center;
+  padding: 0.4rem 0.5rem 0.4rem 1rem;
+  border: 1px dashed #7a5236;
+  border-radius: var(--panel-radius);
+}
+.banner p { flex: 1 1 16rem; margin: 0; font-size: 0.9rem }

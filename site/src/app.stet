@@ -7,12 +7,13 @@ import ./views/cue { Cue }
 import ./views/shelf { Shelf }
 import ./views/tanks { Tanks }
 import ./views/timeline { Timeline }
-import ./views/top_bar { TopBar }
+import ./views/top_bar { SampleNotice, TopBar }
 
 view Page() {
   <div class="darkroom dark" on.keydown={keys.hear(event)}>
     <TopBar/>
     <main>
+      <SampleNotice/>
       <Cue/>
       <Timeline/>
       <Tanks/>

@@ -1,5 +1,6 @@
 // The board that the page shows, and the plan that follows from it.
 import storage
+import extra/undo
 import widgets/toasts
 import ./clock
 import ./rules/agenda
@@ -10,22 +11,42 @@ import ./words
 
 const sample_board = sample.evening()
 
+// Undo forgets its steps when another tab saves, or it would erase that tab's work.
+var history = undo.History<Board>.new(max_steps: 100)
+
 // This area outlasts a killed browser, which matters when there's film in the developer.
-live saved = storage.slot("board", sample_board, area: :unsent)
+live saved = storage.slot("board", sample_board, area: :unsent, on.outside_change: @history.clear())
 
 pub live board = @saved.value
 pub live now = clock.now
 pub live plan = @board.plan(@now)
 pub live jobs = agenda.jobs_to_do(@plan, @now)
 
+pub live is_sample = @saved.found is none
+pub live is_unreadable = @saved.is_unreadable
+pub live can_undo = @history.can_undo()
+pub live can_redo = @history.can_redo()
+
 pub fn tank(number: Int) -> Run? { @plan.runs.first_where(it => it.card.number == number) }
 
 // Every change to the board comes through here. One that's refused changes nothing.
 pub fn change(make_change: pure fn(edit Board) fails Refusal) {
+  before = copy @board
   @saved.change(it => make_change(edit it))
+  if @board != before { @history.record(before) }
 }
 
 // This is for a change that has no form in which to show a refusal.
 pub fn change_or_warn(make_change: pure fn(edit Board) fails Refusal) {
   change(make_change) catch refusal { toasts.show(words.explain(refusal), kind: :warning) }
+}
+
+pub fn step_back() {
+  var restored = copy @board
+  if @history.undo(edit restored) { @saved.set(restored) }
+}
+
+pub fn step_forward() {
+  var restored = copy @board
+  if @history.redo(edit restored) { @saved.set(restored) }
 }

@@ -3,12 +3,17 @@ import widgets/shortcuts { Command }
 import ./evening
 import ./pouring
 
-pub type Key = pour_due | pour_tank(Int)
+pub type Key = pour_due | pour_tank(Int) | undo | redo
 
 var listener = shortcuts.Listener()
 
-pub live commands =
-  [Command { id: Key.pour_due, label: "Begin the pour that's due", keys: "space" }] + @tank_commands
+const board_commands: List<Command<Key>> = [
+  Command { id: Key.pour_due, label: "Begin the pour that's due", keys: "space" },
+  Command { id: Key.undo, label: "Undo", keys: "mod+z" },
+  Command { id: Key.redo, label: "Redo", keys: "mod+shift+z" },
+]
+
+pub live commands = board_commands + @tank_commands
 
 live tank_commands = evening.plan.runs
   .filter(tank => not tank.is_done() and pouring.has_key(tank.card.number))
@@ -26,5 +31,7 @@ pub fn hear(event: KeyEvent) {
   match key {
     :pour_due => pouring.press_most_urgent()
     :pour_tank(number) => pouring.press(number)
+    :undo => evening.step_back()
+    :redo => evening.step_forward()
   }
 }

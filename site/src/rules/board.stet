@@ -155,6 +155,12 @@ pub fn Board.remove_tank(edit self, number: Int) {
   if @place_in_queue(number) is some(place) { _ = @waiting.remove(place) }
 }
 
+pub fn Board.clear_finished(edit self) {
+  for tank in copy @started.runs {
+    if tank.is_done() { @remove_tank(tank.card.number) }
+  }
+}
+
 // Moves a tank to its next bath, and counts its rolls against that bath's bottle.
 pub fn Board.pour(edit self, number: Int, now: Int) {
   claim if fails { identical(self, old self) }

@@ -7,13 +7,18 @@ import ./tank_form { TankForm }
 
 var draft: CardDraft? = none
 
-pub fn add_tank() { @draft = card_draft.blank(evening.plan.runs.last()?.card) }
+fn add_tank() { @draft = card_draft.blank(evening.plan.runs.last()?.card) }
 
 pub view Tanks() {
   <section aria-label="Tanks">
     <header class="section-head">
       <h2>"Tanks"</h2>
       <p>"A tank's number is its key. Press it first, and then pour."</p>
+      if evening.plan.runs.any(tank => tank.is_done()) {
+        <button class="small" on.click={evening.change_or_warn(board => board.clear_finished())}>
+          "Clear finished tanks"
+        </button>
+      }
       <button class="small" on.click={add_tank()}><Icon name={icons.plus}/>"Add a tank"</button>
     </header>
     <div class="cards">

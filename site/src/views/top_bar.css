@@ -10,3 +10,5 @@ h1::before {
   background: radial-gradient(circle, #ffc2a1, #ff4a2e 65%);
   box-shadow: 0 0 1.2rem 0.35rem #ff3b1f88;
 }
+
+.tools { display: flex; gap: 0.15rem }

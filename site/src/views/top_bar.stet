@@ -1,7 +1,77 @@
 // The page's name, and the controls that belong to no one tank.
+import icons { Icon }
+import widgets/dialog
+import widgets/menus
+import widgets/shortcuts
+import ../evening
+import ../keys
+import ../rules/board { Board }
+import ./pace_form { PaceForm }
 
 pub view TopBar() {
+  var shows_pace = false
+  var shows_keys = false
+
   <header>
     <h1>"Darkroom Bath Board"</h1>
+    <div class="tools">
+      <button
+        class="ghost icon"
+        aria-label="Undo"
+        data-tip="Undo"
+        disabled={not evening.can_undo}
+        on.click={evening.step_back()}
+      >
+        <Icon name={icons.undo_2}/>
+      </button>
+      <button
+        class="ghost icon"
+        aria-label="Redo"
+        data-tip="Redo"
+        disabled={not evening.can_redo}
+        on.click={evening.step_forward()}
+      >
+        <Icon name={icons.redo_2}/>
+      </button>
+      <menus.Menu aria-label="Settings" class="ghost icon">
+        view label() { <Icon name={icons.settings}/> }
+        <menus.MenuItem on.click={@shows_pace = true}>"Your pace"</menus.MenuItem>
+        <menus.MenuItem on.click={@shows_keys = true}>"Keys"</menus.MenuItem>
+        <menus.MenuItem on.click={ask_to_empty()}>"Empty the board"</menus.MenuItem>
+      </menus.Menu>
+    </div>
   </header>
+  if @shows_pace { <PaceForm on.close={@shows_pace = false}/> }
+  if @shows_keys {
+    <dialog.Dialog aria-label="The keys" on.close={@shows_keys = false}>
+      <h2>"The keys"</h2>
+      <shortcuts.Sheet commands={keys.commands}/>
+      <button on.click={@shows_keys = false}>"Close"</button>
+    </dialog.Dialog>
+  }
+}
+
+pub view SampleNotice() {
+  if not evening.is_sample { return }
+  <aside class="banner">
+    <p>
+      if evening.is_unreadable { "Your saved board couldn't be read. " }
+      "This is a sample evening. Try it out, but don't develop real film by its times."
+    </p>
+    <button class="small" on.click={empty_board()}>"Start my own"</button>
+  </aside>
+}
+
+fn empty_board() { evening.change_or_warn(it => it = Board()) }
+
+action ask_to_empty() {
+  skip if running
+
+  if await dialog.confirm(
+    "Remove every tank and bottle?",
+    accept: "Remove them",
+    is_destructive: true,
+  ) {
+    empty_board()
+  }
 }

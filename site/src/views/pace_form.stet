@@ -1,0 +1,45 @@
+// The form for how much time the plan allows the volunteer.
+import ../evening
+import ../rules/baths { Leeway, Pace, PourSeconds }
+import ./form_dialog { FormDialog }
+
+pub view PaceForm(on.close) {
+  var pour_seconds: PourSeconds? = evening.board.pace.pour_seconds
+  var leeway: Leeway? = evening.board.pace.leeway
+  var problem: Text? = none
+
+  fn entered() -> Pace? {
+    Pace { pour_seconds: try @pour_seconds, leeway: try @leeway }
+  }
+
+  fn save() {
+    pace = entered() else {
+      @problem = "Fill in both fields."
+      return
+    }
+
+    evening.change_or_warn(board => board.pace = pace)
+    on.close()
+  }
+
+  <FormDialog
+    title="How fast do you work?"
+    problem={@problem}
+    on.save={save()}
+    on.close={on.close()}
+  >
+    <label>
+      "Seconds for a pour"
+      <input id="pour-seconds" inputmode="numeric" value={edit @pour_seconds}/>
+      <small>"That's draining a tank, filling it and giving it its first shake."</small>
+    </label>
+    <label>
+      "Seconds of leeway"
+      <input inputmode="numeric" value={edit @leeway}/>
+      <small>
+        "This is kept free after each job, and a press that's off by less counts as on time."
+      </small>
+    </label>
+    <p class="muted">"Tanks that have started keep the pace that they began with."</p>
+  </FormDialog>
+}

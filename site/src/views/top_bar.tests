@@ -1,0 +1,38 @@
+import test_tabs { css, open_tab, wait }
+import ../bench { open_tanks, pour_after, states }
+
+with test_tabs
+
+test "Undo takes back a pour and its count, and Redo brings back its real time" {
+  tab = open_tab("/")
+  tab.press("space")
+  tab.click("Undo")
+  expect states(tab)[0] == "Can start now Ready"
+  expect tab.texts(css(".count"))[0] == "2 of 10 rolls treated"
+  wait(9s)
+  tab.click("Redo")
+  expect states(tab)[0] == "Developing 7:50"
+}
+
+test "the sample gives way to an empty board, for good" {
+  tab = open_tab("/")
+  tab.click("Start my own")
+  tab.reload()
+  expect tab.is_visible("The bench is clear") and not tab.is_visible("Start my own")
+}
+
+test "a slower pour spaces the starts further apart" {
+  tab = open_tanks(2)
+  tab.click("Settings")
+  tab.click("Your pace")
+  tab.type(css("#pour-seconds"), "24")
+  tab.click("Save")
+  expect states(tab)[1] == "Starts at 9:00 AM, in 0:29"
+}
+
+test "clearing the finished tanks leaves the others" {
+  tab = open_tanks(2)
+  pour_after(tab, [0s, 4m, 1m, 3m, 5m])
+  tab.click("Clear finished tanks")
+  expect tab.texts(css("article .tank-number")) == ["2"]
+}
