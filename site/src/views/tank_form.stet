@@ -35,6 +35,7 @@ pub view TankForm(first: CardDraft, on.close) {
   <FormDialog title={@title} problem={@problem} on.save={save()} on.close={on.close()}>
     <RollFields rolls={edit @draft.rolls}/>
     for index, bath in Bath.all key bath {
+      // allow(old-index): The four baths never change places.
       <StepFields bath={bath} step={edit @draft.steps[index]}/>
     }
     <label>
