@@ -27,6 +27,15 @@ pub type Board {
         + @waiting.sum(card => Int(card.rolls_for(bottle.id)))
       <= bottle.capacity
   }
+  // No roll is counted twice, or against the wrong one of two bottles.
+  // allow(slow-guard): As above.
+  claim every i, one in @bottles {
+    every j, other in @bottles { i == j or one.id != other.id }
+  }
+  // Nothing else touches a count. Each of these says just what it does to the shelf.
+  claim every pub method except [pour, add_bottle, revise_bottle, refill, remove_bottle] {
+    @bottles == old @bottles
+  }
 
 pub Board is Json
 
@@ -42,6 +51,8 @@ pub fn Board.new() -> Board {
 pub fn Board.bottle(self, id: BottleId?) -> Bottle? { @bottles.first_where(it => id == it.id) }
 
 pub fn Board.reserved(self, id: BottleId) -> Int { rolls_to_come(@started.runs, @waiting, id) }
+
+fn Board.place_on_shelf(self, id: BottleId) -> Size? { @bottles.find_where(it => it.id == id) }
 
 pub fn Board.place_in_queue(self, number: Int) -> Size? {
   @waiting.find_where(card => card.number == number)
@@ -125,32 +136,75 @@ fn check_capacity(bottle: Bottle, started: [Run], waiting: [Card]) {
   }
 }
 
-// Adds a bottle, or replaces the one that has its id.
-pub fn Board.put_bottle(edit self, bottle: Bottle) {
-  claim succeeds == (bottle.treated + old @reserved(bottle.id) <= bottle.capacity)
-  claim if fails {
-    identical(self, old self)
-  } else {
-    @bottles.has(bottle) and @started == old @started
+pub fn Board.add_bottle(edit self, bottle: Bottle) {
+  spec is_new = every it in old @bottles { it.id != bottle.id }
+  claim succeeds == (is_new and bottle.treated + old @reserved(bottle.id) <= bottle.capacity)
+  claim if fails { identical(self, old self) } else { @bottles == old @bottles + [bottle] }
+
+  if @place_on_shelf(bottle.id) is not none { fail Refusal.out_of_date }
+  check_capacity(bottle, @started.runs, @waiting)
+  @bottles.push(bottle)
+}
+
+// Saves a form that opened on `seen`, and now says `typed`. Rolls may have been poured meanwhile,
+// so the count is taken from the form only if it was changed there.
+pub fn Board.revise_bottle(edit self, seen: Bottle, typed: Bottle) {
+  require typed.id == seen.id
+  claim if fails { identical(self, old self) } else { @bottles.size == old @bottles.size }
+  claim if succeeds {
+    every index, was in old @bottles {
+      if was.id != seen.id {
+        @bottles[index] == was
+      } else if typed.treated == seen.treated {
+        @bottles[index] == Bottle { ..typed, treated: was.treated }
+      } else {
+        was.treated == seen.treated and @bottles[index] == typed
+      }
+    }
   }
 
-  check_capacity(bottle, @started.runs, @waiting)
-  match @bottles.find_where(it => it.id == bottle.id) {
-    some(index) => @bottles[index] = bottle
-    none => @bottles.push(bottle)
+  // A form that's up to date is refused only for the bottle's capacity.
+  claim if old @bottles.has(seen) {
+    succeeds == (typed.treated + old @reserved(seen.id) <= typed.capacity)
   }
+
+  index = @place_on_shelf(seen.id) else fail Refusal.out_of_date
+  var (expected, revised) = (seen, typed)
+  if typed.treated == seen.treated {
+    expected.treated = @bottles[index].treated
+    revised.treated = @bottles[index].treated
+  }
+
+  if @bottles[index] != expected { fail Refusal.out_of_date }
+  check_capacity(revised, @started.runs, @waiting)
+  @bottles[index] = revised
+}
+
+// Records that a bottle holds a fresh batch.
+pub fn Board.refill(edit self, id: BottleId) {
+  claim @bottles.size == old @bottles.size
+  claim every index, was in old @bottles {
+    @bottles[index] == if was.id == id { Bottle { ..was, treated: 0 } } else { was }
+  }
+
+  if @place_on_shelf(id) is some(index) { @bottles[index].treated = 0 }
 }
 
 pub fn Board.remove_bottle(edit self, id: BottleId) {
-  index = @bottles.find_where(it => it.id == id) else return
+  claim fails == (old @bottles.any(it => it.id == id) and old @reserved(id) > 0)
+  claim if fails {
+    identical(self, old self)
+  } else {
+    @bottles == old @bottles.filter(it => it.id != id)
+  }
+
+  index = @place_on_shelf(id) else return
   if @reserved(id) > 0 { fail Refusal.bottle_in_use(@bottles[index].name) }
-  _ = @bottles.remove(index)
+  @bottles.retain(it => it.id != id)
 }
 
 // Takes a tank off the board. The rolls that its bottles have treated stay counted.
 pub fn Board.remove_tank(edit self, number: Int) {
-  claim @bottles == old @bottles
-
   if @started.position(number) is some(index) { @started.remove(index) }
   if @place_in_queue(number) is some(place) { _ = @waiting.remove(place) }
 }

@@ -40,12 +40,25 @@ test "a full bottle takes no more rolls, and can't shrink or leave" {
     7,
     6,
   )
-  expect board.put_bottle(Bottle { ..board.bottles[0], capacity: 5 }) fails Refusal.over_capacity(
+  full = copy board.bottles[0]
+  expect board.revise_bottle(full, Bottle { ..full, capacity: 5 }) fails Refusal.over_capacity(
     "ID-11",
     6,
     5,
   )
   expect board.remove_bottle(developer) fails Refusal.bottle_in_use("ID-11")
+}
+
+test "a bottle's form undoes nothing that was done while it was open" {
+  var board = evening()
+  seen = copy board.bottles[1]
+  renamed = Bottle { ..seen, name: "Hypam" }
+  board.revise_bottle(seen, Bottle { ..seen, capacity: 12 })
+  expect board.revise_bottle(seen, renamed) fails Refusal.out_of_date
+  expect board.add_bottle(renamed) fails Refusal.out_of_date
+  board.set_waiting([])
+  board.remove_bottle(fixer)
+  expect board.revise_bottle(seen, renamed) fails Refusal.out_of_date
 }
 
 test "a tank that's finished or unknown can't be poured" {

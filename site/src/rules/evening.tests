@@ -16,7 +16,8 @@ type Orders = List<Order> where it.size <= 5
 fn board_for(orders: [Order], pace: Pace) -> Board {
   var board = stocked_board(), cards = List<Card>()
   board.pace = pace
-  board.put_bottle(Bottle { ..board.bottles[0], capacity: 16 })
+  small = copy board.bottles[0]
+  board.revise_bottle(small, Bottle { ..small, capacity: 16 })
   for index, order in orders {
     var card = Card { ..bottled_card(index + 1, rolls: order.rolls), rhythm: order.rhythm }
     for bath, seconds in order.seconds { card.steps[bath].seconds = seconds }

@@ -30,7 +30,7 @@ pub fn bottled_card(number: Int, develop: BathSeconds = 240, rolls: Size = 1) ->
 // Its developer has had one roll of six, and adds 10% for each. Its fixer adds 25% for every four.
 pub fn stocked_board() -> Board {
   var board = Board()
-  board.put_bottle(Bottle {
+  board.add_bottle(Bottle {
     id: developer,
     name: "ID-11",
     capacity: 6,
@@ -38,7 +38,7 @@ pub fn stocked_board() -> Board {
     adjustment: Adjustment { percent: 10 },
   })
 
-  board.put_bottle(Bottle {
+  board.add_bottle(Bottle {
     id: fixer,
     name: "Rapid",
     capacity: 20,

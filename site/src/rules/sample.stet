@@ -39,7 +39,7 @@ fn roll(member: Str, film: Str) -> Roll { Roll { member, film } }
 
 pub fn evening() -> Board {
   var board = Board()
-  for bottle in [developer, stop, fixer] { board.put_bottle(bottle) }
+  for bottle in [developer, stop, fixer] { board.add_bottle(bottle) }
   board.set_waiting([
     Card {
       number: 1,

@@ -31,7 +31,11 @@ pub view BottleForm(first: Bottle?, on.close) {
       return
     }
 
-    evening.change(board => board.put_bottle(filled)) catch refusal {
+    opened_on = copy first
+    evening.change(board => match opened_on {
+      some(seen) => board.revise_bottle(seen, filled)
+      none => board.add_bottle(filled)
+    }) catch refusal {
       @problem = words.explain(refusal)
       return
     }

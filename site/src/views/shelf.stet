@@ -73,9 +73,7 @@ view BottleCard(bottle: Bottle, on.revise) {
   </li>
 }
 
-fn refill(bottle: Bottle) {
-  evening.change_or_warn(board => board.put_bottle(Bottle { ..bottle, treated: 0 }))
-}
+fn refill(bottle: Bottle) { evening.change_or_warn(board => board.refill(bottle.id)) }
 
 fn discard(bottle: Bottle) {
   evening.change_or_warn(board => board.remove_bottle(bottle.id))

@@ -1,4 +1,4 @@
-import test_tabs { css, open_tab }
+import test_tabs { BrowserTab, css, open_tab }
 
 with test_tabs
 
@@ -47,4 +47,35 @@ test "a new bottle needs a capacity, and can be discarded while it's unused" {
   tab.click("More for Xtol")
   tab.click("Discard")
   expect tab.count(css(".promised")) == 3
+}
+
+// Opens the form for the developer, which has had 2 rolls, and then pours 2 more in another tab.
+fn edit_during_a_pour() -> BrowserTab {
+  (editor, other) = (open_tab("/"), open_tab("/"))
+  editor.click("More for ID-11 stock")
+  editor.click("Edit the bottle")
+  other.press("1")
+  editor
+}
+
+test "renaming a bottle keeps the rolls that another tab has poured meanwhile" {
+  tab = edit_during_a_pour()
+  tab.type("Name", "ID-11, March")
+  tab.click("Save")
+  expect tab.is_visible("ID-11, March")
+  expect tab.texts(css(".count"))[0] == "4 of 10 rolls treated"
+}
+
+test "a corrected count is refused if a pour has overtaken it, and taken on a second look" {
+  tab = edit_during_a_pour()
+  tab.type("Rolls treated so far", "3")
+  tab.click("Save")
+  expect tab.is_visible("The board has changed since then, so nothing was done.")
+  tab.click("Cancel")
+  expect tab.texts(css(".count"))[0] == "4 of 10 rolls treated"
+  tab.click("More for ID-11 stock")
+  tab.click("Edit the bottle")
+  tab.type("Rolls treated so far", "5")
+  tab.click("Save")
+  expect tab.texts(css(".count"))[0] == "5 of 10 rolls treated"
 }
