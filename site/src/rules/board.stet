@@ -4,12 +4,13 @@ import json { Json }
 import ./baths { Bath, Pace, bath_count }
 import ./bottle { Bottle, BottleId, lengthened }
 import ./card { Card }
-import ./run { Run, Times }
+import ./run { Run, Times, pour_count }
 import ./schedule { Schedule }
 
 pub type Refusal =
   | over_capacity(name: Text, assigned: Int, capacity: Int)
   | bottle_in_use(name: Text)
+  | number_taken(number: Int)
   | no_room_to_start(number: Int)
   | out_of_date  // What was asked for no longer applies, as when another tab got there first.
 
@@ -32,12 +33,35 @@ pub type Board {
   claim every i, one in @bottles {
     every j, other in @bottles { i == j or one.id != other.id }
   }
+  // A number is a key, so it has to mean one tank.
+  // allow(slow-guard): As above.
+  claim are_numbered_apart(@started.runs, @waiting)
+  // allow(slow-guard): As above.
+  claim every tank in @started.runs { tank.made > 0 }
+  // Nothing but a pour moves a started tank, and only these take one off the board.
+  claim every pub method except [pour, remove_tank, clear_finished] { @started == old @started }
   // Nothing else touches a count. Each of these says just what it does to the shelf.
   claim every pub method except [pour, add_bottle, revise_bottle, refill, remove_bottle] {
     @bottles == old @bottles
   }
 
 pub Board is Json
+
+spec fn are_numbered_apart(started: [Run], waiting: [Card]) -> Bool {
+  among_started = every i, one in started {
+    every j, other in started { i == j or one.card.number != other.card.number }
+  }
+
+  among_waiting = every i, one in waiting {
+    every j, other in waiting { i == j or one.number != other.number }
+  }
+
+  between = every tank in started {
+    every card in waiting { tank.card.number != card.number }
+  }
+
+  among_started and among_waiting and between
+}
 
 // The rolls that are meant for a bottle and haven't yet been in it.
 fn rolls_to_come(started: [Run], waiting: [Card], id: BottleId) -> Int {
@@ -60,6 +84,9 @@ pub fn Board.place_in_queue(self, number: Int) -> Size? {
 
 // The lowest number that no tank has, so that a new tank gets a key if there's one to be had.
 pub fn Board.free_number(self) -> Int {
+  claim every card in @waiting { card.number != result }
+  claim every tank in @started.runs { tank.card.number != result }
+
   var number = 1
   while @place_in_queue(number) is not none or @started.position(number) is not none { number += 1 }
   number
@@ -103,26 +130,42 @@ pub fn Board.plan(self, now: Int) -> Schedule {
 
 // Replaces the queue. Adding, changing, reordering and removing a card all come through here.
 pub fn Board.set_waiting(edit self, cards: List<Card>) {
-  claim succeeds == every it in old @bottles {
-    it.treated + rolls_to_come(old @started.runs, cards, it.id) <= it.capacity
-  }
+  claim succeeds == old @has_room_for(cards)
+  claim if fails { identical(self, old self) } else { @waiting == cards }
 
-  claim if fails {
-    identical(self, old self)
-  } else {
-    @waiting == cards and @started == old @started
+  for place, card in cards {
+    is_repeat = cards[..place].any(it => it.number == card.number)
+    if is_repeat or @started.position(card.number) is not none {
+      fail Refusal.number_taken(card.number)
+    }
   }
 
   for bottle in @bottles { check_capacity(bottle, @started.runs, cards) }
   @waiting = cards
 }
 
+spec fn Board.has_room_for(self, queue: [Card]) -> Bool {
+  are_numbered_apart(@started.runs, queue) and every it in @bottles {
+    it.treated + rolls_to_come(@started.runs, queue, it.id) <= it.capacity
+  }
+}
+
 pub fn Board.add_card(edit self, card: Card) {
+  spec queue = old @waiting + [Card { ..card, number: old @free_number() }]
+  claim succeeds == old @has_room_for(queue)
+  claim if fails { identical(self, old self) } else { @waiting == queue }
+
   @set_waiting(@waiting + [Card { ..card, number: @free_number() }])
 }
 
 // Once a tank has started, it's too late to change its card.
 pub fn Board.replace_card(edit self, card: Card) {
+  claim if fails { identical(self, old self) } else { @waiting.size == old @waiting.size }
+  claim if succeeds {
+    @waiting.has(card)
+      and every place, was in old @waiting { was.number == card.number or @waiting[place] == was }
+  }
+
   place = @place_in_queue(card.number) else fail Refusal.out_of_date
   var cards = copy @waiting
   cards[place] = card
@@ -205,14 +248,18 @@ pub fn Board.remove_bottle(edit self, id: BottleId) {
 
 // Takes a tank off the board. The rolls that its bottles have treated stay counted.
 pub fn Board.remove_tank(edit self, number: Int) {
-  if @started.position(number) is some(index) { @started.remove(index) }
-  if @place_in_queue(number) is some(place) { _ = @waiting.remove(place) }
+  claim @started.runs == old @started.runs.filter(tank => tank.card.number != number)
+  claim @waiting == old @waiting.filter(card => card.number != number)
+
+  @started.retain(tank => tank.card.number != number)
+  @waiting.retain(card => card.number != number)
 }
 
 pub fn Board.clear_finished(edit self) {
-  for tank in copy @started.runs {
-    if tank.is_done() { @remove_tank(tank.card.number) }
-  }
+  claim @started.runs == old @started.runs.filter(tank => tank.made < pour_count)
+  claim @waiting == old @waiting
+
+  @started.retain(tank => not tank.is_done())
 }
 
 // Moves a tank to its next bath, and counts its rolls against that bath's bottle.

@@ -61,6 +61,21 @@ test "a bottle's form undoes nothing that was done while it was open" {
   expect board.revise_bottle(seen, renamed) fails Refusal.out_of_date
 }
 
+test "a number that a waiting or a started tank has is refused" {
+  var board = evening()
+  board.pour(1, 0)
+  number = each(1, 3)
+  expect board.set_waiting(board.waiting + [plain_card(number)]) fails Refusal.number_taken(number)
+}
+
+test "a new card gets the lowest number that's free" {
+  var board = evening()
+  board.pour(1, 0)
+  board.remove_tank(2)
+  for _ in 0..2 { board.add_card(plain_card(1)) }
+  expect board.waiting.map(card => card.number) == [3, 2, 4]
+}
+
 test "a tank that's finished or unknown can't be poured" {
   var board = evening()
   for now in 0..5 { board.pour(1, now) }

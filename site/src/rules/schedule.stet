@@ -116,8 +116,8 @@ pub fn Schedule.pour(edit self, index: Size, now: Int) {
   @runs[index].pour(now, busy)
 }
 
-pub fn Schedule.remove(edit self, index: Size) {
-  proved require index < @runs.size
+pub fn Schedule.retain(edit self, is_kept: pure fn(Run) -> Bool) {
+  claim @runs == old @runs.filter(is_kept)
 
-  _ = @runs.remove(index)
+  @runs.retain(is_kept)
 }
