@@ -13,3 +13,15 @@ test "a newcomer sees a sample evening, with each bottle's adjustment applied" {
   expect tab.texts(css("article li[data-bath=develop] em")) == ["7:15 →", "8:20 →", "7:00 →"]
   expect tab.texts(css("article li[data-bath=fix] time")) == ["4:00", "4:00", "5:00", "5:00"]
 }
+
+// The first version saved this. Both tanks name a discarded fixer, and tank 1 is developing.
+const first_board: Str = embed "first_board.json"
+
+test "a board that was saved with a discarded bottle opens with that bath one-shot" {
+  tab = open_tab("/")
+  tab.store(:unsent, "board", first_board)
+  tab.reload()
+  expect tab.texts(css("article li[data-bath=fix] small")) == ["one-shot", "one-shot"]
+  expect tab.texts(css("article li[data-bath=develop] small")) == ["ID-11", "ID-11"]
+  expect tab.texts(css(".count, .promised")) == ["2 of 6 rolls treated", "1 reserved, 3 free"]
+}

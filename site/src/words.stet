@@ -24,6 +24,8 @@ pub fn explain(refusal: Refusal) -> Text {
     :over_capacity(name, assigned, capacity) =>
       "{name} is good for {rolls(capacity)}, and that would give it {assigned}."
     :bottle_in_use(name) => "A tank on the board still needs {name}."
+    :not_on_shelf(bath) =>
+      "That {bath.chemical} is no longer on the shelf. Choose another, or one-shot."
     :number_taken(number) => "There's already a tank {number}."
     :no_room_to_start(number) =>
       "Don't start tank {number} yet. One of its developer's pours would collide with another tank."

@@ -7,9 +7,12 @@ import ./card { Card }
 import ./run { Run, Times, pour_count }
 import ./schedule { Schedule }
 
+part board_v1
+
 pub type Refusal =
   | over_capacity(name: Text, assigned: Int, capacity: Int)
   | bottle_in_use(name: Text)
+  | not_on_shelf(Bath)
   | number_taken(number: Int)
   | no_room_to_start(number: Int)
   | out_of_date  // What was asked for no longer applies, as when another tab got there first.
@@ -33,10 +36,12 @@ pub type Board {
   claim every i, one in @bottles {
     every j, other in @bottles { i == j or one.id != other.id }
   }
+  // Every bottle that's still to be poured is on the shelf, so no roll counts against nothing.
+  // allow(slow-guard): As above.
+  claim are_stocked(@bottles, @started.runs, @waiting)
   // A number is a key, so it has to mean one tank.
   // allow(slow-guard): As above.
   claim are_numbered_apart(@started.runs, @waiting)
-  // allow(slow-guard): As above.
   claim every tank in @started.runs { tank.made > 0 }
   // Nothing but a pour moves a started tank, and only these take one off the board.
   claim every pub method except [pour, remove_tank, clear_finished] { @started == old @started }
@@ -45,7 +50,23 @@ pub type Board {
     @bottles == old @bottles
   }
 
-pub Board is Json
+pub Board is Json {
+  is_saved = true
+  version = 2
+
+  // A missing bottle was neither counted nor adjusted for, so its bath was as good as one-shot.
+  fn upgrade(take old: BoardV1) -> Board {
+    BoardV1 { pace, bottles, started, waiting } = take old
+    var kept = started
+    kept.forget_missing(bottles)
+    Board { pace, bottles, started: kept, waiting: waiting.map(card => card.limited_to(bottles)) }
+  }
+}
+
+spec fn are_stocked(shelf: [Bottle], started: [Run], waiting: [Card]) -> Bool {
+  (every tank in started { tank.card.is_stocked(shelf, tank.made) })
+    and every card in waiting { card.is_stocked(shelf, 0) }
+}
 
 spec fn are_numbered_apart(started: [Run], waiting: [Card]) -> Bool {
   among_started = every i, one in started {
@@ -138,6 +159,10 @@ pub fn Board.set_waiting(edit self, cards: List<Card>) {
     if is_repeat or @started.position(card.number) is not none {
       fail Refusal.number_taken(card.number)
     }
+
+    for bath in Bath.all {
+      if card.step(bath).lacks_bottle(bath, @bottles) { fail Refusal.not_on_shelf(bath) }
+    }
   }
 
   for bottle in @bottles { check_capacity(bottle, @started.runs, cards) }
@@ -145,9 +170,11 @@ pub fn Board.set_waiting(edit self, cards: List<Card>) {
 }
 
 spec fn Board.has_room_for(self, queue: [Card]) -> Bool {
-  are_numbered_apart(@started.runs, queue) and every it in @bottles {
-    it.treated + rolls_to_come(@started.runs, queue, it.id) <= it.capacity
-  }
+  are_numbered_apart(@started.runs, queue)
+    and are_stocked(@bottles, @started.runs, queue)
+    and every it in @bottles {
+      it.treated + rolls_to_come(@started.runs, queue, it.id) <= it.capacity
+    }
 }
 
 pub fn Board.add_card(edit self, card: Card) {
@@ -234,7 +261,8 @@ pub fn Board.refill(edit self, id: BottleId) {
 }
 
 pub fn Board.remove_bottle(edit self, id: BottleId) {
-  claim fails == (old @bottles.any(it => it.id == id) and old @reserved(id) > 0)
+  claim succeeds == are_stocked(old @bottles.filter(it => it.id != id), @started.runs, @waiting)
+  claim if old @reserved(id) > 0 { fails }
   claim if fails {
     identical(self, old self)
   } else {
@@ -242,7 +270,9 @@ pub fn Board.remove_bottle(edit self, id: BottleId) {
   }
 
   index = @place_on_shelf(id) else return
-  if @reserved(id) > 0 { fail Refusal.bottle_in_use(@bottles[index].name) }
+  is_needed = @waiting.any(card => card.step(id.bath).bottle == id)
+    or @started.runs.any(tank => tank.made <= Int(id.bath) and tank.card.step(id.bath).bottle == id)
+  if is_needed { fail Refusal.bottle_in_use(@bottles[index].name) }
   @bottles.retain(it => it.id != id)
 }
 

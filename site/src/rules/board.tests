@@ -68,6 +68,12 @@ test "a number that a waiting or a started tank has is refused" {
   expect board.set_waiting(board.waiting + [plain_card(number)]) fails Refusal.number_taken(number)
 }
 
+test "a card can't name a bottle that isn't on the shelf, or that holds another chemical" {
+  var board = evening(), card = plain_card(4)
+  card.steps[0].bottle = each(BottleId { ..developer, serial: 9 }, fixer)
+  expect board.add_card(card) fails Refusal.not_on_shelf(:develop)
+}
+
 test "a new card gets the lowest number that's free" {
   var board = evening()
   board.pour(1, 0)

@@ -1,7 +1,7 @@
 // A tank's card says what's in the tank, and what it's to be given.
 import json { Json }
 import ./baths { Bath, Rhythm, bath_count }
-import ./bottle { BottleId }
+import ./bottle { Bottle, BottleId }
 
 pub const longest_bath_minutes = 240
 
@@ -11,6 +11,10 @@ pub data Roll is Json { member: Text, film: Text = "" }
 
 // `seconds` is the supplied time, before any adjustment. With no bottle, the chemistry is one-shot.
 pub data Step is Json { seconds: BathSeconds, bottle: BottleId? = none }
+
+pub fn Step.lacks_bottle(self, bath: Bath, shelf: [Bottle]) -> Bool {
+  @bottle is some(id) and (id.bath != bath or not shelf.any(it => it.id == id))
+}
 
 // `number` is the tank's name on the board, and its key. `steps` has one for each bath.
 pub data Card is Json {
@@ -25,6 +29,28 @@ pub fn Card.step(self, bath: Bath) -> Step { @steps[Int(bath)] }
 // How many rolls this tank puts through a bottle.
 pub fn Card.rolls_for(self, id: BottleId) -> Size {
   if @step(id.bath).bottle == id { @rolls.size } else { 0 }
+}
+
+// Each bath, from this one on, is one-shot or has a bottle of its own chemical on the shelf.
+pub spec fn Card.is_stocked(self, shelf: [Bottle], from: Int) -> Bool {
+  every bath, step in @steps {
+    if bath >= from and step.bottle is some(id) {
+      Int(id.bath) == bath and any bottle in shelf { bottle.id == id }
+    }
+  }
+}
+
+// The same card, with each bath made one-shot if its bottle isn't on the shelf.
+pub fn Card.limited_to(self, shelf: [Bottle]) -> Card {
+  claim result.is_stocked(shelf, 0) and result == Card { ..self, steps: result.steps }
+  claim every bottle in shelf { result.rolls_for(bottle.id) == @rolls_for(bottle.id) }
+
+  var card = self
+  for bath in Bath.all {
+    if @step(bath).lacks_bottle(bath, shelf) { card.steps[Int(bath)].bottle = none }
+  }
+
+  card
 }
 
 // Only the developer's rhythm changes the picture, so the card chooses only that.

@@ -1,7 +1,7 @@
 // One tank's timetable: when each of its pours and shakes is due, and how far it has got.
 import json { Json }
 import ./baths { Bath, Pace, Rhythm, bath_count }
-import ./bottle { BottleId }
+import ./bottle { Bottle, BottleId }
 import ./card { Card }
 import ./spans { Span, are_clear, first_fit, first_gap }
 
@@ -114,6 +114,10 @@ pub fn Run.seconds_in(self, bath: Bath) -> Int {
 // The rolls that this tank has yet to put through a bottle.
 pub fn Run.rolls_to_come(self, id: BottleId) -> Int {
   if @made <= Int(id.bath) { @card.rolls_for(id) } else { 0 }
+}
+
+pub fn Run.limited_to(self, shelf: [Bottle]) -> Run {
+  Run { ..self, card: @card.limited_to(shelf) }
 }
 
 // How the next pour would count, if it were made now.

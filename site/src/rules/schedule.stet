@@ -1,6 +1,7 @@
 // Several tanks' timetables, which share one pair of hands.
 import json { Json }
 import ./baths { Pace }
+import ./bottle { Bottle }
 import ./card { Card }
 import ./run { Run, Times, pour_at }
 import ./spans { Span }
@@ -120,4 +121,10 @@ pub fn Schedule.retain(edit self, is_kept: pure fn(Run) -> Bool) {
   claim @runs == old @runs.filter(is_kept)
 
   @runs.retain(is_kept)
+}
+
+pub fn Schedule.forget_missing(edit self, shelf: [Bottle]) {
+  claim @runs == old @runs.map(tank => tank.limited_to(shelf))
+
+  @runs = @runs.map(tank => tank.limited_to(shelf))
 }

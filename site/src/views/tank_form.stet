@@ -2,6 +2,7 @@
 import icons { Icon }
 import ../evening
 import ../rules/baths { Bath, Rhythm }
+import ../rules/bottle { BottleId }
 import ../rules/card { Roll }
 import ../rules/card_draft { CardDraft, StepDraft }
 import ../rules/minutes
@@ -96,6 +97,10 @@ view StepFields(bath: Bath, edit step: StepDraft) {
     if bath != :wash {
       <select aria-label="{bath.label} bottle" value={edit @step.serial}>
         <option value="">"One-shot"</option>
+        if @step.serial is some(serial)
+            and evening.board.bottle(BottleId { bath, serial }) is none {
+          <option value="{serial}">"A discarded bottle"</option>
+        }
         for bottle in evening.board.bottles key bottle.id.serial {
           if bottle.id.bath != bath { continue }
           free = bottle.capacity - bottle.treated - evening.board.reserved(bottle.id)

@@ -1,5 +1,6 @@
 import test_tabs { css, open_tab }
-import ../bench { open_tanks, states }
+import ../bench { open_board, open_tanks, states }
+import ../rules/fixtures { bottled_card, developer, stocked_board }
 
 with test_tabs
 
@@ -51,4 +52,33 @@ test "a wet tank is taken off the board only after a question" {
   expect states(tab) == ["Developing 4:00"]
   tab.click("Stop timing it")
   expect tab.is_visible("No tanks are loaded.")
+}
+
+test "a card can't be saved with a bottle that another tab has discarded" {
+  (tab, other) = (open_board(stocked_board()), open_tab("/"))
+  tab.click("Add a tank")
+  tab.type("Member for roll 1", "Ines")
+  tab.type("Develop time", "7:30")
+  tab.type("Fix bottle", "Rapid (17 free)")
+  other.click("More for Rapid")
+  other.click("Discard")
+  tab.click("Save")
+  expect tab.is_visible("That fixer is no longer on the shelf. Choose another, or one-shot.")
+  tab.type("Fix bottle", "One-shot")
+  tab.click("Save")
+  expect tab.texts(css("article li[data-bath=fix] small")) == ["one-shot"]
+}
+
+test "a new card borrows the last tank's bottles, unless they've been discarded" {
+  var board = stocked_board()
+  board.add_card(bottled_card(1))
+  board.pour(1, 0)
+  board.remove_bottle(developer)
+  tab = open_board(board)
+  tab.click("Add a tank")
+  tab.type("Member for roll 1", "Ines")
+  tab.type("Develop time", "7:30")
+  tab.click("Save")
+  expect tab.texts(css("article li[data-bath=develop] small")) == ["a discarded bottle", "one-shot"]
+  expect tab.texts(css("article li[data-bath=fix] small")) == ["Rapid", "Rapid"]
 }

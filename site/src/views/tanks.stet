@@ -7,7 +7,10 @@ import ./tank_form { TankForm }
 
 var draft: CardDraft? = none
 
-fn add_tank() { @draft = card_draft.blank(evening.plan.runs.last()?.card) }
+fn add_tank() {
+  last = evening.plan.runs.last()?.card
+  @draft = card_draft.blank(last.map(card => card.limited_to(evening.board.bottles)))
+}
 
 pub view Tanks() {
   <section aria-label="Tanks">
