@@ -43,6 +43,7 @@ test "when a long leeway makes two pours due, the earlier comes first" {
   board.pace = Pace { pour_seconds: 5, leeway: 26 }
   var cards = [plain_card(1, develop: 62), plain_card(2, develop: 122)]
   cards[0].steps[2].seconds = 62
+  cards[1].rhythm = :still
   board.set_waiting(cards)
   for (number, now) in [(1, 0), (2, 31), (1, 62)] { board.pour(number, now) }
 

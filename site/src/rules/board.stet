@@ -121,6 +121,8 @@ pub fn Board.free_serial(self) -> Int {
 
 // A card's times, adjusted for all the rolls that its bottles have had or will have had first.
 fn Board.times_for(self, card: Card, ahead: [Card]) -> Times {
+  claim every index, step in card.steps { result[index] >= step.seconds }
+
   var times = [0; bath_count]
   for index, step in card.steps {
     times[index] = step.seconds
@@ -139,6 +141,7 @@ pub fn Board.plan(self, now: Int) -> Schedule {
   claim every place, card in @waiting {
     result.runs[begun + place].card == card
       and result.runs[begun + place].start() > now - @pace.leeway
+      and result.runs[begun + place].is_shaken_throughout()
   }
 
   var plan = @started
@@ -299,6 +302,11 @@ pub fn Board.pour(edit self, number: Int, now: Int) {
   // However late the pour is, no other tank that has started is shifted.
   claim every index, tank in old @started.runs {
     tank.card.number == number or @started.runs.get(index) == tank
+  }
+
+  // However far out of turn a tank starts, its developer is shaken as its card says.
+  claim every tank in @started.runs[old @started.runs.size..] {
+    tank.is_shaken(:develop, tank.card.rhythm)
   }
 
   if @place_in_queue(number) is some(place) { return @start(place, now) }

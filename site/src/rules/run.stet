@@ -3,6 +3,7 @@ import json { Json }
 import ./baths { Bath, Pace, Rhythm, bath_count }
 import ./bottle { Bottle, BottleId }
 import ./card { Card }
+import ./shaking { beats, fit_round, keeps_rhythm }
 import ./spans { Span, are_clear, first_fit, first_gap }
 
 // One pour begins each bath, and a last one empties the wash.
@@ -24,6 +25,10 @@ pub type Run {
   pub readonly shakes: List<Span>,
   pub readonly made: PoursMade,
 }
+  // A job that took no time would overlap nothing, so the plan has to allow for each one's length.
+  claim every pour in @pours { pour.to - pour.from == @pace.pour_seconds + @pace.leeway }
+  claim every shake in @shakes { shake.to - shake.from > @pace.leeway }
+  claim every time in @times { time > 0 }
   // No bath that's under way or still to come is planned to end before its time is up.
   claim every bath in 0..bath_count {
     if bath + 1 >= @made { @pours[bath + 1].from - @pours[bath].from >= @times[bath] }
@@ -35,14 +40,16 @@ pub Run is Json
 
 // Plans a tank with every bath at its exact time, at the first start that keeps it clear of `busy`.
 pub fn Run.new(card: Card, times: Times, pace: Pace, earliest: Int, busy: [Span]) -> Run {
+  proved require every time in times { time > 0 }
   claim result.card == card and result.times == times and result.made == 0
   claim result.pours[0].from >= earliest and result.is_clear_of(busy)
   claim every bath: Bath { result.seconds_in(bath) == times[Int(bath)] }
+  claim result.is_shaken_throughout()
 
   var pours = [pour_at(0, pace); pour_count], shakes = List<Span>()
   for index, bath in Bath.all {
     pours[index + 1] = pour_at(pours[index].from + times[index], pace)
-    shakes.append(shakes_between(pours[index], pours[index + 1], card.rhythm_in(bath), pace, []))
+    shakes.append(beats(pours[index].from, pours[index + 1].from, card.rhythm_in(bath), pace))
   }
 
   start = first_fit(pours + shakes, earliest, busy)
@@ -54,27 +61,15 @@ pub fn pour_at(time: Int, pace: Pace) -> Span {
   Span { from: time, to: time + pace.pour_seconds + pace.leeway }
 }
 
-// The shakes in one bath. Each waits for a gap in `busy`, and is dropped if the bath ends first.
-fn shakes_between(
-  opening: Span,
-  closing: Span,
-  rhythm: Rhythm,
-  pace: Pace,
-  busy: [Span],
-) -> List<Span> {
-  claim are_clear(result, busy)
+pub spec fn Run.is_shaken(self, bath: Bath, rhythm: Rhythm) -> Bool {
+  keeps_rhythm(@shakes, @pours[Int(bath)].from, @pours[Int(bath) + 1].from, rhythm, @pace)
+}
 
-  var shakes = List<Span>(), beat = opening.from, free_from = opening.to
-  while rhythm != :still and beat < closing.from {
-    beat += rhythm.period
-    if beat < free_from { continue }
-    shake = first_gap(Span { from: beat, to: beat + rhythm.shake_seconds + pace.leeway }, busy)
-    if shake.to > closing.from { break }
-    shakes.push(shake)
-    free_from = shake.to
-  }
-
-  shakes
+pub spec fn Run.is_shaken_throughout(self) -> Bool {
+  @is_shaken(:develop, @card.rhythm)
+    and @is_shaken(:stop, :still)
+    and @is_shaken(:fix, :each_minute)
+    and @is_shaken(:wash, :still)
 }
 
 // Everything that this tank asks hands for: the pours that it hasn't had, and its shakes.
@@ -126,18 +121,21 @@ pub fn Run.timing(self, now: Int) -> Timing? {
   if lateness.abs() < @pace.leeway { :on_time } else if lateness < 0 { :early } else { :late }
 }
 
-// Whether the developer could go in now and still come out on time.
+// Whether the developer could go in now, have all its shakes and still come out on time.
 pub fn Run.can_start(self, now: Int, busy: [Span]) -> Bool {
-  @timing(now) == :on_time
-    or are_clear([pour_at(now, @pace), pour_at(now + @times[0], @pace)], busy)
+  if @timing(now) == :on_time { return true }
+  (opening, closing) = (pour_at(now, @pace), pour_at(now + @times[0], @pace))
+  are_clear([opening, closing], busy)
+    and are_clear(beats(opening.from, closing.from, @card.rhythm, @pace), busy)
 }
 
 // Records the next pour. One that's on time leaves the timetable as it is.
 pub fn Run.pour(edit self, now: Int, busy: [Span]) {
   proved require not @is_done() and @is_clear_of(busy)
-  proved require @made > 0 or @can_start(now, busy)
+  proved require @made > 0 or (@can_start(now, busy) and @is_shaken_throughout())
   claim @made == old @made + 1 and @card == old @card and @times == old @times
   claim @is_clear_of(busy)
+  claim if old @made == 0 { @is_shaken(:develop, @card.rhythm) }
   claim if old @timing(now) == :on_time {
     @pours == old @pours and @shakes == old @shakes
   } else {
@@ -154,9 +152,8 @@ pub fn Run.pour(edit self, now: Int, busy: [Span]) {
       opening = @pours[index]
       closing = first_gap(pour_at(opening.from + @times[index], @pace), busy)
       @pours[index + 1] = closing
-      @shakes.append(
-        shakes_between(opening, closing, @card.rhythm_in(Bath.all[index]), @pace, busy)
-      )
+      wanted = beats(opening.from, closing.from, @card.rhythm_in(Bath.all[index]), @pace)
+      @shakes.append(fit_round(wanted, closing.from, busy))
     }
   }
 

@@ -29,6 +29,12 @@ test "a shake that would run into one of the tank's own pours is left out" {
   expect starts(run.shakes) == [60, 90]
 }
 
+test "a leeway that reaches the next shake doesn't crowd it out" {
+  brisk = Card { ..plain_card(1), rhythm: :each_half_minute }
+  run = Run(brisk, [200, 60, 60, 300], Pace { pour_seconds: 20, leeway: 26 }, 0, [])
+  expect starts(run.shakes) == [60, 90, 120, 150]
+}
+
 test "a pour is on time until the leeway has gone, either way" {
   timings = [235, 236, 244, 245].filter_map(now => developing().timing(now))
   expect timings == [:early, :on_time, :on_time, :late]

@@ -63,9 +63,10 @@ fn Schedule.jobs_of_others(self, index: Size) -> List<Span> {
 
 // The timetable that one more tank would get, if it started after all those here.
 fn Schedule.next_run(self, card: Card, times: Times, pace: Pace, now: Int, busy: [Span]) -> Run {
+  proved require every time in times { time > 0 }
   claim result.card == card and result.times == times and result.made == 0
   claim result.start() > now - pace.leeway
-  claim result.is_clear_of(busy)
+  claim result.is_clear_of(busy) and result.is_shaken_throughout()
 
   if @runs.last() is some(ahead) and ahead.made == 0 {
     return Run(card, times, pace, max(now, ahead.start()), busy)
@@ -78,21 +79,24 @@ fn Schedule.next_run(self, card: Card, times: Times, pace: Pace, now: Int, busy:
 }
 
 pub fn Schedule.add(edit self, card: Card, times: Times, pace: Pace, now: Int) {
+  proved require every time in times { time > 0 }
   claim @runs.size == old @runs.size + 1 and @runs[..old @runs.size] == old @runs
   spec last = old @runs.size
   claim @runs[last].card == card and @runs[last].times == times and @runs[last].made == 0
-  claim @runs[last].start() > now - pace.leeway
+  claim @runs[last].start() > now - pace.leeway and @runs[last].is_shaken_throughout()
 
   @runs.push(@next_run(card, times, pace, now, @busy(now)))
 }
 
 // Adds a tank whose developer goes in now. Returns false if the others leave no room for that.
 pub fn Schedule.start(edit self, card: Card, times: Times, pace: Pace, now: Int) -> Bool {
+  proved require every time in times { time > 0 }
   claim if result {
     @runs.size == old @runs.size + 1
       and @runs[..old @runs.size] == old @runs
       and @runs[old @runs.size].card == card
       and @runs[old @runs.size].made == 1
+      and @runs[old @runs.size].is_shaken(:develop, card.rhythm)
   } else {
     identical(self, old self)
   }

@@ -40,3 +40,15 @@ test "a late tank gives way to one that's on time" {
   expect schedule.runs[0].pours.map(pour => pour.from) == [0, 250, 350, 530, 830]
   expect schedule.runs[1].pours.map(pour => pour.from) == [25, 265, 325, 505, 805]
 }
+
+test "a start out of turn is refused if it would cost the developer a shake" {
+  brisk = Card { ..plain_card(2), rhythm: :each_half_minute }
+  var schedule = Schedule()
+  expect schedule.start(plain_card(1), [480, 30, 300, 600], Pace {}, 0)
+  expect not schedule.start(brisk, [510, 60, 300, 600], Pace {}, 82)
+
+  // Fewer shakes do fit, and then it's the stop bath that waits for the first tank.
+  expect schedule.start(Card { ..brisk, rhythm: :sparing }, [510, 30, 300, 600], Pace {}, 90)
+  expect schedule.runs[1].shakes[..2].map(shake => shake.from) == [270, 450]
+  expect schedule.runs[1].pours[..3].map(pour => pour.from) == [90, 600, 645]
+}
