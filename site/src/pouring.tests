@@ -81,3 +81,19 @@ test "a pour that two tabs both confirm is made once" {
   for tab in [one, other] { tab.click("Move it on") }
   expect states(one) == ["Stopping 1:00"] and states(other) == ["Stopping 1:00"]
 }
+
+test "a late pour can run into another tank's shake, which stays where it was" {
+  tab = open_tab("/")
+  pour_after(tab, [0s, 25s, 474s])
+  wait(7s)
+  expect cue(tab)[..2] == ["Keep going for 0:13", "Pour the stop bath"]
+  expect tab.texts(css(".preview li"))[0] == "2 Shake now"
+}
+
+test "the same pour, pressed as late as the leeway allows, runs into nothing" {
+  tab = open_tab("/")
+  pour_after(tab, [0s, 25s, 458s])
+  wait(15s)
+  expect cue(tab)[..2] == ["Keep going for 0:01", "Pour the stop bath"]
+  expect tab.texts(css(".preview li"))[0] == "2 Shake in 0:07"
+}

@@ -23,9 +23,27 @@ pub fn chore_of_pour(index: Int) -> Chore {
 }
 
 pub fn jobs_to_do(plan: Schedule, now: Int) -> List<Job> {
+  // The list never has two tanks' work at once, unless one is a pour that was pressed off its time.
+  claim every one in result {
+    every other in result {
+      if one.number != other.number and one.at < other.until and other.at < one.until {
+        plan.runs.any(tank => is_off_time_pour(one, tank) or is_off_time_pour(other, tank))
+      }
+    }
+  }
+
   plan.runs
     .flat_map(tank => jobs_of(tank, now))
     .sorted_by(job => (rank(job.chore, job.stage), job.at))
+}
+
+spec fn is_planned(job: Job, tank: Run) -> Bool {
+  (any pour in tank.planned_pours() { pour.from == job.at and job.until <= pour.to })
+    or any shake in tank.shakes { shake.from == job.at and job.until <= shake.to }
+}
+
+spec fn is_off_time_pour(job: Job, tank: Run) -> Bool {
+  tank.made > 0 and not tank.was_on_time and job == pour_job(tank, tank.made - 1, :under_way)
 }
 
 // A film that's overstaying its developer comes before anything else. Any other pour that's already
@@ -38,6 +56,10 @@ table rank(chore: Chore, stage: Stage) -> Int {
 }
 
 fn jobs_of(tank: Run, now: Int) -> List<Job> {
+  claim every job in result {
+    job.number == tank.card.number and (is_planned(job, tank) or is_off_time_pour(job, tank))
+  }
+
   // Nothing after a late pour has a time, until that pour is made.
   if tank.timing(now) == :late { return [pour_job(tank, tank.made, :late)] }
 

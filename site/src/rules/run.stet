@@ -16,7 +16,8 @@ pub type Times = [Int; bath_count]
 
 pub type Timing = early | on_time | late
 
-// The first `made` pours are history, and the rest are still planned.
+// The first `made` pours have been begun, and the rest are still planned. `was_on_time` says that
+// the latest was pressed within its leeway, and so kept its place in the plan.
 pub type Run {
   pub readonly card: Card,
   pub readonly pace: Pace,
@@ -24,6 +25,7 @@ pub type Run {
   pub readonly pours: [Span; pour_count],
   pub readonly shakes: List<Span>,
   pub readonly made: PoursMade,
+  pub readonly was_on_time: Bool = false,
 }
   // A job that took no time would overlap nothing, so the plan has to allow for each one's length.
   claim every pour in @pours { pour.to - pour.from == @pace.pour_seconds + @pace.leeway }
@@ -75,17 +77,30 @@ pub spec fn Run.is_shaken_throughout(self) -> Bool {
 // Everything that this tank asks hands for: the pours that it hasn't had, and its shakes.
 pub fn Run.jobs(self) -> List<Span> { @pours[@made..] + @shakes }
 
+// The pour that was begun last, if any was. It may still be in hand.
+pub fn Run.latest_pour(self) -> [Span] { @pours[max(@made - 1, 0)..@made] }
+
+// Its pours that are where the plan put them. Only an off-time press takes one out of its place.
+pub fn Run.planned_pours(self) -> [Span] {
+  if @made > 0 and @was_on_time { @pours[@made - 1..] } else { @pours[@made..] }
+}
+
+// Whether this is one of its jobs, or its latest pour.
+pub spec fn Run.takes(self, span: Span) -> Bool {
+  @pours[max(@made - 1, 0)..].has(span) or @shakes.has(span)
+}
+
 pub spec fn Run.has_jobs_in(self, spans: [Span]) -> Bool {
-  (every pour in @pours[@made..] { spans.has(pour) })
+  (every pour in @pours[max(@made - 1, 0)..] { spans.has(pour) })
     and every shake in @shakes { spans.has(shake) }
 }
 
 pub fn Run.is_clear_of(self, busy: [Span]) -> Bool {
-  are_clear(@pours[@made..], busy) and are_clear(@shakes, busy)
+  are_clear(@planned_pours(), busy) and are_clear(@shakes, busy)
 }
 
 pub fn Run.avoids(self, other: Run) -> Bool {
-  @is_clear_of(other.pours[other.made..]) and @is_clear_of(other.shakes)
+  @is_clear_of(other.planned_pours()) and @is_clear_of(other.shakes)
 }
 
 pub fn Run.start(self) -> Int { @pours[0].from }
@@ -131,18 +146,25 @@ pub fn Run.can_start(self, now: Int, busy: [Span]) -> Bool {
 
 // Records the next pour. One that's on time leaves the timetable as it is.
 pub fn Run.pour(edit self, now: Int, busy: [Span]) {
-  proved require not @is_done() and @is_clear_of(busy)
-  proved require @made > 0 or (@can_start(now, busy) and @is_shaken_throughout())
+  proved require not @is_done()
+  proved require @made > 0
+    or (@can_start(now, busy) and @is_clear_of(busy) and @is_shaken_throughout())
   claim @made == old @made + 1 and @card == old @card and @times == old @times
-  claim @is_clear_of(busy)
-  claim if old @made == 0 { @is_shaken(:develop, @card.rhythm) }
-  claim if old @timing(now) == :on_time {
+  claim @was_on_time == (old @timing(now) == :on_time)
+  claim if old @made == 0 {
+    are_clear(@pours, busy) and @is_clear_of(busy) and @is_shaken(:develop, @card.rhythm)
+  }
+
+  claim if @was_on_time {
     @pours == old @pours and @shakes == old @shakes
   } else {
     @pours[old @made].from == now
+      and are_clear(@pours[@made..], busy)
+      and every shake in @shakes { (old @shakes).has(shake) or shake.is_clear_of(busy) }
   }
 
-  if @timing(now) != :on_time {
+  @was_on_time = @timing(now) == :on_time
+  if not @was_on_time {
     // The baths that are left run from the real pour. The other tanks can't move, so if one of
     // them is in the way, this film waits in its stop, fixer or wash, where that does no harm.
     bath_ended = min(now, @pours[@made].from)

@@ -7,7 +7,7 @@ import ./run { Run, Times, pour_at }
 import ./spans { Span }
 
 pub type Schedule { pub readonly runs: List<Run> }
-  // No job of one tank overlaps a job of another.
+  // No job of one tank overlaps a job of another, and nor does a pour that was begun on time.
   // allow(slow-guard): One person starts only a dozen or so tanks in an evening.
   claim every i, one in @runs {
     every j, other in @runs { i == j or one.avoids(other) }
@@ -30,6 +30,27 @@ spec fn wants_hands(tank: Run, time: Int) -> Bool {
   is_poured or is_shaken
 }
 
+// With the pours that are in hand, two tanks can want them at once, but only during a pour that was
+// pressed off its time. The other tank isn't allowed to move out of that one's way.
+pub proof fn only_an_off_time_pour_clashes(schedule: Schedule, time: Int) {
+  claim every i, one in schedule.runs {
+    every j, other in schedule.runs {
+      if i != j and has_hands(one, time) and has_hands(other, time) {
+        (is_pouring(one, time) and not one.was_on_time)
+          or (is_pouring(other, time) and not other.was_on_time)
+      }
+    }
+  }
+}
+
+spec fn is_pouring(tank: Run, time: Int) -> Bool {
+  tank.made > 0 and tank.pours[tank.made - 1].from <= time < tank.pours[tank.made - 1].to
+}
+
+spec fn has_hands(tank: Run, time: Int) -> Bool {
+  wants_hands(tank, time) or is_pouring(tank, time)
+}
+
 pub fn Schedule.new() -> Schedule { Schedule { runs: [] } }
 
 pub fn Schedule.position(self, number: Int) -> Size? {
@@ -43,19 +64,25 @@ fn Schedule.busy(self, now: Int) -> List<Span> {
   var busy = List<Span>()
   for tank in @runs {
     busy.append(tank.jobs())
-    if tank.made > 0 { busy.push(tank.pours[tank.made - 1]) }
+    busy.extend(tank.latest_pour())
     if tank.is_wet() and tank.timing(now) == :late { busy.push(pour_at(now, tank.pace)) }
   }
 
   busy
 }
 
+// The other tanks' jobs, along with any pour of theirs that's still in hand.
 fn Schedule.jobs_of_others(self, index: Size) -> List<Span> {
   claim every other, tank in @runs { other == index or tank.has_jobs_in(result) }
+  claim every span in result {
+    any other, tank in @runs { other != index and tank.takes(span) }
+  }
 
   var jobs = List<Span>()
   for other, tank in @runs {
-    if other != index { jobs.append(tank.jobs()) }
+    if other == index { continue }
+    jobs.append(tank.jobs())
+    jobs.extend(tank.latest_pour())
   }
 
   jobs
@@ -118,7 +145,24 @@ pub fn Schedule.pour(edit self, index: Size, now: Int) {
     and @runs[index].made == old @runs[index].made + 1
 
   busy = @jobs_of_others(index)
+  spec before = @runs[index]
   @runs[index].pour(now, busy)
+  prove every other, tank in @runs {
+    if other != index { @runs[index].avoids(tank) and tank.avoids(@runs[index]) }
+  } by {
+    still_avoids(before, @runs[index], tank, busy)
+  }
+}
+
+// A tank that keeps a job, or moves it clear of everything, stays out of another tank's way.
+proof fn still_avoids(before: Run, after: Run, other: Run, busy: [Span]) {
+  require before.avoids(other) and other.has_jobs_in(busy)
+  require every pour in after.planned_pours() {
+    before.planned_pours().has(pour) or pour.is_clear_of(busy)
+  }
+
+  require every shake in after.shakes { before.shakes.has(shake) or shake.is_clear_of(busy) }
+  claim after.avoids(other) and other.avoids(after)
 }
 
 pub fn Schedule.retain(edit self, is_kept: pure fn(Run) -> Bool) {

@@ -52,3 +52,13 @@ test "a start out of turn is refused if it would cost the developer a shake" {
   expect schedule.runs[1].shakes[..2].map(shake => shake.from) == [270, 450]
   expect schedule.runs[1].pours[..3].map(pour => pour.from) == [90, 600, 645]
 }
+
+test "a late tank's next pour waits for the pour that another tank has in hand" {
+  var schedule = one_developing()
+  expect schedule.start(plain_card(2), [240, 10, 180, 300], Pace {}, 85)
+  schedule.pour(0, 400)
+  schedule.pour(1, 402)
+
+  // Tank 1's stop bath is being poured until 425.
+  expect schedule.runs[1].due() == 425
+}
