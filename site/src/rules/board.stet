@@ -299,6 +299,23 @@ pub fn Board.clear_finished(edit self) {
 pub fn Board.pour(edit self, number: Int, now: Int) {
   claim if fails { identical(self, old self) }
 
+  claim if succeeds {
+    any tank in @started.runs { tank.card.number == number }
+  }
+
+  // A started tank moves on by one bath unless it's done, and the rest of its baths follow the
+  // press.
+  claim every index, tank in old @started.runs {
+    if tank.card.number == number {
+      succeeds == (tank.made < pour_count)
+        and if succeeds {
+          @started.runs[index].follows(tank, now, old @started.jobs_of_others(index))
+            and @started.runs.size == old @started.runs.size
+            and @waiting == old @waiting
+        }
+    }
+  }
+
   // However late the pour is, no other tank that has started is shifted.
   claim every index, tank in old @started.runs {
     tank.card.number == number or @started.runs.get(index) == tank

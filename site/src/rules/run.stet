@@ -4,7 +4,7 @@ import ./baths { Bath, Pace, Rhythm, bath_count }
 import ./bottle { Bottle, BottleId }
 import ./card { Card }
 import ./shaking { beats, fit_round, keeps_rhythm }
-import ./spans { Span, are_clear, first_fit, first_gap }
+import ./spans { Span, are_clear, first_fit, first_gap, is_taken }
 
 // One pour begins each bath, and a last one empties the wash.
 pub const pour_count = bath_count + 1
@@ -144,22 +144,51 @@ pub fn Run.can_start(self, now: Int, busy: [Span]) -> Bool {
     and are_clear(beats(opening.from, closing.from, @card.rhythm, @pace), busy)
 }
 
-// Records the next pour. One that's on time leaves the timetable as it is.
+// This timetable is what becomes of `before`, when its next pour is pressed at `now`. A press
+// that's on time changes no time in it.
+pub spec fn Run.follows(self, before: Run, now: Int, busy: [Span]) -> Bool {
+  is_same_tank = @card == before.card and @pace == before.pace and @times == before.times
+  is_on_time = (now - before.pours[before.made].from).abs() < @pace.leeway
+  has_right_times = if is_on_time {
+    @pours == before.pours and @shakes == before.shakes
+  } else {
+    @pours[..before.made] == before.pours[..before.made] and @runs_from(before.made, now, busy)
+  }
+
+  is_same_tank and @made == before.made + 1 and @was_on_time == is_on_time and has_right_times
+}
+
+// The baths from this one on run from `now`. One runs long only while the pour that would end it is
+// in the way of `busy`, and the fixer's shakes move only if one of them is.
+spec fn Run.runs_from(self, first: Int, now: Int, busy: [Span]) -> Bool {
+  waits_only_for_others = every bath in first..bath_count {
+    due = @pours[bath].from + @times[bath]
+    every delay in 0..(@pours[bath + 1].from - due) {
+      is_taken(due + delay, due + delay + @pace.pour_seconds + @pace.leeway, busy)
+    }
+  }
+
+  fix = Int(Bath.fix)
+  keeps_shaking = if first <= fix
+      and are_clear(beats(@pours[fix].from, @pours[fix + 1].from, :each_minute, @pace), busy) {
+    @is_shaken(:fix, :each_minute)
+  }
+
+  @pours[first].from == now and waits_only_for_others and keeps_shaking
+}
+
+// Records the next pour.
 pub fn Run.pour(edit self, now: Int, busy: [Span]) {
   proved require not @is_done()
   proved require @made > 0
     or (@can_start(now, busy) and @is_clear_of(busy) and @is_shaken_throughout())
-  claim @made == old @made + 1 and @card == old @card and @times == old @times
-  claim @was_on_time == (old @timing(now) == :on_time)
+  claim @follows(old self, now, busy)
   claim if old @made == 0 {
     are_clear(@pours, busy) and @is_clear_of(busy) and @is_shaken(:develop, @card.rhythm)
   }
 
-  claim if @was_on_time {
-    @pours == old @pours and @shakes == old @shakes
-  } else {
-    @pours[old @made].from == now
-      and are_clear(@pours[@made..], busy)
+  claim if not @was_on_time {
+    are_clear(@pours[@made..], busy)
       and every shake in @shakes { (old @shakes).has(shake) or shake.is_clear_of(busy) }
   }
 

@@ -72,7 +72,7 @@ fn Schedule.busy(self, now: Int) -> List<Span> {
 }
 
 // The other tanks' jobs, along with any pour of theirs that's still in hand.
-fn Schedule.jobs_of_others(self, index: Size) -> List<Span> {
+pub fn Schedule.jobs_of_others(self, index: Size) -> List<Span> {
   claim every other, tank in @runs { other == index or tank.has_jobs_in(result) }
   claim every span in result {
     any other, tank in @runs { other != index and tank.takes(span) }
@@ -141,8 +141,7 @@ pub fn Schedule.pour(edit self, index: Size, now: Int) {
   proved require index < @runs.size and @runs[index].is_wet()
   claim @runs.size == old @runs.size
   claim every other, tank in old @runs { other == index or identical(@runs[other], tank) }
-  claim @runs[index].card == old @runs[index].card
-    and @runs[index].made == old @runs[index].made + 1
+  claim @runs[index].follows(old @runs[index], now, old @jobs_of_others(index))
 
   busy = @jobs_of_others(index)
   spec before = @runs[index]

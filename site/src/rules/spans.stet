@@ -63,11 +63,18 @@ fn past_collision(pattern: [Span], shift: Int, busy: [Span]) -> Int? {
   none
 }
 
+pub spec fn is_taken(from: Int, to: Int, busy: [Span]) -> Bool {
+  any other in busy { to > other.from and from < other.to }
+}
+
 // Puts off one span for no longer than it takes to be clear of `busy`.
 pub fn first_gap(wanted: Span, busy: [Span]) -> Span {
   claim result.is_clear_of(busy)
   claim result.from >= wanted.from and result.to - result.from == wanted.to - wanted.from
   claim if wanted.is_clear_of(busy) { result == wanted }
+  claim every delay in 0..(result.from - wanted.from) {
+    is_taken(wanted.from + delay, wanted.to + delay, busy)
+  }
 
   wanted.shifted(first_fit([wanted], 0, busy))
 }
