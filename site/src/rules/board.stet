@@ -144,6 +144,10 @@ pub fn Board.plan(self, now: Int) -> Schedule {
       and result.runs[begun + place].is_shaken_throughout()
   }
 
+  claim if @waiting.first() is some(card) {
+    result.runs[begun] == @started.next_run(card, @times_for(card, []), @pace, now)
+  }
+
   var plan = @started
   for place, card in @waiting {
     plan.add(card, @times_for(card, @waiting[..place]), @pace, now)
@@ -321,12 +325,31 @@ pub fn Board.pour(edit self, number: Int, now: Int) {
     tank.card.number == number or @started.runs.get(index) == tank
   }
 
-  // However far out of turn a tank starts, its developer is shaken as its card says.
-  claim every tank in @started.runs[old @started.runs.size..] {
-    tank.is_shaken(:develop, tank.card.rhythm)
+  // A waiting tank starts if there's room, and the rest of the queue keeps its order.
+  claim every place, card in old @waiting {
+    if card.number == number {
+      times = old @times_for(card, [])
+      succeeds == old @started.has_room_to_start(card, times, @pace, now)
+        and if succeeds {
+          @started.has_started(old @started, card, times, @pace, now)
+            and @waiting == old @waiting.without(place)
+        }
+    }
   }
 
-  if @place_in_queue(number) is some(place) { return @start(place, now) }
+  // The board never refuses the start that it has called for, and keeps to what it promised.
+  claim if old @waiting.first()?.number == number {
+    promised = old @plan(now).runs[old @started.runs.size]
+    if promised.timing(now) == :on_time {
+      succeeds and @started.runs.last()?.pours == promised.pours
+    }
+  }
+
+  if @place_in_queue(number) is some(place) {
+    prove every other, card in @waiting { card.number != number or other == place }
+    return @start(place, now)
+  }
+
   @move_on(@started.position(number) else fail Refusal.out_of_date, now)
 }
 

@@ -43,7 +43,7 @@ pub Run is Json
 // Plans a tank with every bath at its exact time, at the first start that keeps it clear of `busy`.
 pub fn Run.new(card: Card, times: Times, pace: Pace, earliest: Int, busy: [Span]) -> Run {
   proved require every time in times { time > 0 }
-  claim result.card == card and result.times == times and result.made == 0
+  claim result.card == card and result.times == times and result.pace == pace and result.made == 0
   claim result.pours[0].from >= earliest and result.is_clear_of(busy)
   claim every bath: Bath { result.seconds_in(bath) == times[Int(bath)] }
   claim result.is_shaken_throughout()

@@ -4,7 +4,8 @@ import ./baths { Pace }
 import ./bottle { Bottle }
 import ./card { Card }
 import ./run { Run, Times, pour_at }
-import ./spans { Span }
+import ./shaking { beats }
+import ./spans { Span, are_clear }
 
 pub type Schedule { pub readonly runs: List<Run> }
   // No job of one tank overlaps a job of another, and nor does a pour that was begun on time.
@@ -58,8 +59,13 @@ pub fn Schedule.position(self, number: Int) -> Size? {
 }
 
 // Every job, along with any pour that's still in hand or is overdue.
-fn Schedule.busy(self, now: Int) -> List<Span> {
+pub fn Schedule.busy(self, now: Int) -> List<Span> {
   claim every tank in @runs { tank.has_jobs_in(result) }
+  claim every span in result {
+    any tank in @runs {
+      tank.takes(span) or (tank.timing(now) == :late and span == pour_at(now, tank.pace))
+    }
+  }
 
   var busy = List<Span>()
   for tank in @runs {
@@ -89,12 +95,13 @@ pub fn Schedule.jobs_of_others(self, index: Size) -> List<Span> {
 }
 
 // The timetable that one more tank would get, if it started after all those here.
-fn Schedule.next_run(self, card: Card, times: Times, pace: Pace, now: Int, busy: [Span]) -> Run {
+pub fn Schedule.next_run(self, card: Card, times: Times, pace: Pace, now: Int) -> Run {
   proved require every time in times { time > 0 }
-  claim result.card == card and result.times == times and result.made == 0
+  claim result.card == card and result.times == times and result.pace == pace and result.made == 0
   claim result.start() > now - pace.leeway
-  claim result.is_clear_of(busy) and result.is_shaken_throughout()
+  claim result.is_clear_of(@busy(now)) and result.is_shaken_throughout()
 
+  busy = @busy(now)
   if @runs.last() is some(ahead) and ahead.made == 0 {
     return Run(card, times, pace, max(now, ahead.start()), busy)
   }
@@ -107,29 +114,55 @@ fn Schedule.next_run(self, card: Card, times: Times, pace: Pace, now: Int, busy:
 
 pub fn Schedule.add(edit self, card: Card, times: Times, pace: Pace, now: Int) {
   proved require every time in times { time > 0 }
-  claim @runs.size == old @runs.size + 1 and @runs[..old @runs.size] == old @runs
-  spec last = old @runs.size
-  claim @runs[last].card == card and @runs[last].times == times and @runs[last].made == 0
-  claim @runs[last].start() > now - pace.leeway and @runs[last].is_shaken_throughout()
+  claim @runs == old @runs + [old @next_run(card, times, pace, now)]
 
-  @runs.push(@next_run(card, times, pace, now, @busy(now)))
+  @runs.push(@next_run(card, times, pace, now))
+}
+
+// There's room if the start is due, or else if nothing is in the way of the developer's jobs.
+pub spec fn Schedule.has_room_to_start(
+  self,
+  card: Card,
+  times: Times,
+  pace: Pace,
+  now: Int,
+) -> Bool {
+  is_due = (now - @next_run(card, times, pace, now).start()).abs() < pace.leeway
+  is_due
+    or (pour_at(now, pace).is_clear_of(@busy(now))
+      and pour_at(now + times[0], pace).is_clear_of(@busy(now))
+      and are_clear(beats(now, now + times[0], card.rhythm, pace), @busy(now)))
+}
+
+// This is `before` with one more tank, which is in its developer. However far out of turn it
+// started, its developer is shaken as its card says, and none of its jobs is in another tank's way.
+pub spec fn Schedule.has_started(
+  self,
+  before: Schedule,
+  card: Card,
+  times: Times,
+  pace: Pace,
+  now: Int,
+) -> Bool {
+  tank = @runs.last() else return false
+  @runs == before.runs + [tank]
+    and tank.follows(before.next_run(card, times, pace, now), now, before.busy(now))
+    and tank.is_shaken(:develop, card.rhythm)
+    and are_clear(tank.pours, before.busy(now))
 }
 
 // Adds a tank whose developer goes in now. Returns false if the others leave no room for that.
 pub fn Schedule.start(edit self, card: Card, times: Times, pace: Pace, now: Int) -> Bool {
   proved require every time in times { time > 0 }
+  claim result == old @has_room_to_start(card, times, pace, now)
   claim if result {
-    @runs.size == old @runs.size + 1
-      and @runs[..old @runs.size] == old @runs
-      and @runs[old @runs.size].card == card
-      and @runs[old @runs.size].made == 1
-      and @runs[old @runs.size].is_shaken(:develop, card.rhythm)
+    @has_started(old self, card, times, pace, now)
   } else {
     identical(self, old self)
   }
 
   busy = @busy(now)
-  var tank = @next_run(card, times, pace, now, busy)
+  var tank = @next_run(card, times, pace, now)
   if not tank.can_start(now, busy) { return false }
   tank.pour(now, busy)
   @runs.push(tank)
