@@ -122,6 +122,19 @@ pub fn Board.free_serial(self) -> Int {
 // A card's times, adjusted for all the rolls that its bottles have had or will have had first.
 fn Board.times_for(self, card: Card, ahead: [Card]) -> Times {
   claim every index, step in card.steps { result[index] >= step.seconds }
+  claim every index, step in card.steps {
+    if step.bottle is none { result[index] == step.seconds }
+  }
+
+  claim every index, step in card.steps {
+    every bottle in @bottles {
+      if step.bottle == bottle.id {
+        rolls = bottle.treated + rolls_to_come(@started.runs, ahead, bottle.id)
+        percent = 100 + bottle.adjustment.percent * (rolls / bottle.adjustment.per_rolls)
+        (result[index] - 1) * 100 < step.seconds * percent <= result[index] * 100
+      }
+    }
+  }
 
   var times = [0; bath_count]
   for index, step in card.steps {
@@ -140,6 +153,7 @@ pub fn Board.plan(self, now: Int) -> Schedule {
   claim result.runs.size == begun + @waiting.size and result.runs[..begun] == @started.runs
   claim every place, card in @waiting {
     result.runs[begun + place].card == card
+      and result.runs[begun + place].times == @times_for(card, @waiting[..place])
       and result.runs[begun + place].start() > now - @pace.leeway
       and result.runs[begun + place].is_shaken_throughout()
   }
@@ -301,10 +315,17 @@ pub fn Board.clear_finished(edit self) {
 
 // Moves a tank to its next bath, and counts its rolls against that bath's bottle.
 pub fn Board.pour(edit self, number: Int, now: Int) {
-  claim if fails { identical(self, old self) }
+  claim if fails {
+    identical(self, old self)
+  } else {
+    any tank in @started.runs {
+      tank.card.number == number and are_counted(old @bottles, @bottles, tank)
+    }
+  }
 
-  claim if succeeds {
-    any tank in @started.runs { tank.card.number == number }
+  // A pour only turns reserved rolls into treated ones, so it neither frees nor spends any others.
+  claim every index, was in old @bottles {
+    @bottles[index].treated + @reserved(was.id) == was.treated + old @reserved(was.id)
   }
 
   // A started tank moves on by one bath unless it's done, and the rest of its baths follow the
@@ -351,6 +372,19 @@ pub fn Board.pour(edit self, number: Int, now: Int) {
   }
 
   @move_on(@started.position(number) else fail Refusal.out_of_date, now)
+}
+
+// The bottle for the bath that this tank has just entered gains its rolls, and no other changes.
+spec fn are_counted(before: [Bottle], after: [Bottle], tank: Run) -> Bool {
+  poured = tank.card.steps.get(tank.made - 1)?.bottle
+  has_its_bottle = poured is none or any was in before { poured == was.id }
+  has_right_counts = every index, was in before {
+    added = if poured == was.id { tank.card.rolls.size } else { 0 }
+    after[index].treated == was.treated + added
+      and Bottle { ..after[index], treated: was.treated } == was
+  }
+
+  after.size == before.size and has_its_bottle and has_right_counts
 }
 
 fn Board.start(edit self, place: Size, now: Int) {
