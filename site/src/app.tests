@@ -25,3 +25,18 @@ test "a board that was saved with a discarded bottle opens with that bath one-sh
   expect tab.texts(css("article li[data-bath=develop] small")) == ["ID-11", "ID-11"]
   expect tab.texts(css(".count, .promised")) == ["2 of 6 rolls treated", "1 reserved, 3 free"]
 }
+
+test "random clicks and keys don't break the page, or save a board that can't be read" {
+  tab = open_tab("/")
+  tab.run_random_steps(60)
+  tab.reload()
+  expect not tab.has_text(css("main"), "Your saved board couldn't be read.")
+}
+
+test "a saved board that breaks a rule is set aside, and the page says so" {
+  tab = open_tab("/")
+  (sound, broken) = each((`"capacity":6`, `"capacity":2`), (`"number":2`, `"number":1`))
+  tab.store(:unsent, "board", first_board.replace(sound, broken))
+  tab.reload()
+  expect tab.has_text(css("main"), "Your saved board couldn't be read.")
+}

@@ -1,10 +1,12 @@
 // Plays whole evenings with generated tanks, and checks them as a bystander with a stopwatch would.
+import json
 import ./agenda { Job, jobs_to_do }
 import ./baths { Bath, Pace, Rhythm }
 import ./board { Board }
 import ./bottle { Bottle }
 import ./card { Card }
 import ./fixtures { bottled_card, stocked_board }
+import ./run { Run }
 import ./schedule { Schedule }
 
 // Short baths and few tanks keep an evening quick to play.
@@ -81,4 +83,92 @@ test "a volunteer who runs late is never wanted twice, and no film is cut short"
   for tank in board.started.runs {
     expect Bath.all.all(bath => tank.seconds_in(bath) >= tank.card.step(bath).seconds)
   }
+}
+
+// This volunteer may press any key at any time, whatever the cue says.
+type TankNumber = Int where 1 <= it <= 5
+
+type Move =
+  | press(TankNumber)
+  | obey_cue
+  | pause(u8)
+  | take_off(TankNumber)
+  | refill
+  | rename
+  | clear
+
+type Moves = List<Move> where it.size <= 30
+
+// The seconds into the developer at which a card asks for a shake, worked out from its label.
+fn asked_for(tank: Run) -> List<Int> {
+  (length, period) = match tank.card.rhythm {
+    :each_minute => (10, 60)
+    :each_half_minute => (5, 30)
+    :sparing => (10, 180)
+    :still => return []
+  }
+
+  first = tank.pace.pour_seconds + tank.pace.leeway
+  last = tank.times[0] - length - tank.pace.leeway
+  List
+    .filled_by(tank.times[0], second => second)
+    .filter(second => first <= second <= last and second % period == 0)
+}
+
+// The seconds into the developer at which the cue will call for one.
+fn cued(board: Board, tank: Run, now: Int) -> List<Int> {
+  jobs_to_do(board.plan(now), now)
+    .filter(job => job.number == tank.card.number and job.chore == :shake)
+    .map(job => job.at - tank.start())
+    .filter(second => second < tank.times[0])
+}
+
+test "in an unruly evening, a ledger agrees with the counts and every developer is shaken" (
+  orders: Orders,
+  pace: Pace,
+  moves: Moves,
+) {
+  var board = board_for(orders, pace), now = 0, presses = [0; 6], ledger = [1, 3]
+  first_seen = copy board.bottles[0]
+  for move in moves {
+    var pressed: Int? = none
+    match move {
+      :press(number) => pressed = number
+      :obey_cue => if next_pour(board, now) is some(job) {
+        now = max(now, job.at)
+        pressed = job.number
+      }
+      :pause(seconds) => now += seconds
+      :take_off(number) => board.remove_tank(number)
+      :refill => {
+        board.refill(first_seen.id)
+        ledger[0] = 0
+      }
+      :rename => {
+        seen = Bottle { ..first_seen, name: board.bottles[0].name }
+        board.revise_bottle(seen, Bottle { ..seen, name: "Batch {now}" })
+      }
+      :clear => board.clear_finished()
+    }
+
+    if pressed is some(number) and is_poured(edit board, number, now) {
+      presses[number] += 1
+      if presses[number] == 3 { ledger[1] += orders[number - 1].rolls }
+      if presses[number] == 1 {
+        ledger[0] += orders[number - 1].rolls
+        tank = board.started.runs.last() else panic("it has just started")
+        expect cued(board, tank, now) == asked_for(tank)
+      }
+    }
+
+    expect board.bottles.map(bottle => Int(bottle.treated)) == ledger
+    expect json.decode_saved<Board>(json.encode(board)) == board
+  }
+
+  expect not needs_two_people(board.plan(now))
+}
+
+fn is_poured(edit board: Board, number: Int, now: Int) -> Bool {
+  board.pour(number, now) catch _ { return false }
+  true
 }

@@ -36,3 +36,13 @@ test "clearing the finished tanks leaves the others" {
   tab.click("Clear finished tanks")
   expect tab.texts(css("article .tank-number")) == ["2"]
 }
+
+test "Undo can't take back a pour that another tab has made since" {
+  (tab, other) = (open_tab("/"), open_tab("/"))
+  tab.press("space")
+  expect not tab.is_disabled("Undo")
+  pour_after(other, [25s])
+  tab.press("ctrl+z")
+  expect tab.is_disabled("Undo")
+  expect tab.texts(css(".count"))[0] == "6 of 10 rolls treated"
+}
