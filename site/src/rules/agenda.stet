@@ -32,9 +32,31 @@ pub fn jobs_to_do(plan: Schedule, now: Int) -> List<Job> {
     }
   }
 
+  // Nor is any left off it, which would be the easy way to avoid that.
+  claim every tank in plan.runs { lists_jobs_of(result, tank, now) }
+
   plan.runs
     .flat_map(tank => jobs_of(tank, now))
     .sorted_by(job => (rank(job.chore, job.stage), job.at))
+}
+
+// The tank's next pour is listed, and unless that's overdue, so is each shake that isn't over.
+spec fn lists_jobs_of(jobs: [Job], tank: Run, now: Int) -> Bool {
+  has_pour = if tank.due() is some(due) {
+    any job in jobs {
+      job.number == tank.card.number and job.chore == chore_of_pour(tank.made) and job.at == due
+    }
+  }
+
+  has_shakes = every shake in tank.shakes {
+    if tank.timing(now) != :late and now < shake.to - tank.pace.leeway {
+      any job in jobs {
+        job.number == tank.card.number and job.chore == :shake and job.at == shake.from
+      }
+    }
+  }
+
+  has_pour and has_shakes
 }
 
 spec fn is_planned(job: Job, tank: Run) -> Bool {
@@ -59,6 +81,8 @@ fn jobs_of(tank: Run, now: Int) -> List<Job> {
   claim every job in result {
     job.number == tank.card.number and (is_planned(job, tank) or is_off_time_pour(job, tank))
   }
+
+  claim lists_jobs_of(result, tank, now)
 
   // Nothing after a late pour has a time, until that pour is made.
   if tank.timing(now) == :late { return [pour_job(tank, tank.made, :late)] }

@@ -20,6 +20,7 @@ test "a job leads the list from before it's due until its work is over" {
   board = two_developing()
   expect first_job(board, 44) == (2, :pour(:develop), :under_way)
   expect first_job(board, 45) == (1, :shake, :ahead)
+  expect first_job(board, 60) == (1, :shake, :under_way)
   expect first_job(board, 69) == (1, :shake, :under_way)
   expect first_job(board, 70) == (2, :shake, :ahead)
   expect first_job(board, 236) == (1, :pour(:stop), :due)

@@ -208,11 +208,9 @@ pub fn Board.add_card(edit self, card: Card) {
 
 // Once a tank has started, it's too late to change its card.
 pub fn Board.replace_card(edit self, card: Card) {
-  claim if fails { identical(self, old self) } else { @waiting.size == old @waiting.size }
-  claim if succeeds {
-    @waiting.has(card)
-      and every place, was in old @waiting { was.number == card.number or @waiting[place] == was }
-  }
+  spec queue = old @waiting.map(was => if was.number == card.number { card } else { was })
+  claim succeeds == (queue.has(card) and old @has_room_for(queue))
+  claim if fails { identical(self, old self) } else { @waiting == queue }
 
   place = @place_in_queue(card.number) else fail Refusal.out_of_date
   var cards = copy @waiting

@@ -82,6 +82,22 @@ test "a new card gets the lowest number that's free" {
   expect board.waiting.map(card => card.number) == [3, 2, 4]
 }
 
+test "a bottle stays until the last tank has been in it, and its serial isn't given out again" {
+  var board = stocked_board()
+  board.add_card(bottled_card(1))
+  for now in [0, 264] { board.pour(1, now) }
+  expect board.remove_bottle(fixer) fails Refusal.bottle_in_use("Rapid")
+  board.pour(1, 324)
+  board.remove_bottle(fixer)
+  expect board.free_serial() == 3
+}
+
+test "a card can't be changed once its tank has started" {
+  var board = evening()
+  board.pour(2, 0)
+  expect board.replace_card(plain_card(2, develop: 300)) fails Refusal.out_of_date
+}
+
 test "a tank that's finished or unknown can't be poured" {
   var board = evening()
   for now in 0..5 { board.pour(1, now) }

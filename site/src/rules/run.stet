@@ -47,6 +47,11 @@ pub fn Run.new(card: Card, times: Times, pace: Pace, earliest: Int, busy: [Span]
   claim result.pours[0].from >= earliest and result.is_clear_of(busy)
   claim every bath: Bath { result.seconds_in(bath) == times[Int(bath)] }
   claim result.is_shaken_throughout()
+  claim every sooner in earliest..result.start() {
+    gain = result.start() - sooner
+    (any pour in result.pours { is_taken(pour.from - gain, pour.to - gain, busy) })
+      or any shake in result.shakes { is_taken(shake.from - gain, shake.to - gain, busy) }
+  }
 
   var pours = [pour_at(0, pace); pour_count], shakes = List<Span>()
   for index, bath in Bath.all {
@@ -132,6 +137,9 @@ pub fn Run.limited_to(self, shelf: [Bottle]) -> Run {
 
 // How the next pour would count, if it were made now.
 pub fn Run.timing(self, now: Int) -> Timing? {
+  claim (result == :early) == (@due() is some(due) and now <= due - @pace.leeway)
+  claim (result == :late) == (@due() is some(due) and now >= due + @pace.leeway)
+
   lateness = now - try @due()
   if lateness.abs() < @pace.leeway { :on_time } else if lateness < 0 { :early } else { :late }
 }

@@ -23,6 +23,20 @@ test "the card's rhythm is for the developer alone" {
   expect starts(stand.shakes) == [360, 420]
 }
 
+test "each rhythm's shakes are as long and as frequent as its label says" {
+  rhythm = each(Rhythm.each_minute, :each_half_minute, :sparing)
+  run = Run(Card { ..plain_card(1), rhythm }, [400, 60, 60, 300], Pace {}, 0, [])
+  (first, second) = (run.shakes[0], run.shakes[1])
+  period = match second.from - first.from {
+    30 => "30 s"
+    60 => "minute"
+    180 => "3 minutes"
+    else => "so often"
+  }
+
+  expect rhythm.label == "{first.to - first.from - run.pace.leeway} s every {period}"
+}
+
 test "a shake that would run into one of the tank's own pours is left out" {
   brisk = Card { ..plain_card(1), rhythm: :each_half_minute }
   run = Run(brisk, [129, 60, 74, 300], Pace { pour_seconds: 40 }, 0, [])
@@ -58,6 +72,15 @@ test "a late tank waits for other tanks' jobs, and then keeps its beat" {
   run.pour(270, [Span { from: 330, to: 345 }, Span { from: 400, to: 410 }])
   expect starts(run.pours) == [0, 270, 345, 525, 825]
   expect starts(run.shakes) == [60, 120, 180, 410, 465]
+}
+
+test "a shake that's put off past the next beat does for both, and none outlasts its bath" {
+  var run = developing()
+  run.pour(270, [Span { from: 385, to: 455 }])
+  expect starts(run.shakes) == [60, 120, 180, 455]
+  run = developing()
+  run.pour(270, [Span { from: 445, to: 500 }])
+  expect starts(run.shakes) == [60, 120, 180, 390]
 }
 
 test "a tank can't start off its plan if its developer couldn't come out on time" {
