@@ -97,3 +97,28 @@ test "the same pour, pressed as late as the leeway allows, runs into nothing" {
   expect cue(tab)[..2] == ["Keep going for 0:01", "Pour the stop bath"]
   expect tab.texts(css(".preview li"))[0] == "2 Shake in 0:07"
 }
+
+test "the cue names the bottle to reach for, and its button pours the tank that's due" {
+  tab = open_tab("/")
+  tab.press("2")
+  wait(547s)
+  expect cue(tab)
+    == ["Get ready 0:03", "Pour the stop bath", "Tank 2 · Ben & Noor · from Citric stop"]
+  tab.click(css(".instruction button"))
+  wait(63s)
+  expect cue(tab)[1..] == ["Pour the fixer", "Tank 2 · Ben & Noor · from Rapid fixer"]
+}
+
+test "a key that's held down records one pour" {
+  tab = open_tanks(1)
+  tab.key_down("space")
+  wait(4m)
+  tab.key_repeat("space")
+  expect states(tab) == ["Developing 0:00"]
+}
+
+test "the ninth tank has a key" {
+  tab = open_tanks(9)
+  tab.press("9")
+  expect tab.texts(css("article.wet .tank-number")) == ["9"]
+}

@@ -35,7 +35,7 @@ pub view PaceForm(on.close) {
     </label>
     <label>
       "Seconds of leeway"
-      <input inputmode="numeric" value={edit @leeway}/>
+      <input id="leeway" inputmode="numeric" value={edit @leeway}/>
       <small>
         "This is kept free after each job, and a press that's off by less counts as on time."
       </small>

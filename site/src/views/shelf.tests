@@ -1,4 +1,5 @@
 import test_tabs { BrowserTab, css, open_tab }
+import ../bench { open_tanks }
 
 with test_tabs
 
@@ -63,6 +64,7 @@ test "renaming a bottle keeps the rolls that another tab has poured meanwhile" {
   tab.type("Name", "ID-11, March")
   tab.click("Save")
   expect tab.is_visible("ID-11, March")
+  expect tab.texts(css(".rule"))[0] == "+10% per 2 rolls, now +20%"
   expect tab.texts(css(".count"))[0] == "4 of 10 rolls treated"
 }
 
@@ -78,4 +80,36 @@ test "a corrected count is refused if a pour has overtaken it, and taken on a se
   tab.type("Rolls treated so far", "5")
   tab.click("Save")
   expect tab.texts(css(".count"))[0] == "5 of 10 rolls treated"
+}
+
+test "a new bottle's chemical, count and adjustment all reach the card that uses it" {
+  tab = open_tanks(1)
+  tab.click("Add a bottle")
+  for (field, text) in [
+    ("Name", "Hypam"),
+    ("Holds", "fixer"),
+    ("Capacity in rolls", "20"),
+    ("Rolls treated so far", "7"),
+    ("Add this % to the time", "25"),
+    ("After every so many rolls", "3"),
+  ] {
+    tab.type(field, text)
+  }
+
+  tab.click("Save")
+  tab.click("More for tank 1")
+  tab.click("Edit the card")
+  tab.type("Fix bottle", "Hypam (13 free)")
+  tab.click("Save")
+  expect tab.texts(css("article time")) == ["4:00", "1:00", "4:30", "5:00"]
+  expect tab.attribute(css("article em"), "data-tip")
+    == "3:00 supplied, plus 1:30 for a used bottle"
+}
+
+test "a fresh batch clears one bottle's count" {
+  tab = open_tab("/")
+  tab.click("More for Citric stop")
+  tab.click("Mix a fresh batch")
+  expect tab.texts(css(".count"))
+    == ["2 of 10 rolls treated", "0 of 15 rolls treated", "9 of 24 rolls treated"]
 }

@@ -49,6 +49,9 @@ test "a wet tank is taken off the board only after a question" {
   tab.press("1")
   tab.click("More for tank 1")
   tab.click("Take off the board")
+  tab.click("Cancel")
+  tab.click("More for tank 1")
+  tab.click("Take off the board")
   expect states(tab) == ["Developing 4:00"]
   tab.click("Stop timing it")
   expect tab.is_visible("No tanks are loaded.")
@@ -81,4 +84,25 @@ test "a new card borrows the last tank's bottles, unless they've been discarded"
   tab.click("Save")
   expect tab.texts(css("article li[data-bath=develop] small")) == ["a discarded bottle", "one-shot"]
   expect tab.texts(css("article li[data-bath=fix] small")) == ["Rapid", "Rapid"]
+}
+
+test "the shaking that's chosen on a card is planned, and outlasts an edit" {
+  tab = open_tanks(1)
+  for (field, text) in [
+    ("Shaking in the developer", "10 s every 3 minutes"),
+    ("Stop time", "0:45"),
+  ] {
+    tab.click("More for tank 1")
+    tab.click("Edit the card")
+    tab.type(field, text)
+    tab.click("Save")
+    expect tab.texts(css(".preview li"))[0] == "1 Shake in 3:00"
+  }
+}
+
+test "a new card has no developing time, and each bath offers only its own bottles" {
+  tab = open_tab("/")
+  tab.click("Add a tank")
+  expect tab.value("Develop time") == "" and tab.value("Fix time") == "4:00"
+  expect tab.texts(css(".step[data-bath=fix] option")) == ["One-shot", "Rapid fixer (9 free)"]
 }

@@ -46,3 +46,34 @@ test "Undo can't take back a pour that another tab has made since" {
   expect tab.is_disabled("Undo")
   expect tab.texts(css(".count"))[0] == "6 of 10 rolls treated"
 }
+
+test "the keys undo and redo, and a save that changed nothing isn't a step" {
+  tab = open_tanks(1)
+  tab.press("space")
+  tab.click("Settings")
+  tab.click("Your pace")
+  tab.click("Save")
+  tab.press("ctrl+z")
+  expect states(tab) == ["Can start now Ready"]
+  tab.press("ctrl+shift+z")
+  expect states(tab) == ["Developing 4:00"]
+}
+
+test "a longer leeway spaces the starts further apart" {
+  tab = open_tanks(2)
+  tab.click("Settings")
+  tab.click("Your pace")
+  tab.type(css("#leeway"), "8")
+  tab.click("Save")
+  expect states(tab)[1] == "Starts at 9:00 AM, in 0:28"
+}
+
+test "the board is emptied only after a yes" {
+  tab = open_tanks(1)
+  for (answer, tanks_left) in [("Cancel", 1), ("Remove them", 0)] {
+    tab.click("Settings")
+    tab.click("Empty the board")
+    tab.click(answer)
+    expect tab.count(css("article")) == tanks_left
+  }
+}
