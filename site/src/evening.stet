@@ -11,7 +11,8 @@ import ./words
 
 const sample_board = sample.evening()
 
-// Undo forgets its steps when another tab saves, or it would erase that tab's work.
+// Undo forgets its steps when another tab saves, or it would erase that tab's work. A tab that
+// was frozen doesn't hear of such a save, so whatever uses the history reads the board again first.
 var history = undo.History<Board>.new(max_steps: 100)
 
 // This area outlasts a killed browser, which matters when there's film in the developer.
@@ -31,6 +32,7 @@ pub fn tank(number: Int) -> Run? { @plan.runs.first_where(it => it.card.number =
 
 // Every change to the board comes through here. One that's refused changes nothing.
 pub fn change(make_change: pure fn(edit Board) fails Refusal) {
+  @saved.read_again()
   before = copy @board
   @saved.change(it => make_change(edit it))
   if @board != before { @history.record(before) }
@@ -42,11 +44,13 @@ pub fn change_or_warn(make_change: pure fn(edit Board) fails Refusal) {
 }
 
 pub fn step_back() {
+  @saved.read_again()
   var restored = copy @board
   if @history.undo(edit restored) { @saved.set(restored) }
 }
 
 pub fn step_forward() {
+  @saved.read_again()
   var restored = copy @board
   if @history.redo(edit restored) { @saved.set(restored) }
 }

@@ -1,5 +1,8 @@
-import test_tabs { css, open_tab, wait }
-import ../bench { open_tanks, pour_after, states }
+import json
+import test_tabs { BrowserTab, css, open_tab, wait }
+import ../bench { open_board, open_tanks, pour_after, states }
+import ../rules/board { Board }
+import ../rules/sample
 
 with test_tabs
 
@@ -76,4 +79,35 @@ test "the board is emptied only after a yes" {
     tab.click(answer)
     expect tab.count(css("article")) == tanks_left
   }
+}
+
+// A tab that was frozen doesn't hear of another's saves.
+fn start_tank_unheard(tab: BrowserTab) {
+  var board = json.decode_saved<Board>(tab.stored(:unsent, "board") else panic("nothing is saved"))
+  board.pour(1, 0)
+  tab.store(:unsent, "board", json.encode(board), is_heard: false)
+}
+
+fn refill_fixer(tab: BrowserTab) {
+  tab.click("More for Rapid fixer")
+  tab.click("Mix a fresh batch")
+}
+
+test "Undo and Redo keep a pour that this tab hadn't heard of" {
+  (tab, is_redo) = (open_board(sample.evening()), each(false, true))
+  refill_fixer(tab)
+  if is_redo { tab.click("Undo") }
+  start_tank_unheard(tab)
+  tab.click(if is_redo { "Redo" } else { "Undo" })
+  expect tab.texts(css(".count"))[0] == "4 of 10 rolls treated"
+  expect tab.is_disabled("Undo") and tab.is_disabled("Redo")
+}
+
+test "undoing a change that was made on top of such a pour takes back only that change" {
+  tab = open_board(sample.evening())
+  start_tank_unheard(tab)
+  refill_fixer(tab)
+  tab.click("Undo")
+  expect tab.texts(css(".count"))
+    == ["4 of 10 rolls treated", "8 of 15 rolls treated", "9 of 24 rolls treated"]
 }
