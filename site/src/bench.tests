@@ -31,3 +31,10 @@ pub fn cue(tab: BrowserTab) -> List<Text> {
 }
 
 pub fn states(tab: BrowserTab) -> List<Text> { tab.texts(css(".state p")) }
+
+// A tab that was frozen doesn't hear of another's saves.
+pub fn start_tank_unheard(tab: BrowserTab) {
+  var board = json.decode_saved<Board>(tab.stored(:unsent, "board") else panic("nothing is saved"))
+  board.pour(1, 0)
+  tab.store(:unsent, "board", json.encode(board), is_heard: false)
+}

@@ -30,6 +30,8 @@ pub live can_redo = @history.can_redo()
 
 pub fn tank(number: Int) -> Run? { @plan.runs.first_where(it => it.card.number == number) }
 
+pub fn read_again() { @saved.read_again() }
+
 // Every change to the board comes through here. One that's refused changes nothing.
 pub fn change(make_change: pure fn(edit Board) fails Refusal) {
   @saved.read_again()

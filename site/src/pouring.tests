@@ -1,5 +1,5 @@
 import test_tabs { css, open_tab, wait }
-import ./bench { cue, open_tanks, pour_after, states }
+import ./bench { cue, open_tanks, pour_after, start_tank_unheard, states }
 
 with test_tabs
 
@@ -121,4 +121,11 @@ test "the ninth tank has a key" {
   tab = open_tanks(9)
   tab.press("9")
   expect tab.texts(css("article.wet .tank-number")) == ["9"]
+}
+
+test "a start that this tab hadn't heard of isn't taken for the end of the developer" {
+  tab = open_tanks(1)
+  start_tank_unheard(tab)
+  tab.press("1")
+  expect tab.texts(css("article .current b")) == ["Develop"]
 }

@@ -1,7 +1,5 @@
-import json
 import test_tabs { BrowserTab, css, open_tab, wait }
-import ../bench { open_board, open_tanks, pour_after, states }
-import ../rules/board { Board }
+import ../bench { open_board, open_tanks, pour_after, start_tank_unheard, states }
 import ../rules/sample
 
 with test_tabs
@@ -79,13 +77,6 @@ test "the board is emptied only after a yes" {
     tab.click(answer)
     expect tab.count(css("article")) == tanks_left
   }
-}
-
-// A tab that was frozen doesn't hear of another's saves.
-fn start_tank_unheard(tab: BrowserTab) {
-  var board = json.decode_saved<Board>(tab.stored(:unsent, "board") else panic("nothing is saved"))
-  board.pour(1, 0)
-  tab.store(:unsent, "board", json.encode(board), is_heard: false)
 }
 
 fn refill_fixer(tab: BrowserTab) {
