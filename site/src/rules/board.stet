@@ -153,6 +153,7 @@ pub fn Board.plan(self, now: Int) -> Schedule {
   claim result.runs.size == begun + @waiting.size and result.runs[..begun] == @started.runs
   claim every place, card in @waiting {
     result.runs[begun + place].card == card
+      and result.runs[begun + place].pace == @pace
       and result.runs[begun + place].times == @times_for(card, @waiting[..place])
       and result.runs[begun + place].start() > now - @pace.leeway
       and result.runs[begun + place].is_shaken_throughout()

@@ -116,7 +116,9 @@ pub fn Schedule.add(edit self, card: Card, times: Times, pace: Pace, now: Int) {
   proved require every time in times { time > 0 }
   claim @runs == old @runs + [old @next_run(card, times, pace, now)]
 
-  @runs.push(@next_run(card, times, pace, now))
+  tank = @next_run(card, times, pace, now)
+  proof fits_among(tank, @runs, @busy(now))
+  @runs.push(tank)
 }
 
 // There's room if the start is due, or else if nothing is in the way of the developer's jobs.
@@ -165,6 +167,7 @@ pub fn Schedule.start(edit self, card: Card, times: Times, pace: Pace, now: Int)
   var tank = @next_run(card, times, pace, now)
   if not tank.can_start(now, busy) { return false }
   tank.pour(now, busy)
+  proof fits_among(tank, @runs, busy)
   @runs.push(tank)
   true
 }
@@ -184,6 +187,12 @@ pub fn Schedule.pour(edit self, index: Size, now: Int) {
   } by {
     still_avoids(before, @runs[index], tank, busy)
   }
+}
+
+// A tank that's clear of all the others' jobs is in none of their ways, nor they in its.
+proof fn fits_among(tank: Run, others: [Run], busy: [Span]) {
+  require tank.is_clear_of(busy) and every other in others { other.has_jobs_in(busy) }
+  claim every other in others { tank.avoids(other) and other.avoids(tank) }
 }
 
 // A tank that keeps a job, or moves it clear of everything, stays out of another tank's way.
