@@ -8,31 +8,73 @@ Add your bottles, and then a card for each tank. Follow the large cue: press **S
 the pour that's due, or a tank's **number** to move that tank on. **Ctrl+Z** undoes a slip. The page
 makes no sound, so keep it in sight, and away from film that isn't yet in a closed tank.
 
-## An open question
-
-Does "shifts only the tanks that haven't started" cover the late tank itself? Keeping its old times
-would cut its next bath short. So its remaining baths run from the real pour, and where another
-started tank is in the way, its stop, fix or wash runs long, and a shake is put off or dropped.
-
 ## The rules
 
-These are proved, in site/src/rules, for calls that return:
+These are proved, in site/src/rules, for calls that return. Each says where its proof stops.
 
-- No planned pour or shake of one tank overlaps one of another.
-- A pour, however late, changes no other started tank. Planning the queue changes none at all.
-- No bath is planned shorter than its adjusted time, and the developer is planned exactly.
-- A bottle's treated and reserved rolls never exceed its capacity, and a queue that fits is accepted.
+**Hands**
 
-These are only tested: working out the adjusted times and when shakes fall, which rolls count
-against which bottle, that on-time presses keep the whole plan, the cue's order, and all that's drawn.
+- No planned pour or shake of one tank overlaps one of another. That includes the pour in hand, if
+  it was pressed on time.
+- A pour that's pressed late, or early, can run into another tank's job, since that tank may not
+  move. The cue then shows both. Nothing else puts two tanks' work at the same time on the cue's list.
+- That list has each tank's next pour and, unless the pour is overdue, all of its shakes to come.
+- These are about recorded times. A press within the leeway is recorded at its planned time, and the
+  page can't know how long a pour really takes.
+
+**Presses**
+
+- A press moves a started tank on by exactly one bath, and is refused only if the tank is done.
+  If it's on time, none of the tank's times change.
+- After a late or early press, that tank's own remaining baths run from the real pour, and no other
+  started tank moves. Its stop, fix or wash runs long only while another tank is in the way.
+- A waiting tank starts if its start is due, or if nothing is in the way of its developer's pours and
+  shakes. Otherwise it's refused. Next in the queue and on time, it gets the pours that were shown.
+- Planning and editing move no started tank. A change that's refused changes nothing.
+
+**Baths and shakes**
+
+- A bath's time is the supplied one, plus its bottle's percentage for each full batch of rolls that
+  goes first, rounded up to a second. No bath is planned shorter, and the developer is planned
+  exactly. Only a press can cut a bath short, or leave film in the developer.
+- However far out of turn a tank starts, its developer gets every shake of its card's rhythm, on the
+  beat, and no other. A beat is left out only if it would run into the tank's own pour, with leeway.
+- The fixer is planned a shake each minute in the same way. After an off-time press or start, those
+  shakes stay on the beat unless another tank is in the way of one. How they're then put off or
+  dropped is only tested.
+
+**Bottles and cards**
+
+- A bottle's treated and reserved rolls never exceed its capacity.
+- A pour adds exactly its tank's rolls to that bath's bottle. A count changes in no other way, except
+  by a fresh batch, or by typing another in the bottle's form. A typed count is refused if the
+  bottle's has changed since the form opened.
+- No two tanks have one number. Each bottle that a tank has yet to use is on the shelf, and holds
+  that bath's chemical. A card that keeps these rules and fits its bottles is accepted.
+- Undo and emptying the board replace the whole board, counts and all. The one that they put there
+  keeps the rules too, but that it's the right one is only tested.
+
+**Checked as the page runs.** A saved board is checked for capacity, overlaps, bath lengths, numbers
+and bottles as it's read. If it fails, the page says so and shows the sample. Shakes aren't checked
+then, so a tank that an earlier version started keeps the shakes that it had. In such a board, a
+bath whose bottle had been discarded is read as one-shot.
+
+**Only tested:** that on-time presses keep the whole queue's plan, that the queue starts in order and
+as soon as it can, that each rhythm's label matches its seconds, the cue's order, reading the forms,
+which tank a key means, the question before an early pour, saving, Undo, two tabs at once, and all
+that's drawn. Of 69 mistakes that were planted, the tests or the proofs now catch 68.
+
+**Neither:** that a press reads the clock afresh when the browser has held its timers back, which is
+the one that they miss. And if two tabs save within a few milliseconds, one change may be lost.
 
 Where the brief is silent:
 
 - A pour is given 20 s, and each job 5 s of leeway. A press that's off by less counts as on time.
-  Both are in Settings. The fixer is shaken each minute, and the developer as its card says.
-- A start is refused if either of its developer's pours would collide. A missed start moves on.
-- A bottle adds a percentage for each full batch of rolls, counted in the order that tanks start.
-  A tank's times are fixed when it starts. A bottle is taken to hold enough for several tanks at once.
+  Both are in Settings.
+- A missed start moves on.
+- Rolls are counted towards a bottle's adjustment in the order that tanks start. A tank's times are
+  fixed when it starts. A bottle is taken to hold enough for several tanks at once.
+- A bottle's form is refused if another tab has changed that bottle's details since it opened.
 
 ## Stet's parts
 
