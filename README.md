@@ -17,7 +17,7 @@ These are proved, in site/src/rules, for calls that return. Each says where its 
 - No planned pour or shake of one tank overlaps one of another. That includes the pour in hand, if
   it was pressed on time.
 - A pour that's pressed late, or early, can run into another tank's job, since that tank may not
-  move. The cue then shows both. Nothing else puts two tanks' work at the same time on the cue's list.
+  move. Nothing else puts two tanks' work at the same time on the cue's list.
 - That list has each tank's next pour and, unless the pour is overdue, all of its shakes to come.
 - These are about recorded times. A press within the leeway is recorded at its planned time, and the
   page can't know how long a pour really takes.
@@ -36,7 +36,7 @@ These are proved, in site/src/rules, for calls that return. Each says where its 
 
 - A bath's time is the supplied one, plus its bottle's percentage for each full batch of rolls that
   goes first, rounded up to a second. No bath is planned shorter, and the developer is planned
-  exactly. Only a press can cut a bath short, or leave film in the developer.
+  exactly. That's the plan: an early press still cuts a bath short, and a late one lengthens it.
 - However far out of turn a tank starts, its developer gets every shake of its card's rhythm, on the
   beat, and no other. A beat is left out only if it would run into the tank's own pour, with leeway.
 - The fixer is planned a shake each minute in the same way. After an off-time press or start, those
@@ -60,9 +60,10 @@ then, so a tank that an earlier version started keeps the shakes that it had. In
 bath whose bottle had been discarded is read as one-shot.
 
 **Only tested:** that on-time presses keep the whole queue's plan, that the queue starts in order and
-as soon as it can, that each rhythm's label matches its seconds, the cue's order, reading the forms,
-which tank a key means, the question before an early pour, saving, Undo, two tabs at once, and all
-that's drawn. Of 69 mistakes that were planted, the tests or the proofs now catch 68.
+as soon as it can, that each rhythm's label matches its seconds, the cue's order, that it shows
+both jobs in a clash, reading the forms, which tank a key means, the question before an early pour,
+saving, Undo, two tabs at once, and all that's drawn. Of 69 mistakes that were planted, the tests or
+the proofs now catch 68.
 
 **Neither:** that a press reads the clock afresh when the browser has held its timers back, which is
 the one that they miss. And if two tabs save within a few milliseconds, one change may be lost.
