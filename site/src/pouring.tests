@@ -1,5 +1,7 @@
 import test_tabs { css, open_tab, wait }
-import ./bench { cue, open_tanks, pour_after, start_tank_unheard, states }
+import ./bench { cue, open_board, open_tanks, pour_after, start_tank_unheard, states }
+import ./rules/board { Board }
+import ./rules/fixtures { plain_card }
 
 with test_tabs
 
@@ -128,4 +130,16 @@ test "a start that this tab hadn't heard of isn't taken for the end of the devel
   start_tank_unheard(tab)
   tab.press("1")
   expect tab.texts(css("article .current b")) == ["Develop"]
+}
+
+test "a stop bath that's shorter than a pour is given time to be poured" {
+  var board = Board(), card = plain_card(1)
+  card.steps[1].seconds = 10
+  board.add_card(card)
+  tab = open_board(board)
+  pour_after(tab, [0s, 4m + each(0s, 1m)])
+  wait(20s)
+  expect cue(tab)[..2] == ["Hands free for 0:05", "Pour the fixer"]
+  expect tab.attribute(css("[data-bath=stop] em"), "data-tip")
+    == "0:10 supplied, plus 0:15 waiting for your hands"
 }
