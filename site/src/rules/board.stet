@@ -157,6 +157,7 @@ pub fn Board.plan(self, now: Int) -> Schedule {
       and result.runs[begun + place].times == @times_for(card, @waiting[..place])
       and result.runs[begun + place].start() > now - @pace.leeway
       and result.runs[begun + place].is_shaken_throughout()
+      and result.runs[begun + place].has_time_to_pour(0)
   }
 
   claim if @waiting.first() is some(card) {

@@ -46,7 +46,7 @@ pub fn Run.new(card: Card, times: Times, pace: Pace, earliest: Int, busy: [Span]
   claim result.card == card and result.times == times and result.pace == pace and result.made == 0
   claim result.pours[0].from >= earliest and result.is_clear_of(busy)
   claim every bath: Bath { result.seconds_in(bath) == times[Int(bath)] }
-  claim result.is_shaken_throughout()
+  claim result.is_shaken_throughout() and result.has_time_to_pour(0)
   claim every sooner in earliest..result.start() {
     gain = result.start() - sooner
     (any pour in result.pours { is_taken(pour.from - gain, pour.to - gain, busy) })
@@ -77,6 +77,15 @@ pub spec fn Run.is_shaken_throughout(self) -> Bool {
     and @is_shaken(:stop, :still)
     and @is_shaken(:fix, :each_minute)
     and @is_shaken(:wash, :still)
+}
+
+// From this bath on, each pour is over before the next is due. A developer can't be kept waiting,
+// so that's true of its pour only if it's long enough.
+pub spec fn Run.has_time_to_pour(self, first: Int) -> Bool {
+  every bath in first..bath_count {
+    @pours[bath].to <= @pours[bath + 1].from
+      or (bath == 0 and @times[0] < @pace.pour_seconds + @pace.leeway)
+  }
 }
 
 // Everything that this tank asks hands for: the pours that it hasn't had, and its shakes.
@@ -182,7 +191,7 @@ spec fn Run.runs_from(self, first: Int, now: Int, busy: [Span]) -> Bool {
     @is_shaken(:fix, :each_minute)
   }
 
-  @pours[first].from == now and waits_only_for_others and keeps_shaking
+  @pours[first].from == now and @has_time_to_pour(first) and waits_only_for_others and keeps_shaking
 }
 
 // Records the next pour.

@@ -100,6 +100,7 @@ pub fn Schedule.next_run(self, card: Card, times: Times, pace: Pace, now: Int) -
   claim result.card == card and result.times == times and result.pace == pace and result.made == 0
   claim result.start() > now - pace.leeway
   claim result.is_clear_of(@busy(now)) and result.is_shaken_throughout()
+  claim result.has_time_to_pour(0)
 
   busy = @busy(now)
   if @runs.last() is some(ahead) and ahead.made == 0 {
