@@ -18,6 +18,8 @@ These are proved, in site/src/rules, for calls that return. Each says where its 
   it was pressed on time.
 - A pour that's pressed late, or early, can run into another tank's job, since that tank may not
   move. Nothing else puts two tanks' work at the same time on the cue's list.
+- Each of a tank's own pours is over before its next is due, unless its developing time is shorter
+  than a pour. So a very short stop bath is planned to last as long as a pour and its leeway.
 - That list has each tank's next pour and, unless the pour is overdue, all of its shakes to come.
 - These are about recorded times. A press within the leeway is recorded at its planned time, and the
   page can't know how long a pour really takes.
@@ -27,7 +29,8 @@ These are proved, in site/src/rules, for calls that return. Each says where its 
 - A press moves a started tank on by exactly one bath, and is refused only if the tank is done.
   If it's on time, none of the tank's times change.
 - After a late or early press, that tank's own remaining baths run from the real pour, and no other
-  started tank moves. Its stop, fix or wash runs long only while another tank is in the way.
+  started tank moves. Its stop, fix or wash runs long only for its own pour, or while another tank
+  is in the way.
 - A waiting tank starts if its start is due, or if nothing is in the way of its developer's pours and
   shakes. Otherwise it's refused. Next in the queue and on time, it gets the pours that were shown.
 - Planning and editing move no started tank. A change that's refused changes nothing.

@@ -140,6 +140,6 @@ test "a stop bath that's shorter than a pour is given time to be poured" {
   pour_after(tab, [0s, 4m + each(0s, 1m)])
   wait(20s)
   expect cue(tab)[..2] == ["Hands free for 0:05", "Pour the fixer"]
-  expect tab.attribute(css("[data-bath=stop] em"), "data-tip")
+  expect tab.attribute(css("li[data-bath=stop] em"), "data-tip")
     == "0:10 supplied, plus 0:15 waiting for your hands"
 }

@@ -40,12 +40,15 @@ pub type Run {
 
 pub Run is Json
 
-// Plans a tank with every bath at its exact time, at the first start that keeps it clear of `busy`.
+// Plans a tank whose baths wait for no other, at the first start that keeps it clear of `busy`.
 pub fn Run.new(card: Card, times: Times, pace: Pace, earliest: Int, busy: [Span]) -> Run {
   proved require every time in times { time > 0 }
   claim result.card == card and result.times == times and result.pace == pace and result.made == 0
   claim result.pours[0].from >= earliest and result.is_clear_of(busy)
-  claim every bath: Bath { result.seconds_in(bath) == times[Int(bath)] }
+  claim every bath in 1..bath_count {
+    result.pours[bath + 1].from == max(result.pours[bath].from + times[bath], result.pours[bath].to)
+  }
+
   claim result.is_shaken_throughout() and result.has_time_to_pour(0)
   claim every sooner in earliest..result.start() {
     gain = result.start() - sooner
@@ -55,7 +58,7 @@ pub fn Run.new(card: Card, times: Times, pace: Pace, earliest: Int, busy: [Span]
 
   var pours = [pour_at(0, pace); pour_count], shakes = List<Span>()
   for index, bath in Bath.all {
-    pours[index + 1] = pour_at(pours[index].from + times[index], pace)
+    pours[index + 1] = pour_at(soonest_end(bath, pours[index], times[index]), pace)
     shakes.append(beats(pours[index].from, pours[index + 1].from, card.rhythm_in(bath), pace))
   }
 
@@ -66,6 +69,11 @@ pub fn Run.new(card: Card, times: Times, pace: Pace, earliest: Int, busy: [Span]
 
 pub fn pour_at(time: Int, pace: Pace) -> Span {
   Span { from: time, to: time + pace.pour_seconds + pace.leeway }
+}
+
+// A bath lasts at least until its own pour is over, unless it's the developer, which can't wait.
+fn soonest_end(bath: Bath, opening: Span, seconds: Int) -> Int {
+  if bath == :develop { opening.from + seconds } else { max(opening.from + seconds, opening.to) }
 }
 
 pub spec fn Run.is_shaken(self, bath: Bath, rhythm: Rhythm) -> Bool {
@@ -175,11 +183,11 @@ pub spec fn Run.follows(self, before: Run, now: Int, busy: [Span]) -> Bool {
   is_same_tank and @made == before.made + 1 and @was_on_time == is_on_time and has_right_times
 }
 
-// The baths from this one on run from `now`. One runs long only while the pour that would end it is
-// in the way of `busy`, and the fixer's shakes move only if one of them is.
+// The baths from this one on run from `now`. One runs long only during its own pour, or while the
+// pour that would end it is in the way of `busy`. The fixer's shakes move only if one of them is.
 spec fn Run.runs_from(self, first: Int, now: Int, busy: [Span]) -> Bool {
   waits_only_for_others = every bath in first..bath_count {
-    due = @pours[bath].from + @times[bath]
+    due = max(@pours[bath].from + @times[bath], @pours[bath].to)
     every delay in 0..(@pours[bath + 1].from - due) {
       is_taken(due + delay, due + delay + @pace.pour_seconds + @pace.leeway, busy)
     }
@@ -217,10 +225,10 @@ pub fn Run.pour(edit self, now: Int, busy: [Span]) {
     @shakes.retain(shake => shake.to <= bath_ended)
     @pours[@made] = pour_at(now, @pace)
     for index in @made..bath_count {
-      opening = @pours[index]
-      closing = first_gap(pour_at(opening.from + @times[index], @pace), busy)
+      (bath, opening) = (Bath.all[index], @pours[index])
+      closing = first_gap(pour_at(soonest_end(bath, opening, @times[index]), @pace), busy)
       @pours[index + 1] = closing
-      wanted = beats(opening.from, closing.from, @card.rhythm_in(Bath.all[index]), @pace)
+      wanted = beats(opening.from, closing.from, @card.rhythm_in(bath), @pace)
       @shakes.append(fit_round(wanted, closing.from, busy))
     }
   }

@@ -55,7 +55,7 @@ test "a start out of turn is refused if it would cost the developer a shake" {
 
 test "a late tank's next pour waits for the pour that another tank has in hand" {
   var schedule = one_developing()
-  expect schedule.start(plain_card(2), [240, 10, 180, 300], Pace {}, 85)
+  expect schedule.start(plain_card(2), [240, 10, 180, 300], Pace { pour_seconds: 5 }, 85)
   schedule.pour(0, 400)
   schedule.pour(1, 402)
 
