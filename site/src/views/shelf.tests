@@ -1,5 +1,7 @@
 import test_tabs { BrowserTab, css, open_tab }
-import ../bench { open_tanks }
+import ../bench { open_board, open_tanks, pour_after, states }
+import ../rules/card { Card }
+import ../rules/fixtures { bottled_card, stocked_board }
 
 with test_tabs
 
@@ -112,4 +114,16 @@ test "a fresh batch clears one bottle's count" {
   tab.click("Mix a fresh batch")
   expect tab.texts(css(".count"))
     == ["2 of 10 rolls treated", "0 of 15 rolls treated", "9 of 24 rolls treated"]
+}
+
+test "a tank that's overtaken gets the time for the fixer as it finds it" {
+  var board = stocked_board()
+  board.set_waiting([Card { ..bottled_card(1, develop: 1000), rhythm: :still }, bottled_card(2)])
+  tab = open_board(board)
+
+  // Tank 2 is done before tank 1 leaves its developer, and its roll is the fixer's fourth.
+  pour_after(tab, [0s, 25s, 288s, 60s, 225s, 300s, 202s])
+  expect tab.texts(css(".rule"))[1] == "+25% per 4 rolls, now +25%"
+  pour_after(tab, [60s])
+  expect states(tab)[0] == "Fixing 3:45"
 }
