@@ -323,6 +323,13 @@ pub fn Board.pour(edit self, number: Int, now: Int) {
     }
   }
 
+  // Whoever got to a bottle first, no film is planned less time in it than its count calls for.
+  claim if succeeds {
+    every tank in @started.runs {
+      if tank.card.number == number { has_its_time(tank, old @bottles) }
+    }
+  }
+
   // A pour only turns reserved rolls into treated ones, so it neither frees nor spends any others.
   claim every index, was in old @bottles {
     @bottles[index].treated + @reserved(was.id) == was.treated + old @reserved(was.id)
@@ -385,6 +392,17 @@ spec fn are_counted(before: [Bottle], after: [Bottle], tank: Run) -> Bool {
   }
 
   after.size == before.size and has_its_bottle and has_right_counts
+}
+
+spec fn has_its_time(tank: Run, shelf: [Bottle]) -> Bool {
+  every bath, step in tank.card.steps {
+    every bottle in shelf {
+      if bath == tank.made - 1 and step.bottle == bottle.id {
+        percent = 100 + bottle.adjustment.percent * (bottle.treated / bottle.adjustment.per_rolls)
+        (tank.pours[bath + 1].from - tank.pours[bath].from) * 100 >= step.seconds * percent
+      }
+    }
+  }
 }
 
 fn Board.start(edit self, place: Size, now: Int) {
