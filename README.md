@@ -27,7 +27,7 @@ These are proved, in site/src/rules, for calls that return. Each says where its 
 **Presses**
 
 - A press moves a started tank on by exactly one bath, and is refused only if the tank is done.
-  If it's on time, none of the tank's times change.
+  If it's on time, none of the tank's times change, unless its bottle now calls for a longer bath.
 - After a late or early press, that tank's own remaining baths run from the real pour, and no other
   started tank moves. Its stop, fix or wash runs long only for its own pour, or while another tank
   is in the way.
@@ -37,9 +37,12 @@ These are proved, in site/src/rules, for calls that return. Each says where its 
 
 **Baths and shakes**
 
-- A bath's time is the supplied one, plus its bottle's percentage for each full batch of rolls that
-  goes first, rounded up to a second. No bath is planned shorter, and the developer is planned
-  exactly. That's the plan: an early press still cuts a bath short, and a late one lengthens it.
+- A bath's time is the supplied one, plus its bottle's percentage for each full batch of rolls,
+  rounded up to a second. The plan counts the rolls of every tank that starts first.
+- If the bottle's count calls for more when the bath is poured, as when a quicker tank got to the
+  fixer first, the bath is made that long. The tank's later baths follow, as after a late press.
+- No bath is planned shorter than its time, and the developer is planned exactly. That's the plan:
+  an early press still cuts a bath short, and a late one lengthens it.
 - However far out of turn a tank starts, its developer gets every shake of its card's rhythm, on the
   beat, and no other. A beat is left out only if it would run into the tank's own pour, with leeway.
 - The fixer is planned a shake each minute in the same way. After an off-time press or start, those
@@ -76,8 +79,8 @@ Where the brief is silent:
 - A pour is given 20 s, and each job 5 s of leeway. A press that's off by less counts as on time.
   Both are in Settings.
 - A missed start moves on.
-- Rolls are counted towards a bottle's adjustment in the order that tanks start. A tank's times are
-  fixed when it starts. A bottle is taken to hold enough for several tanks at once.
+- A started tank's times never get shorter, even if it reaches a bottle sooner than was counted on,
+  or a fresh batch is mixed. A bottle is taken to hold enough for several tanks at once.
 - A bottle's form is refused if another tab has changed that bottle's details since it opened.
 
 ## Stet's parts

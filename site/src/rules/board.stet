@@ -147,6 +147,24 @@ fn Board.times_for(self, card: Card, ahead: [Card]) -> Times {
   times
 }
 
+// The seconds that a started tank's next bath needs, by its bottle's count as that is now. It can
+// be more than was planned, as when a quicker tank has got to the fixer first.
+fn Board.next_bath_needs(self, tank: Run) -> Int {
+  claim if tank.card.steps.get(tank.made)?.bottle is none { result == 0 }
+  claim every bath, step in tank.card.steps {
+    every bottle in @bottles {
+      if bath == tank.made and step.bottle == bottle.id {
+        percent = 100 + bottle.adjustment.percent * (bottle.treated / bottle.adjustment.per_rolls)
+        (result - 1) * 100 < step.seconds * percent <= result * 100
+      }
+    }
+  }
+
+  step = tank.card.steps.get(tank.made) else return 0
+  bottle = @bottle(step.bottle) else return 0
+  lengthened(step.seconds, bottle.adjustment.percent_after(bottle.treated))
+}
+
 // The evening as it stands: the started tanks just as they are, and then the queue, in its order.
 pub fn Board.plan(self, now: Int) -> Schedule {
   spec begun = @started.runs.size
@@ -341,7 +359,12 @@ pub fn Board.pour(edit self, number: Int, now: Int) {
     if tank.card.number == number {
       succeeds == (tank.made < pour_count)
         and if succeeds {
-          @started.runs[index].follows(tank, now, old @started.jobs_of_others(index))
+          @started.runs[index].follows(
+            tank,
+            now,
+            old @next_bath_needs(tank),
+            old @started.jobs_of_others(index),
+          )
             and @started.runs.size == old @started.runs.size
             and @waiting == old @waiting
         }
@@ -418,7 +441,7 @@ fn Board.start(edit self, place: Size, now: Int) {
 fn Board.move_on(edit self, index: Size, now: Int) {
   tank = copy @started.runs[index]
   if not tank.is_wet() { fail Refusal.out_of_date }
-  @started.pour(index, now)
+  @started.pour(index, now, needed: @next_bath_needs(tank))
   @bottles = @bottles.map(bottle => after_pour(bottle, tank.card, tank.made))
 }
 

@@ -103,3 +103,15 @@ test "a tank that's finished or unknown can't be poured" {
   for now in 0..5 { board.pour(1, now) }
   expect board.pour(each(1, 9), 5) fails Refusal.out_of_date
 }
+
+test "a count that's corrected after a tank starts can lengthen its fixer, but never shortens it" {
+  (rolls, seconds) = each((0, 225), (4, 225), (8, 270))
+  var board = stocked_board()
+  board.revise_bottle(copy board.bottles[1], Bottle { ..board.bottles[1], treated: 4 })
+  board.add_card(bottled_card(1))
+  for now in [0, 264] { board.pour(1, now) }
+  board.revise_bottle(copy board.bottles[1], Bottle { ..board.bottles[1], treated: rolls })
+  board.pour(1, 326)
+  expect board.started.runs[0].pours[2..].map(pour => pour.from)
+    == [324, 324 + seconds, 624 + seconds]
+}

@@ -48,17 +48,32 @@ fn needs_two_people(plan: Schedule) -> Bool {
   false
 }
 
-test "a volunteer who keeps within the leeway gets exactly the first plan" (
+// Whether a job pours a fixer that has had more rolls than its tank's time allows for.
+fn is_overtaken(board: Board, job: Job) -> Bool {
+  tank = board.started.runs.first_where(it => it.card.number == job.number) else return false
+  percent = 100 + 25 * (board.bottles[1].treated / 4)
+  job.chore == :pour(:fix) and tank.times[2] * 100 < tank.card.step(:fix).seconds * percent
+}
+
+test "a volunteer who keeps within the leeway keeps the plan, unless a fixer needs longer" (
   orders: Orders,
   pace: Pace,
   reaction: u8,
 ) {
   var board = board_for(orders, pace), now = 0
-  promised = board.plan(0).runs.map(tank => tank.pours)
+  var promised = board.plan(0).runs.map(tank => tank.pours)
   while next_pour(board, now) is some(job) {
     if job.at > 0 { now = max(now, job.at + reaction % pace.leeway) }
+    needs_longer = is_overtaken(board, job)
     board.pour(job.number, now)
-    expect board.plan(now).runs.map(tank => tank.pours) == promised
+    plan = board.plan(now)
+    for index, tank in plan.runs {
+      if needs_longer and (tank.made == 0 or tank.card.number == job.number) {
+        promised[index] = tank.pours
+      }
+    }
+
+    expect plan.runs.map(tank => tank.pours) == promised
   }
 
   expect board.started.runs.count(tank => tank.is_done()) == orders.size

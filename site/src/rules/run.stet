@@ -169,15 +169,23 @@ pub fn Run.can_start(self, now: Int, busy: [Span]) -> Bool {
     and are_clear(beats(opening.from, closing.from, @card.rhythm, @pace), busy)
 }
 
-// This timetable is what becomes of `before`, when its next pour is pressed at `now`. A press
-// that's on time changes no time in it.
-pub spec fn Run.follows(self, before: Run, now: Int, busy: [Span]) -> Bool {
-  is_same_tank = @card == before.card and @pace == before.pace and @times == before.times
-  is_on_time = (now - before.pours[before.made].from).abs() < @pace.leeway
-  has_right_times = if is_on_time {
+// This timetable is what becomes of `before`, when its next pour is pressed at `now`, for a bath of
+// at least `needed` seconds. A press that's on time changes no time, unless that bath was too
+// short.
+pub spec fn Run.follows(self, before: Run, now: Int, needed: Int, busy: [Span]) -> Bool {
+  is_same_tank = @card == before.card
+    and @pace == before.pace
+    and every bath, time in before.times {
+      @times[bath] == if bath == before.made { max(time, needed) } else { time }
+    }
+
+  due = before.pours[before.made].from
+  is_on_time = (now - due).abs() < @pace.leeway
+  has_right_times = if is_on_time and @times == before.times {
     @pours == before.pours and @shakes == before.shakes
   } else {
-    @pours[..before.made] == before.pours[..before.made] and @runs_from(before.made, now, busy)
+    @pours[..before.made] == before.pours[..before.made]
+      and @runs_from(before.made, if is_on_time { due } else { now }, busy)
   }
 
   is_same_tank and @made == before.made + 1 and @was_on_time == is_on_time and has_right_times
@@ -202,28 +210,32 @@ spec fn Run.runs_from(self, first: Int, now: Int, busy: [Span]) -> Bool {
   @pours[first].from == now and @has_time_to_pour(first) and waits_only_for_others and keeps_shaking
 }
 
-// Records the next pour.
-pub fn Run.pour(edit self, now: Int, busy: [Span]) {
+// Records the next pour. The bath that it begins is made longer, if it's less than `needed`
+// seconds.
+pub fn Run.pour(edit self, now: Int, busy: [Span], needed: Int = 0) {
   proved require not @is_done()
   proved require @made > 0
-    or (@can_start(now, busy) and @is_clear_of(busy) and @is_shaken_throughout())
-  claim @follows(old self, now, busy)
+    or (needed == 0 and @can_start(now, busy) and @is_clear_of(busy) and @is_shaken_throughout())
+  claim @follows(old self, now, needed, busy)
   claim if old @made == 0 {
     are_clear(@pours, busy) and @is_clear_of(busy) and @is_shaken(:develop, @card.rhythm)
   }
 
-  claim if not @was_on_time {
+  claim if not @was_on_time or @times != old @times {
     are_clear(@pours[@made..], busy)
       and every shake in @shakes { (old @shakes).has(shake) or shake.is_clear_of(busy) }
   }
 
   @was_on_time = @timing(now) == :on_time
-  if not @was_on_time {
-    // The baths that are left run from the real pour. The other tanks can't move, so if one of
-    // them is in the way, this film waits in its stop, fixer or wash, where that does no harm.
-    bath_ended = min(now, @pours[@made].from)
-    @shakes.retain(shake => shake.to <= bath_ended)
-    @pours[@made] = pour_at(now, @pace)
+  is_too_short = @made < bath_count and @times[@made] < needed
+  if is_too_short { @times[@made] = needed }
+  if is_too_short or not @was_on_time {
+    // The baths that are left run from this pour. The other tanks can't move, so if one of them is
+    // in the way, this film waits in its stop, fixer or wash, where that does no harm.
+    due = @pours[@made].from
+    began = if @was_on_time { due } else { now }
+    @shakes.retain(shake => shake.to <= min(began, due))
+    @pours[@made] = pour_at(began, @pace)
     for index in @made..bath_count {
       (bath, opening) = (Bath.all[index], @pours[index])
       closing = first_gap(pour_at(soonest_end(bath, opening, @times[index]), @pace), busy)

@@ -149,7 +149,7 @@ pub spec fn Schedule.has_started(
 ) -> Bool {
   tank = @runs.last() else return false
   @runs == before.runs + [tank]
-    and tank.follows(before.next_run(card, times, pace, now), now, before.busy(now))
+    and tank.follows(before.next_run(card, times, pace, now), now, 0, before.busy(now))
     and tank.is_shaken(:develop, card.rhythm)
     and are_clear(tank.pours, before.busy(now))
 }
@@ -174,15 +174,15 @@ pub fn Schedule.start(edit self, card: Card, times: Times, pace: Pace, now: Int)
 }
 
 // Records a started tank's next pour. However late that is, no other tank moves.
-pub fn Schedule.pour(edit self, index: Size, now: Int) {
+pub fn Schedule.pour(edit self, index: Size, now: Int, needed: Int = 0) {
   proved require index < @runs.size and @runs[index].is_wet()
   claim @runs.size == old @runs.size
   claim every other, tank in old @runs { other == index or identical(@runs[other], tank) }
-  claim @runs[index].follows(old @runs[index], now, old @jobs_of_others(index))
+  claim @runs[index].follows(old @runs[index], now, needed, old @jobs_of_others(index))
 
   busy = @jobs_of_others(index)
   spec before = @runs[index]
-  @runs[index].pour(now, busy)
+  @runs[index].pour(now, busy, needed: needed)
   prove every other, tank in @runs {
     if other != index { @runs[index].avoids(tank) and tank.avoids(@runs[index]) }
   } by {
