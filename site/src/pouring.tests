@@ -143,3 +143,19 @@ test "a stop bath that's shorter than a pour is given time to be poured" {
   expect tab.attribute(css("li[data-bath=stop] em"), "data-tip")
     == "0:10 supplied, plus 0:15 waiting for your hands"
 }
+
+test "an overdue fixer isn't called for just before another film has to leave its developer" {
+  var board = Board()
+  board.set_waiting([plain_card(1), plain_card(2, develop: 300)])
+  tab = open_board(board)
+  pour_after(tab, [0s, 25s, 215s])
+  wait(65s)
+  expect cue(tab) == ["Late by 0:05", "Pour the fixer", "Tank 1 · Ada"]
+  wait(1s)
+  expect cue(tab) == ["Hands free for 0:19", "Pour the stop bath", "Tank 2 · Ada"]
+  expect tab.texts(css(".preview li"))[0] == "1 Pour the fixer 0:06 late"
+  tab.press("space")
+  expect tab.is_visible("There isn't time for tank 1's pour before the next job.")
+  pour_after(tab, [19s, 20s])
+  expect states(tab) == ["Fixing 3:00", "Stopping 0:40"]
+}
