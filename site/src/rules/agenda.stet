@@ -32,7 +32,15 @@ pub fn jobs_to_do(plan: Schedule, now: Int) -> List<Job> {
     }
   }
 
-  // Nor is any left off it, which would be the easy way to avoid that.
+  // An overdue pour would be made now. It leads the list only if it would be over before any other
+  // job begins, or if it takes a film out of its developer.
+  claim if result.first() is some(first) and first.stage == :late and first.chore != :pour(:stop) {
+    every other in result {
+      other.stage == :late or other.at >= now + first.until - first.at
+    }
+  }
+
+  // No job is left off it, which would be the easy way to avoid a clash.
   claim every tank in plan.runs { lists_jobs_of(result, tank, now) }
 
   plan.runs
