@@ -20,6 +20,8 @@ These are proved, in site/src/rules, for calls that return. Each says where its 
   move. Nothing else puts two tanks' work at the same time on the cue's list.
 - Each of a tank's own pours is over before its next is due, unless its developing time is shorter
   than a pour. So a very short stop bath is planned to last as long as a pour and its leeway.
+- An overdue pour heads that list only when there's time for it before the next job. The end of a
+  developer can't wait, and is the one exception. A tank's own key makes its pour at any time.
 - That list has each tank's next pour and, unless the pour is overdue, all of its shakes to come.
 - These are about recorded times. A press within the leeway is recorded at its planned time, and the
   page can't know how long a pour really takes.

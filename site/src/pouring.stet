@@ -16,9 +16,13 @@ pub fn has_key(number: Int) -> Bool { 1 <= number <= 9 }
 
 pub fn press_most_urgent() {
   clock.catch_up()
-  match evening.jobs.first_where(job => job.awaits_press())?.number {
-    some(number) => press(number)
-    none => toasts.show("No pour is due yet.")
+  if evening.jobs.first_where(job => job.stage != :under_way) is some(next)
+      and next.awaits_press() {
+    press(next.number)
+  } else if evening.jobs.first_where(job => job.stage == :late) is some(overdue) {
+    toasts.show("There isn't time for tank {overdue.number}'s pour before the next job.")
+  } else {
+    toasts.show("No pour is due yet.")
   }
 }
 

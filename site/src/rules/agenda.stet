@@ -43,9 +43,7 @@ pub fn jobs_to_do(plan: Schedule, now: Int) -> List<Job> {
   // No job is left off it, which would be the easy way to avoid a clash.
   claim every tank in plan.runs { lists_jobs_of(result, tank, now) }
 
-  plan.runs
-    .flat_map(tank => jobs_of(tank, now))
-    .sorted_by(job => (rank(job.chore, job.stage), job.at))
+  plan.runs.flat_map(tank => jobs_of(tank, now)).sorted_by(job => job.urgency(now))
 }
 
 // The tank's next pour is listed, and unless that's overdue, so is each shake that isn't over.
@@ -77,12 +75,14 @@ spec fn is_off_time_pour(job: Job, tank: Run) -> Bool {
 }
 
 // A film that's overstaying its developer comes before anything else. Any other pour that's already
-// late can be a little later, so it gives way to the jobs that can still be done on time.
-table rank(chore: Chore, stage: Stage) -> Int {
-  :pour(:stop) | :late              => 0
-  _            | :due or :under_way => 1
-  _            | :late              => 2
-  _            | :ahead             => 3
+// late can be a little later, so it gives way to each job that begins before it could be over.
+fn Job.urgency(self, now: Int) -> (Int, Int, Int) {
+  match @stage {
+    :late if @chore == :pour(:stop) => (0, @at, @at)
+    :due | :under_way => (1, @at, @at)
+    :late => (2, now + @until - @at, @at)
+    :ahead => (2, @at, @at)
+  }
 }
 
 fn jobs_of(tank: Run, now: Int) -> List<Job> {

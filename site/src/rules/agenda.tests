@@ -34,8 +34,11 @@ test "a late fixer gives way to a pour that's on time, and has no jobs after it"
   var board = two_developing()
   board.pour(1, 240)
   board.pour(2, 265)
-  expect first_job(board, 310) == (1, :pour(:fix), :late)
+  expect first_job(board, 305) == (1, :pour(:fix), :late)
+  expect first_job(board, 310) == (2, :pour(:fix), :ahead)
   expect first_job(board, 325) == (2, :pour(:fix), :due)
+  board.pour(2, 325)
+  expect first_job(board, 345) == (1, :pour(:fix), :late)
   expect jobs_to_do(board.plan(325), 325).count(job => job.number == 1) == 1
 }
 
