@@ -106,3 +106,19 @@ test "a new card has no developing time, and each bath offers only its own bottl
   expect tab.value("Develop time") == "" and tab.value("Fix time") == "4:00"
   expect tab.texts(css(".step[data-bath=fix] option")) == ["One-shot", "Rapid fixer (9 free)"]
 }
+
+test "a developer that would be over before it has been poured is refused" {
+  tab = open_tanks(1)
+  tab.click("More for tank 1")
+  tab.click("Edit the card")
+  tab.type("Develop time", "0:24")
+  tab.click("Save")
+  expect tab.is_visible("Tank 1's developing time is shorter than a pour and its leeway.")
+  tab.type("Develop time", "0:25")
+  tab.click("Save")
+  tab.click("Settings")
+  tab.click("Your pace")
+  tab.type(css("#leeway"), "6")
+  tab.click("Save")
+  expect tab.is_visible("Tank 1's developing time is shorter than a pour and its leeway.")
+}
