@@ -100,6 +100,33 @@ test "a volunteer who runs late is never wanted twice, and no film is cut short"
   }
 }
 
+test "a volunteer who dawdles only over pours that can wait is never cued into another tank's job" (
+  orders: Orders,
+  pace: Pace,
+  delays: [u8; 7],
+) {
+  var board = board_for(orders, pace), now = 0, presses = 0, ready_at = 0
+  while jobs_to_do(board.plan(now), now).first() is some(job) {
+    is_urgent = job.chore is :pour(:develop) | :pour(:stop)
+    if not job.awaits_press() or now < job.at or (now < ready_at and not is_urgent) {
+      now += 1
+      continue
+    }
+
+    board.pour(job.number, now)
+    for other in jobs_to_do(board.plan(now), now) {
+      if other.number == job.number or other.stage == :late { continue }
+      expect other.at >= now + pace.pour_seconds
+    }
+
+    presses += 1
+    now += pace.pour_seconds
+    ready_at = now + delays[presses % 7]
+  }
+
+  expect board.started.runs.count(tank => tank.is_done()) == orders.size
+}
+
 // This volunteer may press any key at any time, whatever the cue says.
 type TankNumber = Int where 1 <= it <= 5
 
