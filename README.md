@@ -18,8 +18,8 @@ These are proved, in site/src/rules, for calls that return. Each says where its 
   it was pressed on time.
 - A pour that's pressed late, or early, can run into another tank's job, since that tank may not
   move. Nothing else puts two tanks' work at the same time on the cue's list.
-- Each of a tank's own pours is over before its next is due, unless its developing time is shorter
-  than a pour. So a very short stop bath is planned to last as long as a pour and its leeway.
+- Each of a tank's own pours is over before its next is due. So a very short stop bath is planned to
+  last a pour and its leeway. A card or a pace that would make a developer that short is refused.
 - An overdue pour heads that list only when there's time for it before the next job. The end of a
   developer can't wait, and is the one exception. A tank's own key makes its pour at any time.
 - That list has each tank's next pour and, unless the pour is overdue, all of its shakes to come.

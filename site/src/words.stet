@@ -27,6 +27,7 @@ pub fn explain(refusal: Refusal) -> Text {
     :not_on_shelf(bath) =>
       "That {bath.chemical} is no longer on the shelf. Choose another, or one-shot."
     :number_taken(number) => "There's already a tank {number}."
+    :too_brief(number) => "Tank {number}'s developing time is shorter than a pour and its leeway."
     :no_room_to_start(number) => "Don't start tank {number} yet. Its developer's pours or shakes would collide with another tank."
     :out_of_date => "The board has changed since then, so nothing was done."
   }

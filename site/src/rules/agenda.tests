@@ -44,7 +44,7 @@ test "a late fixer gives way to a pour that's on time, and has no jobs after it"
 
 test "when a long leeway makes two pours due, the earlier comes first" {
   var board = Board()
-  board.pace = Pace { pour_seconds: 5, leeway: 26 }
+  board.set_pace(Pace { pour_seconds: 5, leeway: 26 })
   var cards = [plain_card(1, develop: 62), plain_card(2, develop: 122)]
   cards[0].steps[2].seconds = 62
   cards[1].rhythm = :still

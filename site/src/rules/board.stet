@@ -14,11 +14,12 @@ pub type Refusal =
   | bottle_in_use(name: Text)
   | not_on_shelf(Bath)
   | number_taken(number: Int)
+  | too_brief(number: Int)
   | no_room_to_start(number: Int)
   | out_of_date  // What was asked for no longer applies, as when another tab got there first.
 
 pub type Board {
-  pub pace: Pace,
+  pub readonly pace: Pace,
   pub readonly bottles: List<Bottle>,
   pub readonly started: Schedule,
   pub readonly waiting: List<Card>,
@@ -207,12 +208,35 @@ pub fn Board.set_waiting(edit self, cards: List<Card>) {
   }
 
   for bottle in @bottles { check_capacity(bottle, @started.runs, cards) }
+  check_pace(@pace, cards)
   @waiting = cards
+}
+
+pub fn Board.set_pace(edit self, pace: Pace) {
+  claim succeeds == can_be_poured(pace, @waiting)
+  claim if fails { identical(self, old self) } else { @pace == pace and @waiting == old @waiting }
+
+  check_pace(pace, @waiting)
+  @pace = pace
+}
+
+// A developer can't be made to last, as the other baths are, until its own pour is over.
+spec fn can_be_poured(pace: Pace, queue: [Card]) -> Bool {
+  every card in queue { card.steps[0].seconds >= pace.pour_seconds + pace.leeway }
+}
+
+fn check_pace(pace: Pace, queue: [Card]) {
+  for card in queue {
+    if card.step(:develop).seconds < pace.pour_seconds + pace.leeway {
+      fail Refusal.too_brief(card.number)
+    }
+  }
 }
 
 spec fn Board.has_room_for(self, queue: [Card]) -> Bool {
   are_numbered_apart(@started.runs, queue)
     and are_stocked(@bottles, @started.runs, queue)
+    and can_be_poured(@pace, queue)
     and every it in @bottles {
       it.treated + rolls_to_come(@started.runs, queue, it.id) <= it.capacity
     }

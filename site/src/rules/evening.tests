@@ -17,12 +17,15 @@ type Orders = List<Order> where it.size <= 5
 
 fn board_for(orders: [Order], pace: Pace) -> Board {
   var board = stocked_board(), cards = List<Card>()
-  board.pace = pace
+  board.set_pace(pace)
   small = copy board.bottles[0]
   board.revise_bottle(small, Bottle { ..small, capacity: 16 })
   for index, order in orders {
     var card = Card { ..bottled_card(index + 1, rolls: order.rolls), rhythm: order.rhythm }
     for bath, seconds in order.seconds { card.steps[bath].seconds = seconds }
+
+    // The board refuses a developer that's shorter than its pour.
+    card.steps[0].seconds = max(order.seconds[0], pace.pour_seconds + pace.leeway)
     cards.push(card)
   }
 

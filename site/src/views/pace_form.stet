@@ -1,6 +1,7 @@
 // The form for how much time the plan allows the volunteer.
 import ../evening
 import ../rules/baths { Leeway, Pace, PourSeconds }
+import ../words
 import ./form_dialog { FormDialog }
 
 pub view PaceForm(on.close) {
@@ -18,7 +19,11 @@ pub view PaceForm(on.close) {
       return
     }
 
-    evening.change_or_warn(board => board.pace = pace)
+    evening.change(board => board.set_pace(pace)) catch refusal {
+      @problem = words.explain(refusal)
+      return
+    }
+
     on.close()
   }
 
