@@ -122,3 +122,18 @@ test "a developer that would be over before it has been poured is refused" {
   tab.click("Save")
   expect tab.is_visible("Tank 1's developing time is shorter than a pour and its leeway.")
 }
+
+test "a card's form doesn't replace another member's tank that has since taken its number" {
+  (tab, other) = (open_tanks(1), open_tab("/"))
+  tab.click("More for tank 1")
+  tab.click("Edit the card")
+  other.click("More for tank 1")
+  other.click("Take off the board")
+  other.click("Add a tank")
+  other.type("Member for roll 1", "Ines")
+  other.type("Develop time", "7:30")
+  other.click("Save")
+  tab.click("Save")
+  expect tab.texts(css("article h3")) == ["Ines"]
+  expect tab.is_visible("The board has changed since then, so nothing was done.")
+}
