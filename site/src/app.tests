@@ -1,4 +1,10 @@
-import test_tabs { css, open_tab }
+import json
+import test_tabs { css, open_tab, wait }
+import ./bench { open_board }
+import ./rules/baths { Pace }
+import ./rules/board { Board }
+import ./rules/bottle { Bottle }
+import ./rules/fixtures { bottled_card, plain_card, stocked_board }
 
 with test_tabs
 
@@ -39,4 +45,33 @@ test "a saved board that breaks a rule is set aside, and the page says so" {
   tab.store(:unsent, "board", first_board.replace(sound, broken))
   tab.reload()
   expect tab.has_text(css("main"), "Your saved board couldn't be read.")
+}
+
+// Tank 1 is developing and tank 2 waits. Each version has its own cards, bottle name and pace.
+fn version(number: Size) -> Board {
+  var board = stocked_board()
+  board.set_pace(Pace { pour_seconds: 20 + number })
+  board.revise_bottle(copy board.bottles[1], Bottle { ..board.bottles[1], name: "Rapid {number}" })
+  board.set_waiting([bottled_card(1, rolls: number), plain_card(2, rolls: number)])
+  board.pour(1, Clock.now().ms() / 1000)
+  board
+}
+
+test "no form or question changes something that another tab has replaced since it opened" {
+  (opening, answer) = each<(List<Text>, Text)>(
+    (["More for tank 2", "Edit the card"], "Save"),
+    (["More for Rapid 1", "Edit the bottle"], "Save"),
+    (["Settings", "Your pace"], "Save"),
+    (["More for tank 1", "Take off the board"], "Stop timing it"),
+    (["Tank 1: Pour the stop bath"], "Move it on"),
+  )
+
+  tab = open_board(version(1))
+  wait(30s)
+  for label in opening { tab.click(label) }
+  theirs = json.encode(version(2))
+  tab.store(:unsent, "board", theirs, is_heard: each(true, false))
+  tab.click(answer)
+  expect tab.stored(:unsent, "board") == theirs
+  expect tab.is_visible("The board has changed since then, so nothing was done.")
 }
