@@ -83,7 +83,7 @@ Where the brief is silent:
 - A missed start moves on.
 - A started tank's times never get shorter, even if it reaches a bottle sooner than was counted on,
   or a fresh batch is mixed. A bottle is taken to hold enough for several tanks at once.
-- A bottle's form is refused if another tab has changed that bottle's details since it opened.
+- A form or a question is refused if another tab has changed its tank, bottle or pace since it opened.
 
 ## Stet's parts
 

@@ -30,7 +30,17 @@ pub live can_redo = @history.can_redo()
 
 pub fn tank(number: Int) -> Run? { @plan.runs.first_where(it => it.card.number == number) }
 
-pub fn read_again() { @saved.read_again() }
+// Another tab may have poured a tank, or given its number to another, while a question was open or
+// while this tab was frozen. If so, this says that nothing was done.
+pub fn is_current_or_warn(seen: Run) -> Bool {
+  @saved.read_again()
+  if tank(seen.card.number) is some(it) and it.card == seen.card and it.made == seen.made {
+    return true
+  }
+
+  toasts.show(words.explain(:out_of_date), kind: :warning)
+  false
+}
 
 // Every change to the board comes through here. One that's refused changes nothing.
 pub fn change(make_change: pure fn(edit Board) fails Refusal) {

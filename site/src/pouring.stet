@@ -33,10 +33,7 @@ pub action press(number: Int) {
   clock.catch_up()
   tank = evening.tank(number) else return
   if tank.timing(evening.now) == :early and not await may_cut_short(tank) { return }
-
-  // Another tab may have made this pour while the question was open, or while this one was frozen.
-  evening.read_again()
-  if evening.tank(number)?.made == tank.made { record(number) }
+  if evening.is_current_or_warn(tank) { record(number) }
 }
 
 fn may_cut_short(tank: Run) -> Bool {

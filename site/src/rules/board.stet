@@ -250,13 +250,14 @@ pub fn Board.add_card(edit self, card: Card) {
   @set_waiting(@waiting + [Card { ..card, number: @free_number() }])
 }
 
-// Once a tank has started, it's too late to change its card.
-pub fn Board.replace_card(edit self, card: Card) {
-  spec queue = old @waiting.map(was => if was.number == card.number { card } else { was })
-  claim succeeds == (queue.has(card) and old @has_room_for(queue))
+// Saves a form that opened on `seen`. That's too late if the tank has started, or if its card has
+// changed, since a number may have passed to someone else's tank.
+pub fn Board.replace_card(edit self, seen: Card, card: Card) {
+  spec queue = old @waiting.map(was => if was == seen { card } else { was })
+  claim succeeds == (old @waiting.has(seen) and old @has_room_for(queue))
   claim if fails { identical(self, old self) } else { @waiting == queue }
 
-  place = @place_in_queue(card.number) else fail Refusal.out_of_date
+  place = @waiting.find(seen) else fail Refusal.out_of_date
   var cards = copy @waiting
   cards[place] = card
   @set_waiting(cards)

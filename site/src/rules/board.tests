@@ -95,7 +95,7 @@ test "a bottle stays until the last tank has been in it, and its serial isn't gi
 test "a card can't be changed once its tank has started" {
   var board = evening()
   board.pour(2, 0)
-  expect board.replace_card(plain_card(2, develop: 300)) fails Refusal.out_of_date
+  expect board.replace_card(plain_card(2), plain_card(2, develop: 300)) fails Refusal.out_of_date
 }
 
 test "a tank that's finished or unknown can't be poured" {

@@ -6,8 +6,9 @@ import ./minutes
 
 pub data StepDraft { time: Text, serial: Int? = none }
 
-// A new tank has no number until it's on the board.
-pub data CardDraft { number: Int?, rolls: List<Roll>, steps: List<StepDraft>, rhythm: Rhythm }
+// `seen` is the card that's being changed. A new tank has none, and no number until it's on the
+// board.
+pub data CardDraft { seen: Card?, rolls: List<Roll>, steps: List<StepDraft>, rhythm: Rhythm }
 
 pub data Mistake { message: Text }
 
@@ -17,7 +18,7 @@ pub fn from_card(card: Card) -> CardDraft {
     serial: step.bottle?.serial,
   })
 
-  CardDraft { number: card.number, rolls: card.rolls, steps, rhythm: card.rhythm }
+  CardDraft { seen: card, rolls: card.rolls, steps, rhythm: card.rhythm }
 }
 
 // A new card borrows the last tank's baths, but never its developing time, which is the film's own.
@@ -25,7 +26,7 @@ pub fn blank(last: Card?) -> CardDraft {
   var steps = ["", "1:00", "5:00", "10:00"].map(time => StepDraft { time })
   if last is some(card) { steps = from_card(card).steps }
   steps[0].time = ""
-  CardDraft { number: none, rolls: [Roll { member: "" }], steps, rhythm: :each_minute }
+  CardDraft { seen: none, rolls: [Roll { member: "" }], steps, rhythm: :each_minute }
 }
 
 pub fn CardDraft.to_card(self) -> Card {
@@ -35,7 +36,7 @@ pub fn CardDraft.to_card(self) -> Card {
   }
 
   steps: [Step; bath_count] = [@step(:develop), @step(:stop), @step(:fix), @step(:wash)]
-  Card { number: @number else 0, rolls, steps, rhythm: @rhythm }
+  Card { number: @seen?.number else 0, rolls, steps, rhythm: @rhythm }
 }
 
 fn CardDraft.step(self, bath: Bath) -> Step {

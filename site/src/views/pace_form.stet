@@ -1,10 +1,12 @@
 // The form for how much time the plan allows the volunteer.
 import ../evening
 import ../rules/baths { Leeway, Pace, PourSeconds }
+import ../rules/board { Refusal }
 import ../words
 import ./form_dialog { FormDialog }
 
 pub view PaceForm(on.close) {
+  var opened_on = evening.board.pace
   var pour_seconds: PourSeconds? = evening.board.pace.pour_seconds
   var leeway: Leeway? = evening.board.pace.leeway
   var problem: Text? = none
@@ -19,7 +21,11 @@ pub view PaceForm(on.close) {
       return
     }
 
-    evening.change(board => board.set_pace(pace)) catch refusal {
+    seen = @opened_on
+    evening.change(board => {
+      if board.pace != seen { fail Refusal.out_of_date }
+      board.set_pace(pace)
+    }) catch refusal {
       @problem = words.explain(refusal)
       return
     }

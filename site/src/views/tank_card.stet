@@ -34,9 +34,7 @@ pub view TankCard(tank: Run, on.revise) {
         if tank.made == 0 {
           <menus.MenuItem on.click={on.revise()}>"Edit the card"</menus.MenuItem>
         }
-        <menus.MenuItem on.click={take_off(tank.card.number, tank.is_wet())}>
-          "Take off the board"
-        </menus.MenuItem>
+        <menus.MenuItem on.click={take_off(tank)}>"Take off the board"</menus.MenuItem>
       </menus.Menu>
     </header>
     <div class="state">
@@ -60,10 +58,11 @@ pub view TankCard(tank: Run, on.revise) {
   </article>
 }
 
-action take_off(number: Int, is_wet: Bool) {
+action take_off(tank: Run) {
   skip if running
 
-  if is_wet
+  number = tank.card.number
+  if tank.is_wet()
       and not await dialog.confirm(
         "Stop timing tank {number}?",
         detail: "Its film is still in a bath.",
@@ -73,7 +72,7 @@ action take_off(number: Int, is_wet: Bool) {
     return
   }
 
-  evening.change_or_warn(board => board.remove_tank(number))
+  if evening.is_current_or_warn(tank) { evening.change_or_warn(board => board.remove_tank(number)) }
 }
 
 view BathRow(tank: Run, bath: Bath) {

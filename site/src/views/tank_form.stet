@@ -12,7 +12,7 @@ import ./form_dialog { FormDialog }
 pub view TankForm(first: CardDraft, on.close) {
   var draft = first
   var problem: Text? = none
-  live title = if first.number is some(number) { "Tank {number}'s card" } else { "A new tank" }
+  live title = if first.seen is some(card) { "Tank {card.number}'s card" } else { "A new tank" }
 
   fn save() {
     card = @draft.to_card() catch mistake {
@@ -20,11 +20,10 @@ pub view TankForm(first: CardDraft, on.close) {
       return
     }
 
-    is_new = @draft.number is none
-    evening.change(board => if is_new {
-      board.add_card(card)
-    } else {
-      board.replace_card(card)
+    opened_on = copy first.seen
+    evening.change(board => match opened_on {
+      some(seen) => board.replace_card(seen, card)
+      none => board.add_card(card)
     }) catch refusal {
       @problem = words.explain(refusal)
       return
