@@ -159,3 +159,12 @@ test "an overdue fixer isn't called for just before another film has to leave it
   pour_after(tab, [19s, 20s])
   expect states(tab) == ["Fixing 3:00", "Stopping 0:40"]
 }
+
+test "a tab that wakes up shows the film that another tab has started" {
+  tab = open_tanks(1)
+  tab.hide()
+  start_tank_unheard(tab)
+  tab.show()
+  wait(1s)
+  expect tab.texts(css("article .current b")) == ["Develop"]
+}
