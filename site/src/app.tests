@@ -1,6 +1,6 @@
 import json
 import test_tabs { css, open_tab, wait }
-import ./bench { open_board }
+import ./bench { open_board, open_tanks }
 import ./rules/baths { Pace }
 import ./rules/board { Board }
 import ./rules/bottle { Bottle }
@@ -74,4 +74,16 @@ test "no form or question changes something that another tab has replaced since 
   tab.click(answer)
   expect tab.stored(:unsent, "board") == theirs
   expect tab.is_visible("The board has changed since then, so nothing was done.")
+}
+
+test "whatever a tab showed, a second after a save that it didn't hear of it's like a new one" {
+  tab = if each(true, false) { open_tab("/") } else { open_tanks(2) }
+  tab.store(
+    :unsent,
+    "board",
+    json.encode(each(Board(), stocked_board(), version(1))),
+    is_heard: false,
+  )
+  wait(1s)
+  expect tab.screen() == open_tab("/").screen()
 }
