@@ -18,6 +18,13 @@ var history = undo.History<Board>.new(max_steps: 100)
 // This area outlasts a killed browser, which matters when there's film in the developer.
 live saved = storage.slot("board", sample_board, area: :unsent, on.outside_change: @history.clear())
 
+// A tab that has been frozen would otherwise go on cueing from the board that it last heard of.
+task keep_up {
+  restart on @now
+
+  @saved.read_again()
+}
+
 pub live board = @saved.value
 pub live now = clock.now
 pub live plan = @board.plan(@now)

@@ -168,3 +168,12 @@ test "a tab that wakes up shows the film that another tab has started" {
   wait(1s)
   expect tab.texts(css("article .current b")) == ["Develop"]
 }
+
+test "when storage is full, the page says so and goes on timing the film" {
+  tab = open_tanks(1)
+  tab.set_storage_full(true)
+  pour_after(tab, [0s, 4m])
+  expect tab.has_text(css("body"), "Your changes couldn't be saved on this device.")
+  wait(10s)
+  expect states(tab) == ["Stopping 0:50"]
+}
