@@ -102,3 +102,14 @@ test "undoing a change that was made on top of such a pour takes back only that 
   expect tab.texts(css(".count"))
     == ["4 of 10 rolls treated", "8 of 15 rolls treated", "9 of 24 rolls treated"]
 }
+
+test "emptying the board keeps the volunteer's pace" {
+  tab = open_tanks(1)
+  for label in ["Settings", "Your pace"] { tab.click(label) }
+  tab.type(css("#pour-seconds"), "40")
+  for label in ["Save", "Settings", "Empty the board", "Remove them", "Settings", "Your pace"] {
+    tab.click(label)
+  }
+
+  expect tab.value(css("#pour-seconds")) == "40"
+}
