@@ -94,6 +94,13 @@ pub fn Board.new() -> Board {
   Board { pace: Pace {}, bottles: [], started: Schedule(), waiting: [] }
 }
 
+pub fn Board.emptied(self) -> Board {
+  claim result.bottles.is_empty() and result.started.runs.is_empty() and result.waiting.is_empty()
+  claim result.pace == @pace
+
+  Board()
+}
+
 pub fn Board.bottle(self, id: BottleId?) -> Bottle? { @bottles.first_where(it => id == it.id) }
 
 pub fn Board.reserved(self, id: BottleId) -> Int { rolls_to_come(@started.runs, @waiting, id) }

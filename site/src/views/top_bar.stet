@@ -5,7 +5,6 @@ import widgets/menus
 import widgets/shortcuts
 import ../evening
 import ../keys
-import ../rules/board { Board }
 import ./pace_form { PaceForm }
 
 pub view TopBar() {
@@ -62,7 +61,7 @@ pub view SampleNotice() {
   </aside>
 }
 
-fn empty_board() { evening.change_or_warn(it => it = Board()) }
+fn empty_board() { evening.change_or_warn(it => it = it.emptied()) }
 
 action ask_to_empty() {
   skip if running
