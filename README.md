@@ -59,8 +59,9 @@ These are proved, in site/src/rules, for calls that return. Each says where its 
   bottle's has changed since the form opened.
 - No two tanks have one number. Each bottle that a tank has yet to use is on the shelf, and holds
   that bath's chemical. A card that keeps these rules and fits its bottles is accepted.
-- Undo and emptying the board replace the whole board, counts and all. The one that they put there
-  keeps the rules too, but that it's the right one is only tested.
+- Emptying the board removes every tank and bottle, and keeps your pace.
+- Undo replaces the whole board, counts and all. The one that it puts there keeps the rules too, but
+  that it's the right one is only tested.
 
 **Checked as the page runs.** A saved board is checked for capacity, overlaps, bath lengths, numbers
 and bottles as it's read. If it fails, the page says so and shows the sample. Shakes aren't checked

@@ -98,7 +98,7 @@ pub fn Board.emptied(self) -> Board {
   claim result.bottles.is_empty() and result.started.runs.is_empty() and result.waiting.is_empty()
   claim result.pace == @pace
 
-  Board()
+  Board { ..Board(), pace: @pace }
 }
 
 pub fn Board.bottle(self, id: BottleId?) -> Bottle? { @bottles.first_where(it => id == it.id) }
