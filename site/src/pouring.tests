@@ -177,3 +177,13 @@ test "when storage is full, the page says so and goes on timing the film" {
   wait(10s)
   expect states(tab) == ["Stopping 0:50"]
 }
+
+test "the question about an early pour goes once the pour is due, and Space then makes it" {
+  tab = open_tanks(1)
+  pour_after(tab, [0s])
+  wait(233s)
+  tab.press("1")
+  expect tab.is_visible("It has 7 s left in the developer.")
+  pour_after(tab, [7s])
+  expect states(tab) == ["Stopping 1:00"]
+}
