@@ -187,3 +187,14 @@ test "the question about an early pour goes once the pour is due, and Space then
   pour_after(tab, [7s])
   expect states(tab) == ["Stopping 1:00"]
 }
+
+test "in any bath, that question stays for just as long as the pour would be early" {
+  (tab, pauses, bath) = (open_tanks(1), [0s, 4m, 1m, 3m, 5m], each(1..5))
+  pour_after(tab, pauses[..bath])
+  wait(pauses[bath] - 10s)
+  tab.press("1")
+  wait(5s)
+  expect tab.is_visible("Move tank 1 on early?")
+  wait(1s)
+  expect not tab.is_visible("Move tank 1 on early?") and cue(tab)[0] == "Get ready 0:04"
+}
