@@ -38,12 +38,19 @@ pub action press(number: Int) {
 
 fn may_cut_short(tank: Run) -> Bool {
   (some(bath), some(due)) = (tank.bath(), tank.due()) else return true
-  await dialog.confirm(
-    "Move tank {tank.card.number} on early?",
-    detail: "It has {minutes.spell(due - evening.now)} left in the {bath.chemical}.",
-    accept: "Move it on",
-    decline: "Wait",
-    is_destructive: true,
+  await race(
+    () => await dialog.confirm(
+      "Move tank {tank.card.number} on early?",
+      detail: "It has {minutes.spell(due - evening.now)} left in the {bath.chemical}.",
+      accept: "Move it on",
+      decline: "Wait",
+      is_destructive: true,
+    ),
+    () => {
+      // The question would take the key press for the pour, so it goes when that comes due.
+      await until tank.timing(evening.now) != :early
+      false
+    },
   )
 }
 
