@@ -1,5 +1,5 @@
 import json
-import test_tabs { css, open_tab, wait }
+import test_tabs { css, open_tab, role, wait }
 import ./bench { open_board, open_tanks }
 import ./rules/baths { Pace }
 import ./rules/board { Board }
@@ -86,4 +86,12 @@ test "whatever a tab showed, a second after a save that it didn't hear of it's l
   )
   wait(1s)
   expect tab.screen() == open_tab("/").screen()
+}
+
+test "the keyboard can find out why a bath's time was changed" {
+  tab = open_tab("/")
+  tab.focus("More for tank 1")
+  tab.press("tab")
+  wait(1s)
+  expect tab.texts(role(:tooltip)) == ["7:15 supplied, plus 0:44 for a used bottle"]
 }
