@@ -95,3 +95,7 @@ test "the keyboard can find out why a bath's time was changed" {
   wait(1s)
   expect tab.texts(role(:tooltip)) == ["7:15 supplied, plus 0:44 for a used bottle"]
 }
+
+test "whatever has a tooltip can take the focus" {
+  expect open_tab("/").count(css("[data-tip]:not(button):not([tabindex])")) == 0
+}
