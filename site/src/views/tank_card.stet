@@ -85,7 +85,7 @@ view BathRow(tank: Run, bath: Bath) {
     <small>{source(tank, bath)}</small>
     supplied = tank.card.step(bath).seconds
     if tank.seconds_in(bath) != supplied {
-      <em data-tip={explain_time(tank, bath)}>"{minutes.show(supplied)} →"</em>
+      <em tabindex="0" data-tip={explain_time(tank, bath)}>"{minutes.show(supplied)} →"</em>
     }
     <time>{minutes.show(tank.seconds_in(bath))}</time>
   </li>
