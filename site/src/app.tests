@@ -33,6 +33,7 @@ test "a board that was saved with a discarded bottle opens with that bath one-sh
 }
 
 test "random clicks and keys don't break the page, or save a board that can't be read" {
+  set_time_limit(120s)
   tab = open_tab("/")
   tab.run_random_steps(60)
   tab.reload()

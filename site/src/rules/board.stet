@@ -391,12 +391,8 @@ pub fn Board.pour(edit self, number: Int, now: Int) {
     if tank.card.number == number {
       succeeds == (tank.made < pour_count)
         and if succeeds {
-          @started.runs[index].follows(
-            tank,
-            now,
-            old @next_bath_needs(tank),
-            old @started.jobs_of_others(index),
-          )
+          (needed, busy) = (old @next_bath_needs(tank), old @started.jobs_of_others(index))
+          @started.runs[index].follows(tank, now, needed, busy)
             and @started.runs.size == old @started.runs.size
             and @waiting == old @waiting
         }

@@ -6,8 +6,7 @@ import ./minutes
 
 pub data StepDraft { time: Text, serial: Int? = none }
 
-// `seen` is the card that's being changed. A new tank has none, and no number until it's on the
-// board.
+// `seen` is the card that's being changed. A new tank has none, and so no number until it's saved.
 pub data CardDraft { seen: Card?, rolls: List<Roll>, steps: List<StepDraft>, rhythm: Rhythm }
 
 pub data Mistake { message: Text }

@@ -170,8 +170,7 @@ pub fn Run.can_start(self, now: Int, busy: [Span]) -> Bool {
 }
 
 // This timetable is what becomes of `before`, when its next pour is pressed at `now`, for a bath of
-// at least `needed` seconds. A press that's on time changes no time, unless that bath was too
-// short.
+// at least `needed` seconds. An on-time press changes no time, unless that bath was too short.
 pub spec fn Run.follows(self, before: Run, now: Int, needed: Int, busy: [Span]) -> Bool {
   is_same_tank = @card == before.card
     and @pace == before.pace
@@ -210,8 +209,7 @@ spec fn Run.runs_from(self, first: Int, now: Int, busy: [Span]) -> Bool {
   @pours[first].from == now and @has_time_to_pour(first) and waits_only_for_others and keeps_shaking
 }
 
-// Records the next pour. The bath that it begins is made longer, if it's less than `needed`
-// seconds.
+// Records the next pour, and gives the bath that it begins at least `needed` seconds.
 pub fn Run.pour(edit self, now: Int, busy: [Span], needed: Int = 0) {
   proved require not @is_done()
   proved require @made > 0
