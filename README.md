@@ -5,8 +5,22 @@ starts so that one person can do every pour and shake. It saves the board in the
 written in Stet, whose pages are experimental. Serve it with `stet run`.
 
 Add your bottles, and then a card for each tank. Follow the large cue: press **Space** as you begin
-the pour that's due, or a tank's **number** to move that tank on. **Ctrl+Z** undoes a slip. The page
-makes no sound, so keep it in sight, and away from film that isn't yet in a closed tank.
+the pour that's due, or a tank's **number** to move that tank on. **Ctrl+Z** undoes a slip. Space
+means a pour even on a button or in a menu, so use **Enter** for those. No key pours while a form or
+a question is open. The page makes no sound, so keep it in sight, and away from film that isn't yet
+in a closed tank.
+
+## Open questions
+
+- **May a late developer's end run into another tank's job?** It does now, since that film can't
+  wait and the other tank may not move. The alternative is to let the other tank's shake slip.
+- **How long may a film wait in its stop, fixer or wash?** There's no limit, and a waiting fixer can
+  miss shakes. In simulated evenings with some late pours, the worst was 2 minutes more in the stop
+  bath and 6 in the fixer, with nearly 4 between shakes. A limit would mean allowing a clash.
+- **Can one bottle fill several tanks at once?** It's taken to, as in the sample. If it can't, the
+  tanks that share one would have to take turns.
+- **Should the leeway be capped lower?** A press within it is recorded as on time, so a developer can
+  be off by nearly twice the leeway with no warning: about 8 s as it comes, and 58 s at the most.
 
 ## The rules
 
@@ -18,11 +32,11 @@ These are proved, in site/src/rules, for calls that return. Each says where its 
   it was pressed on time.
 - A pour that's pressed late, or early, can run into another tank's job, since that tank may not
   move. Nothing else puts two tanks' work at the same time on the cue's list.
-- Each of a tank's own pours is over before its next is due. So a very short stop bath is planned to
-  last a pour and its leeway. A card or a pace that would make a developer that short is refused.
-- An overdue pour heads that list only when there's time for it before the next job. The end of a
-  developer can't wait, and is the one exception. A tank's own key makes its pour at any time.
 - That list has each tank's next pour and, unless the pour is overdue, all of its shakes to come.
+- An overdue pour heads the list only when there's time for it before the next job, unless it ends a
+  developer. You can still make it sooner, with the tank's number.
+- Each of a tank's own pours is over before its next is due. So a stop, fix or wash is planned to
+  last at least a pour and its leeway. A card or a pace that makes a developer shorter is refused.
 - These are about recorded times. A press within the leeway is recorded at its planned time, and the
   page can't know how long a pour really takes.
 
@@ -47,9 +61,9 @@ These are proved, in site/src/rules, for calls that return. Each says where its 
   an early press still cuts a bath short, and a late one lengthens it.
 - However far out of turn a tank starts, its developer gets every shake of its card's rhythm, on the
   beat, and no other. A beat is left out only if it would run into the tank's own pour, with leeway.
-- The fixer is planned a shake each minute in the same way. After an off-time press or start, those
-  shakes stay on the beat unless another tank is in the way of one. How they're then put off or
-  dropped is only tested.
+- The fixer is planned a shake each minute in the same way. When a tank's baths are planned again,
+  those shakes stay on the beat unless another tank is in the way of one. How they're then put off
+  or dropped is only tested.
 
 **Bottles and cards**
 
@@ -58,24 +72,25 @@ These are proved, in site/src/rules, for calls that return. Each says where its 
   by a fresh batch, or by typing another in the bottle's form. A typed count is refused if the
   bottle's has changed since the form opened.
 - No two tanks have one number. Each bottle that a tank has yet to use is on the shelf, and holds
-  that bath's chemical. A card that keeps these rules and fits its bottles is accepted.
+  that bath's chemical. A card is accepted if it keeps all the rules here.
+- A card's form is refused if that card has changed since it opened, or its tank has started.
 - Emptying the board removes every tank and bottle, and keeps your pace.
 - Undo replaces the whole board, counts and all. The one that it puts there keeps the rules too, but
   that it's the right one is only tested.
 
 **Checked as the page runs.** A saved board is checked for capacity, overlaps, bath lengths, numbers
-and bottles as it's read. If it fails, the page says so and shows the sample. Shakes aren't checked
-then, so a tank that an earlier version started keeps the shakes that it had. In such a board, a
-bath whose bottle had been discarded is read as one-shot.
+and bottles as it's read. If it fails, the page says so and shows the sample. Shakes and a tank's
+own pours aren't checked then, so a tank from an earlier version may break those rules. In such a
+board, a bath whose bottle had been discarded is read as one-shot.
 
-**Only tested:** that on-time presses keep the whole queue's plan, that the queue starts in order and
-as soon as it can, that each rhythm's label matches its seconds, the cue's order, that it shows
-both jobs in a clash, reading the forms, which tank a key means, the question before an early pour,
-saving, Undo, two tabs at once, and all that's drawn. Of 69 mistakes that were planted, the tests or
-the proofs now catch 68.
+**Only tested:** that on-time presses keep the whole queue's plan until a bath has to be lengthened,
+that the queue starts in order and as soon as it can, that each rhythm's label matches its seconds,
+the rest of the cue's order, that it shows both jobs in a clash, reading the forms, which tank a key
+means, the question before an early pour, saving, Undo, two tabs at once, and all that's drawn.
 
-**Neither:** that a press reads the clock afresh when the browser has held its timers back, which is
-the one that they miss. And if two tabs save within a few milliseconds, one change may be lost.
+**Neither:** that a press reads the clock afresh when the browser has held its timers back. If the
+device's clock is changed, every countdown jumps with it. If two tabs save within a few
+milliseconds, one change may be lost.
 
 Where the brief is silent:
 
@@ -84,7 +99,8 @@ Where the brief is silent:
 - A missed start moves on.
 - A started tank's times never get shorter, even if it reaches a bottle sooner than was counted on,
   or a fresh batch is mixed. A bottle is taken to hold enough for several tanks at once.
-- A form or a question is refused if another tab has changed its tank, bottle or pace since it opened.
+- A form or a question is refused if another tab has since changed its tank, bottle or pace.
+- The question before an early pour goes by itself when that pour comes due.
 
 ## Stet's parts
 
