@@ -1,5 +1,6 @@
-import test_tabs { BrowserTab, css, wait }
-import ../bench { open_tanks, states }
+import test_tabs { BrowserTab, css, open_tab, wait }
+import ../bench { cue, open_board, open_tanks, pour_after, states }
+import ../rules/fixtures { bottled_card, plain_card, stocked_board }
 
 with test_tabs
 
@@ -33,4 +34,93 @@ test "a form shows no job until a film is in a bath, and then shows a shake with
   wait(7s)
   expect cue_in_form(tab) == ["Keep going for 0:08", "Shake", "Tank 1 · Ada"]
   expect tab.count(pour_button) == 0
+}
+
+fn open_three_tanks() -> BrowserTab {
+  var board = stocked_board()
+  board.set_waiting([plain_card(1), plain_card(2), bottled_card(3)])
+  open_board(board)
+}
+
+// Opens each of the forms in turn, and returns one of its fields.
+fn open_each_form(tab: BrowserTab) -> Text {
+  (opening, field) = each<(List<Text>, Text)>(
+    (["Add a tank"], "Member for roll 1"),
+    (["More for tank 3", "Edit the card"], "Member for roll 1"),
+    (["Add a bottle"], "Name"),
+    (["More for Rapid", "Edit the bottle"], "Name"),
+    (["Settings", "Your pace"], css("#pour-seconds")),
+  )
+
+  for label in opening { tab.click(label) }
+  field
+}
+
+test "every form shows the cue's job, and has a button for just the pour that Space would record" {
+  set_time_limit(120s)
+  (pauses, last_pause, label) = each<(List<Duration>, Duration, Text?)>(
+    ([0s], 25s, "Tank 2: Pour the developer"),
+    ([0s, 25s], 37s, none),
+    ([0s, 25s], 235s, "Tank 1: Pour the stop bath"),
+    // Tank 1's late pour is still in hand, so the cue and the button name different tanks.
+    ([0s, 25s, 235s], 5s, "Tank 2: Pour the stop bath"),
+    // Tank 1's fixer is overdue, but there isn't time for it.
+    ([0s, 25s, 215s, 25s], 45s, none),
+  )
+
+  (other, tab) = (open_three_tanks(), open_tab("/"))
+  field = open_each_form(tab)
+  tab.type(field, "21")
+  pour_after(other, pauses)
+  wait(last_pause)
+  expect cue_in_form(tab) == cue(other)
+  expect tab.texts(pour_button).first() == label
+
+  before = other.stored(:unsent, "board")
+  other.press("space")
+  after_space = other.stored(:unsent, "board")
+  expect (after_space != before) == (label is not none)
+  if label is none { return }
+  other.click("Undo")
+  tab.click(pour_button)
+  expect tab.stored(:unsent, "board") == after_space and tab.value(field) == "21"
+}
+
+test "on a phone, every form keeps the job and its button in sight however it's scrolled" {
+  set_time_limit(120s)
+  tab = open_three_tanks()
+  tab.press("space")
+  wait(25s)
+  _ = open_each_form(tab)
+
+  // The lower window is what's left above a keyboard.
+  for height in [800, 420] {
+    tab.resize(390, height)
+    for distance in [2000.0, -2000.0] {
+      tab.scroll_by(css("dialog form"), 0.0, distance)
+      frame = tab.bounding_box(css("dialog"))
+      for part in tab.bounding_boxes(css(".form-cue .job > *, .form-cue button")) {
+        expect max(frame.y, 0.0) <= part.y
+        expect part.y + part.height <= min(frame.y + frame.height, F64(height))
+        expect 0.0 <= part.x and part.x + part.width <= 390.0
+      }
+
+      expect not tab.bounding_box(css(".form-cue")).overlaps(tab.bounding_box(css("dialog form")))
+    }
+  }
+}
+
+test "while a pour is due, every form's field takes Space and digits, and Enter records no pour" {
+  tab = open_three_tanks()
+  tab.press("space")
+  wait(25s)
+  field = open_each_form(tab)
+  expect tab.is_focused(field) and tab.is_visible(pour_button)
+  tab.type(field, "2")
+  for key in ["space", "2"] { tab.press(key) }
+  expect tab.value(field) == "2 2"
+  tab.type(field, "21")
+  tab.press("enter")
+  expect tab.count(css("dialog form")) == 0 or tab.is_visible(css("dialog [role=alert]"))
+  expect tab.texts(css("article.wet .tank-number")) == ["1"]
 }
