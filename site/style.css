@@ -42,7 +42,10 @@ main { display: grid; grid-template-columns: minmax(0, 1fr); gap: 1.1rem }
   font-weight: 700;
 }
 
-.form-dialog { width: 34rem }
+/* Only the form scrolls, so the cue above it stays in sight. */
+.form-dialog { flex-direction: column-reverse; width: 34rem; padding: 0; overflow: hidden }
+.form-dialog[open] { display: flex }
+.form-dialog form { min-height: 0; margin: 0; padding: 1.5rem; overflow-y: auto }
 .field-pair { display: grid; grid-template-columns: repeat(2, minmax(0, 1fr)); gap: 0.8rem; align-items: start }
 
 .banner {

@@ -29,6 +29,7 @@ pub live board = @saved.value
 pub live now = clock.now
 pub live plan = @board.plan(@now)
 pub live jobs = agenda.jobs_to_do(@plan, @now)
+pub live pour_due = agenda.pour_due(@jobs)
 
 pub live is_sample = @saved.found is none
 pub live is_unreadable = @saved.is_unreadable

@@ -16,8 +16,7 @@ pub fn has_key(number: Int) -> Bool { 1 <= number <= 9 }
 
 pub fn press_most_urgent() {
   clock.catch_up()
-  if evening.jobs.first_where(job => job.stage != :under_way) is some(next)
-      and next.awaits_press() {
+  if evening.pour_due is some(next) {
     press(next.number)
   } else if evening.jobs.first_where(job => job.stage == :late) is some(overdue) {
     toasts.show("There isn't time for tank {overdue.number}'s pour before the next job.")

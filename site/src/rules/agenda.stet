@@ -46,6 +46,12 @@ pub fn jobs_to_do(plan: Schedule, now: Int) -> List<Job> {
   plan.runs.flat_map(tank => jobs_of(tank, now)).sorted_by(job => job.urgency(now))
 }
 
+// The pour that Space means. A shake or a pour that's under way may still be ahead of it.
+pub fn pour_due(jobs: [Job]) -> Job? {
+  next = try jobs.first_where(job => job.stage != :under_way)
+  if next.awaits_press() { next } else { none }
+}
+
 // The tank's next pour is listed, and unless that's overdue, so is each shake that isn't over.
 spec fn lists_jobs_of(jobs: [Job], tank: Run, now: Int) -> Bool {
   has_pour = if tank.due() is some(due) {

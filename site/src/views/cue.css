@@ -30,6 +30,16 @@ p { margin: 0 }
 .preview time { color: var(--muted-foreground) }
 .preview .late time { color: var(--alarm) }
 
+/* There's always room for the button, so that the fields don't move as it comes and goes. */
+.form-cue { display: grid; flex: none; grid-template-rows: auto 2.75rem; gap: 0.4rem; padding: 0.7rem 1rem; border-width: 0 0 1px; border-radius: 0 }
+.form-cue button { height: 100% }
+.job { display: grid; grid-template-columns: auto minmax(0, 1fr); column-gap: 1rem }
+.job [role="timer"] { grid-row: span 2; min-width: 6.5rem }
+.job span { color: var(--muted-foreground); font-size: 0.8rem }
+.job strong { display: block; color: var(--accent); font-size: 2.4rem; line-height: 1 }
+.job h3 { margin: 0; font-size: 1.3rem }
+.job h3 + p { height: 2.5em; overflow: hidden; line-height: 1.25; overflow-wrap: anywhere }
+
 @media (max-width: 60rem) {
   .cue { flex-wrap: wrap; padding-inline: 1rem }
   .instruction { flex-basis: 16rem; min-height: 6.8rem }

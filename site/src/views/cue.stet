@@ -22,6 +22,33 @@ pub view Cue() {
   </section>
 }
 
+// A form covers the cue and takes the keys, so it carries this for as long as any film is wet.
+pub view FormCue() {
+  if not evening.plan.runs.any(tank => tank.is_wet()) { return }
+
+  job = evening.jobs.first() else return
+  (caption, figure) = countdown(job, evening.now)
+
+  <section
+    class="form-cue"
+    aria-label="Next job"
+    data-stage={job.stage}
+    data-bath={job.chore.bath()}
+  >
+    <div class="job">
+      <p role="timer"><span>"{caption} "</span><strong>{figure}</strong></p>
+      <h3 aria-live="polite">{words.instruction(job.chore)}</h3>
+      <p aria-live="polite">{subject(job)}</p>
+    </div>
+    if evening.pour_due is some(pour) {
+      // The focus stays in the field that's being filled in.
+      <button class="primary" on.mousedown.prevent={} on.click={pouring.press(pour.number)}>
+        "Tank {pour.number}: {words.instruction(pour.chore)}"
+      </button>
+    }
+  </section>
+}
+
 view Instruction(job: Job) {
   (caption, figure) = countdown(job, evening.now)
 

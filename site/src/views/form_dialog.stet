@@ -1,5 +1,6 @@
 // The frame that the page's forms share. A stray click outside it doesn't lose what's been typed.
 import widgets/dialog
+import ./cue { FormCue }
 
 pub view FormDialog(title: Str, problem: Text?, children: view(), on.save, on.close) {
   <dialog.AlertDialog aria-label={title} class="form-dialog" on.close={on.close()}>
@@ -12,5 +13,7 @@ pub view FormDialog(title: Str, problem: Text?, children: view(), on.save, on.cl
         <button class="primary">"Save"</button>
       </footer>
     </form>
+    // This is drawn on top, but comes last so that the focus starts in the form's first field.
+    <FormCue/>
   </dialog.AlertDialog>
 }

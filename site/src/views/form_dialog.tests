@@ -1,5 +1,5 @@
 import test_tabs { BrowserTab, css, open_tab, wait }
-import ../bench { cue, open_board, open_tanks, pour_after, states }
+import ../bench { cue, open_board, open_tanks, states }
 import ../rules/fixtures { bottled_card, plain_card, stocked_board }
 
 with test_tabs
@@ -36,9 +36,11 @@ test "a form shows no job until a film is in a bath, and then shows a shake with
   expect tab.count(pour_button) == 0
 }
 
-fn open_three_tanks() -> BrowserTab {
+// Opens three tanks `now` seconds into an evening, in which each of these tanks was pressed then.
+fn open_evening(presses: [(Int, Int)], now: Int) -> BrowserTab {
   var board = stocked_board()
   board.set_waiting([plain_card(1), plain_card(2), bottled_card(3)])
+  for (number, second) in presses { board.pour(number, Clock.now().ms() / 1000 - now + second) }
   open_board(board)
 }
 
@@ -58,21 +60,19 @@ fn open_each_form(tab: BrowserTab) -> Text {
 
 test "every form shows the cue's job, and has a button for just the pour that Space would record" {
   set_time_limit(120s)
-  (pauses, last_pause, label) = each<(List<Duration>, Duration, Text?)>(
-    ([0s], 25s, "Tank 2: Pour the developer"),
-    ([0s, 25s], 37s, none),
-    ([0s, 25s], 235s, "Tank 1: Pour the stop bath"),
+  (presses, now, label) = each<(List<(Int, Int)>, Int, Text?)>(
+    ([(1, 0)], 25, "Tank 2: Pour the developer"),
+    ([(1, 0), (2, 25)], 62, none),
+    ([(1, 0), (2, 25)], 260, "Tank 1: Pour the stop bath"),
     // Tank 1's late pour is still in hand, so the cue and the button name different tanks.
-    ([0s, 25s, 235s], 5s, "Tank 2: Pour the stop bath"),
+    ([(1, 0), (2, 25), (1, 260)], 265, "Tank 2: Pour the stop bath"),
     // Tank 1's fixer is overdue, but there isn't time for it.
-    ([0s, 25s, 215s, 25s], 45s, none),
+    ([(1, 0), (2, 25), (1, 240), (2, 265)], 310, none),
   )
 
-  (other, tab) = (open_three_tanks(), open_tab("/"))
+  (other, tab) = (open_evening(presses, now), open_tab("/"))
   field = open_each_form(tab)
   tab.type(field, "21")
-  pour_after(other, pauses)
-  wait(last_pause)
   expect cue_in_form(tab) == cue(other)
   expect tab.texts(pour_button).first() == label
 
@@ -88,9 +88,7 @@ test "every form shows the cue's job, and has a button for just the pour that Sp
 
 test "on a phone, every form keeps the job and its button in sight however it's scrolled" {
   set_time_limit(120s)
-  tab = open_three_tanks()
-  tab.press("space")
-  wait(25s)
+  tab = open_evening([(1, 0)], 25)
   _ = open_each_form(tab)
 
   // The lower window is what's left above a keyboard.
@@ -110,17 +108,35 @@ test "on a phone, every form keeps the job and its button in sight however it's 
   }
 }
 
-test "while a pour is due, every form's field takes Space and digits, and Enter records no pour" {
-  tab = open_three_tanks()
-  tab.press("space")
-  wait(25s)
+test "while a pour is due, every form's field takes Space and digits, and Enter saves" {
+  tab = open_evening([(1, 0)], 25)
   field = open_each_form(tab)
   expect tab.is_focused(field) and tab.is_visible(pour_button)
   tab.type(field, "2")
   for key in ["space", "2"] { tab.press(key) }
   expect tab.value(field) == "2 2"
+  for (needed, text) in [("Develop time", "7:30"), ("Capacity in rolls", "20")] {
+    if tab.is_visible(needed) { tab.type(needed, text) }
+  }
+
   tab.type(field, "21")
   tab.press("enter")
-  expect tab.count(css("dialog form")) == 0 or tab.is_visible(css("dialog [role=alert]"))
+  expect tab.count(css("dialog form")) == 0 and not tab.is_disabled("Undo")
   expect tab.texts(css("article.wet .tank-number")) == ["1"]
+}
+
+test "once its button has gone, the form still has the keys" {
+  tab = open_evening([(1, 0)], 25)
+  tab.click("Add a bottle")
+  tab.type("Name", "Xtol")
+  if each(true, false) {
+    tab.click(pour_button)
+    expect tab.is_focused("Name")
+  } else {
+    tab.press_in(pour_button, "enter")
+  }
+
+  wait(2s)
+  tab.press("1")
+  expect tab.count(css("dialog")) == 1 and tab.count(css("article.wet")) == 2
 }
