@@ -101,6 +101,9 @@ Where the brief is silent:
 - A started tank's times never get shorter, even if it reaches a bottle sooner than was counted on,
   or a fresh batch is mixed. A bottle is taken to hold enough for several tanks at once.
 - A form or a question is refused if another tab has since changed its tank, bottle or pace.
+- With no film in a bath, a form shows no job and no button, even if a start is due.
+- A form's own button can get it refused in two ways: by starting the tank whose card it is, or by
+  pouring from the bottle whose count has been retyped. The form says to save first.
 - The question before an early pour goes by itself when that pour comes due.
 
 ## Stet's parts

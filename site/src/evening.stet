@@ -3,8 +3,9 @@ import storage
 import extra/undo
 import widgets/toasts
 import ./clock
-import ./rules/agenda
+import ./rules/agenda { Job }
 import ./rules/board { Board, Refusal }
+import ./rules/bottle { Bottle }
 import ./rules/run { Run }
 import ./rules/sample
 import ./words
@@ -37,6 +38,11 @@ pub live can_undo = @history.can_undo()
 pub live can_redo = @history.can_redo()
 
 pub fn tank(number: Int) -> Run? { @plan.runs.first_where(it => it.card.number == number) }
+
+pub fn bottle_for(job: Job) -> Bottle? {
+  card = try tank(job.number)?.card
+  @board.bottle(card.step(try job.chore.bath()).bottle)
+}
 
 // Another tab may have poured a tank, or given its number to another, while a question was open or
 // while this tab was frozen. If so, this says that nothing was done.

@@ -13,6 +13,13 @@ pub view BottleForm(first: Bottle?, on.close) {
   var percent: Percent? = first?.adjustment.percent else 0
   var per_rolls: SomeRolls? = first?.adjustment.per_rolls else 1
   var problem: Text? = none
+  live caution: Text? = if (first, evening.pour_due) is (some(seen), some(pour))
+      and @treated != seen.treated
+      and evening.bottle_for(pour)?.id == seen.id {
+    "Save first. This pour will change the count that you're correcting."
+  } else {
+    none
+  }
 
   fn entered() -> Bottle? {
     if @name.is_blank() { return none }
@@ -46,6 +53,7 @@ pub view BottleForm(first: Bottle?, on.close) {
   <FormDialog
     title={if first is none { "A new bottle" } else { "Change a bottle" }}
     problem={@problem}
+    caution={@caution}
     on.save={save()}
     on.close={on.close()}
   >

@@ -23,7 +23,7 @@ pub view Cue() {
 }
 
 // A form covers the cue and takes the keys, so it carries this for as long as any film is wet.
-pub view FormCue() {
+pub view FormCue(caution: Text?) {
   if not evening.plan.runs.any(tank => tank.is_wet()) { return }
 
   job = evening.jobs.first() else return
@@ -45,6 +45,7 @@ pub view FormCue() {
       <button class="primary" on.mousedown.prevent={} on.click={pouring.press(pour.number)}>
         "Tank {pour.number}: {words.instruction(pour.chore)}"
       </button>
+      if caution is some(text) { <p class="warning" role="status">{text}</p> }
     }
   </section>
 }
@@ -110,7 +111,6 @@ fn when(job: Job, now: Int) -> Text {
 fn subject(job: Job) -> Text {
   card = evening.tank(job.number)?.card else return ""
   name = "Tank {job.number} · {card.owners()}"
-  bath = job.chore.bath() else return name
-  bottle = evening.board.bottle(card.step(bath).bottle) else return name
+  bottle = evening.bottle_for(job) else return name
   "{name} · from {bottle.name}"
 }

@@ -2,7 +2,15 @@
 import widgets/dialog
 import ./cue { FormCue }
 
-pub view FormDialog(title: Str, problem: Text?, children: view(), on.save, on.close) {
+// `caution` is for when the pour that's due would get this form refused.
+pub view FormDialog(
+  title: Str,
+  problem: Text?,
+  caution: Text? = none,
+  children: view(),
+  on.save,
+  on.close,
+) {
   <dialog.AlertDialog aria-label={title} class="form-dialog" on.close={on.close()}>
     <form on.submit={on.save()}>
       <h2>{title}</h2>
@@ -14,6 +22,6 @@ pub view FormDialog(title: Str, problem: Text?, children: view(), on.save, on.cl
       </footer>
     </form>
     // This is drawn on top, but comes last so that the focus starts in the form's first field.
-    <FormCue/>
+    <FormCue caution={caution}/>
   </dialog.AlertDialog>
 }

@@ -140,3 +140,31 @@ test "once its button has gone, the form still has the keys" {
   tab.press("1")
   expect tab.count(css("dialog")) == 1 and tab.count(css("article.wet")) == 2
 }
+
+const caution = css(".form-cue [role=status]")
+
+test "a card's form says to save before its own tank is started, and is refused afterwards" {
+  tab = open_evening([(1, 0)], 25)
+  for label in ["More for tank 3", "Edit the card"] { tab.click(label) }
+  expect tab.count(caution) == 0
+  for label in ["Cancel", "More for tank 2", "Edit the card"] { tab.click(label) }
+  tab.type("Develop time", "6:00")
+  expect tab.texts(caution) == ["Save first. A card can't be changed once its tank has started."]
+  for target in [pour_button, "Save"] { tab.click(target) }
+  expect tab.is_visible("The board has changed since then, so nothing was done.")
+  expect states(tab)[1] == "Developing 4:00" and tab.value("Develop time") == "6:00"
+}
+
+test "a bottle's form says to save a typed count before a pour from it, and the rest outlasts one" {
+  // Tank 3's fixer is due.
+  tab = open_evening([(3, 0), (3, 264)], 324)
+  for label in ["More for Rapid", "Edit the bottle"] { tab.click(label) }
+  tab.type("Rolls treated so far", "5")
+  expect tab.texts(caution)
+    == ["Save first. This pour will change the count that you're correcting."]
+  tab.type("Rolls treated so far", "3")
+  tab.type("Capacity in rolls", "30")
+  expect tab.count(caution) == 0
+  for target in [pour_button, "Save"] { tab.click(target) }
+  expect tab.texts(css(".count"))[1] == "4 of 30 rolls treated"
+}

@@ -13,6 +13,13 @@ pub view TankForm(first: CardDraft, on.close) {
   var draft = first
   var problem: Text? = none
   live title = if first.seen is some(card) { "Tank {card.number}'s card" } else { "A new tank" }
+  live caution: Text? = if evening.pour_due is some(pour)
+      and pour.chore == :pour(:develop)
+      and first.seen?.number == pour.number {
+    "Save first. A card can't be changed once its tank has started."
+  } else {
+    none
+  }
 
   fn save() {
     card = @draft.to_card() catch mistake {
@@ -32,7 +39,13 @@ pub view TankForm(first: CardDraft, on.close) {
     on.close()
   }
 
-  <FormDialog title={@title} problem={@problem} on.save={save()} on.close={on.close()}>
+  <FormDialog
+    title={@title}
+    problem={@problem}
+    caution={@caution}
+    on.save={save()}
+    on.close={on.close()}
+  >
     <RollFields rolls={edit @draft.rolls}/>
     for index, bath in Bath.all key bath {
       // allow(old-index): The four baths never change places.
