@@ -1,6 +1,6 @@
 import json
 import test_tabs { css, open_tab, role, wait }
-import ./bench { open_board, open_tanks }
+import ./bench { first_board, open_board, open_tanks }
 import ./rules/baths { Pace }
 import ./rules/board { Board }
 import ./rules/bottle { Bottle }
@@ -19,9 +19,6 @@ test "a newcomer sees a sample evening, with each bottle's adjustment applied" {
   expect tab.texts(css("article li[data-bath=develop] em")) == ["7:15 →", "8:20 →", "7:00 →"]
   expect tab.texts(css("article li[data-bath=fix] time")) == ["4:00", "4:00", "5:00", "5:00"]
 }
-
-// The first version saved this. Both tanks name a discarded fixer, and tank 1 is developing.
-const first_board: Str = embed "first_board.json"
 
 test "a board that was saved with a discarded bottle opens with that bath one-shot" {
   tab = open_tab("/")

@@ -4,12 +4,20 @@ import test_tabs { BrowserTab, css, open_tab, wait }
 import ./rules/board { Board }
 import ./rules/fixtures { plain_card }
 
-pub fn open_board(board: Board) -> BrowserTab {
+// The first version saved this. Both tanks name a discarded fixer, and tank 1 is developing.
+pub const first_board: Str = embed "first_board.json"
+
+// The second saved this, with a leeway of 30. Its one plain tank starts as a test's clock does.
+pub const second_board: Str = embed "second_board.json"
+
+pub fn open_saved(text: Str) -> BrowserTab {
   tab = open_tab("/")
-  tab.store(:unsent, "board", json.encode(board))
+  tab.store(:unsent, "board", text)
   tab.reload()
   tab
 }
+
+pub fn open_board(board: Board) -> BrowserTab { open_saved(json.encode(board)) }
 
 // Each tank is poured 0:00, 4:00, 5:00, 8:00 and 13:00 after it starts.
 pub fn open_tanks(count: Int) -> BrowserTab {
