@@ -11,6 +11,10 @@ a question is open. Instead, while any film is in a bath, each form has the cue'
 and a button for the pour that Space would record. The form keeps what you've typed. The page makes no sound, so keep it in sight, and away from film that isn't yet
 in a closed tank.
 
+A first visit shows a sample evening. Its warning stays, through presses, edits and reloads, until
+you empty the board or choose **Keep this board**, and Undo brings it back. Once the sample has been
+changed, **Start my own** asks first. A board that an earlier version saved is your own.
+
 ## Open questions
 
 - **May a late developer's end run into another tank's job?** It does now, since that film can't
@@ -76,6 +80,8 @@ These are proved, in site/src/rules, for calls that return. Each says where its 
   that bath's chemical. A card is accepted if it keeps all the rules here.
 - A card's form is refused if that card has changed since it opened, or its tank has started.
 - Emptying the board removes every tank and bottle, and keeps your pace.
+- No press or edit takes the sample's mark off a board. Keeping it does, and changes nothing else,
+  and an emptied board has none. That the sample has the mark, and shows a warning, is only tested.
 - Undo replaces the whole board, counts and all. The one that it puts there keeps the rules too, but
   that it's the right one is only tested.
 

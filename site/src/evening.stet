@@ -32,7 +32,6 @@ pub live plan = @board.plan(@now)
 pub live jobs = agenda.jobs_to_do(@plan, @now)
 pub live pour_due = agenda.pour_due(@jobs)
 
-pub live is_sample = @saved.found is none
 pub live is_unreadable = @saved.is_unreadable
 pub live can_undo = @history.can_undo()
 pub live can_redo = @history.can_redo()
@@ -54,6 +53,11 @@ pub fn is_current_or_warn(seen: Run) -> Bool {
 
   toasts.show(words.explain(:out_of_date), kind: :warning)
   false
+}
+
+pub fn is_untouched_sample() -> Bool {
+  @saved.read_again()
+  @board == sample_board
 }
 
 // Every change to the board comes through here. One that's refused changes nothing.

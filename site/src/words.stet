@@ -3,6 +3,9 @@ import locale
 import ./rules/agenda { Chore }
 import ./rules/board { Refusal }
 
+pub const sample_warning =
+  "This is a sample evening. Try it out, but don't develop real film by its times."
+
 pub fn time_of_day(seconds: Int, with_seconds: Bool = false) -> Text {
   moment = Moment.checked_from_ms(seconds * 1000) else panic("every time comes from the clock")
   locale.moment_time(moment, style: if with_seconds { :medium } else { :short })

@@ -18,11 +18,13 @@ pub type Refusal =
   | no_room_to_start(number: Int)
   | out_of_date  // What was asked for no longer applies, as when another tab got there first.
 
+// `is_sample` says that its times and counts began as made-up ones, however it has changed since.
 pub type Board {
   pub readonly pace: Pace,
   pub readonly bottles: List<Bottle>,
   pub readonly started: Schedule,
   pub readonly waiting: List<Card>,
+  pub readonly is_sample: Bool = false,
 }
   // A bottle is never assigned more rolls than its stated capacity.
   // allow(slow-guard): A club has only a handful of bottles and tanks.
@@ -50,6 +52,8 @@ pub type Board {
   claim every pub method except [pour, add_bottle, revise_bottle, refill, remove_bottle] {
     @bottles == old @bottles
   }
+  // No press or edit passes the sample off as the volunteer's own.
+  claim every pub method except [keep] { @is_sample == old @is_sample }
 
 pub Board is Json {
   is_saved = true
@@ -90,13 +94,20 @@ fn rolls_to_come(started: [Run], waiting: [Card], id: BottleId) -> Int {
   started.sum(tank => tank.rolls_to_come(id)) + waiting.sum(card => Int(card.rolls_for(id)))
 }
 
-pub fn Board.new() -> Board {
-  Board { pace: Pace {}, bottles: [], started: Schedule(), waiting: [] }
+pub fn Board.new(is_sample: Bool = false) -> Board {
+  Board { pace: Pace {}, bottles: [], started: Schedule(), waiting: [], is_sample }
+}
+
+// Takes the sample for the volunteer's own.
+pub fn Board.keep(edit self) {
+  claim not @is_sample and @pace == old @pace and @waiting == old @waiting
+
+  @is_sample = false
 }
 
 pub fn Board.emptied(self) -> Board {
   claim result.bottles.is_empty() and result.started.runs.is_empty() and result.waiting.is_empty()
-  claim result.pace == @pace
+  claim result.pace == @pace and not result.is_sample
 
   Board { ..Board(), pace: @pace }
 }

@@ -38,7 +38,7 @@ fn steps(develop: BathSeconds, bottle: BottleId?) -> [Step; 4] {
 fn roll(member: Str, film: Str) -> Roll { Roll { member, film } }
 
 pub fn evening() -> Board {
-  var board = Board()
+  var board = Board(is_sample: true)
   for bottle in [developer, stop, fixer] { board.add_bottle(bottle) }
   board.set_waiting([
     Card {

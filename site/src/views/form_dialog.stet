@@ -1,5 +1,7 @@
 // The frame that the page's forms share. A stray click outside it doesn't lose what's been typed.
 import widgets/dialog
+import ../evening
+import ../words
 import ./cue { FormCue }
 
 // `caution` is for when the pour that's due would get this form refused.
@@ -14,6 +16,7 @@ pub view FormDialog(
   <dialog.AlertDialog aria-label={title} class="form-dialog" on.close={on.close()}>
     <form on.submit={on.save()}>
       <h2>{title}</h2>
+      if evening.board.is_sample { <p class="muted">{words.sample_warning}</p> }
       children()
       if problem is some(message) { <p class="alert danger" role="alert">{message}</p> }
       <footer>

@@ -5,6 +5,7 @@ import widgets/menus
 import widgets/shortcuts
 import ../evening
 import ../keys
+import ../words
 import ./pace_form { PaceForm }
 
 pub view TopBar() {
@@ -51,14 +52,21 @@ pub view TopBar() {
 }
 
 pub view SampleNotice() {
-  if not evening.is_sample { return }
+  if not evening.board.is_sample { return }
   <aside class="banner">
     <p>
       if evening.is_unreadable { "Your saved board couldn't be read. " }
-      "This is a sample evening. Try it out, but don't develop real film by its times."
+      {words.sample_warning}
     </p>
-    <button class="small" on.click={empty_board()}>"Start my own"</button>
+    <button class="small" on.click={start_own()}>"Start my own"</button>
+    <button class="small" on.click={evening.change_or_warn(board => board.keep())}>
+      "Keep this board"
+    </button>
   </aside>
+}
+
+fn start_own() {
+  if evening.is_untouched_sample() { empty_board() } else { ask_to_empty() }
 }
 
 fn empty_board() { evening.change_or_warn(it => it = it.emptied()) }
