@@ -1,5 +1,7 @@
 import test_tabs { BrowserTab, css, open_tab, wait }
-import ../bench { open_board, open_tanks, pour_after, start_tank_unheard, states }
+import ../bench {
+  open_board, open_saved, open_tanks, pour_after, second_board, start_tank_unheard, states,
+}
 import ../rules/sample
 
 with test_tabs
@@ -112,4 +114,28 @@ test "emptying the board keeps the volunteer's pace" {
   }
 
   expect tab.value(css("#pour-seconds")) == "40"
+}
+
+test "the leeway is 10 seconds at most, so a developer that's 29 seconds over says so" {
+  tab = open_tanks(1)
+  for label in ["Settings", "Your pace"] { tab.click(label) }
+  before = tab.stored(:unsent, "board")
+  for refused in ["1", "11"] {
+    tab.type(css("#leeway"), refused)
+    tab.click("Save")
+    expect tab.stored(:unsent, "board") == before
+    expect tab.has_text(css("dialog"), "Enter 2 to 10 seconds.")
+  }
+
+  tab.type(css("#leeway"), "10")
+  tab.click("Save")
+  pour_after(tab, [0s, 269s])
+  expect tab.texts(css("article li[data-bath=develop] :is(em, time)")) == ["4:00 →", "4:29"]
+  expect states(tab) == ["Stopping 1:00"]
+}
+
+test "a board that was saved with a leeway of 30 opens with 10, and its tank keeps its times" {
+  tab = open_saved(second_board)
+  for label in ["Settings", "Your pace"] { tab.click(label) }
+  expect tab.value(css("#leeway")) == "10" and states(tab) == ["Developing 4:00"]
 }
