@@ -427,6 +427,14 @@ pub fn Board.pour(edit self, number: Int, now: Int) {
     }
   }
 
+  // However the pace came to be set, a tank that starts now can't have a press that's 10 s off
+  // passed as on time.
+  claim if succeeds and old @place_in_queue(number) is not none {
+    @started.runs.last() is some(tank)
+      and tank.pace.leeway <= 10
+      and (tank.start() - now).abs() < 10
+  }
+
   // The board never refuses the start that it has called for, and keeps to what it promised.
   claim if old @waiting.first()?.number == number {
     promised = old @plan(now).runs[old @started.runs.size]
