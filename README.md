@@ -24,8 +24,6 @@ changed, **Start my own** asks first. A board that an earlier version saved is y
   bath and 6 in the fixer, with nearly 4 between shakes. A limit would mean allowing a clash.
 - **Can one bottle fill several tanks at once?** It's taken to, as in the sample. If it can't, the
   tanks that share one would have to take turns.
-- **Should the leeway be capped lower?** A press within it is recorded as on time, so a developer can
-  be off by nearly twice the leeway with no warning: about 8 s as it comes, and 58 s at the most.
 
 ## The rules
 
@@ -49,6 +47,8 @@ These are proved, in site/src/rules, for calls that return. Each says where its 
 
 - A press moves a started tank on by exactly one bath, and is refused only if the tank is done.
   If it's on time, none of the tank's times change, unless its bottle now calls for a longer bath.
+- The board's leeway is 2 to 10 s, and a tank starts with no more. A board that was saved with more
+  opens with 10, and its started tanks keep their own pace and times.
 - After a late or early press, that tank's own remaining baths run from the real pour, and no other
   started tank moves. Its stop, fix or wash runs long only for its own pour, or while another tank
   is in the way.
@@ -102,7 +102,8 @@ milliseconds, one change may be lost.
 Where the brief is silent:
 
 - A pour is given 20 s, and each job 5 s of leeway. A press that's off by less counts as on time.
-  Both are in Settings.
+  Both are in Settings. So a developer can be off by nearly twice the leeway with no warning: about
+  8 s as it comes, and 18 s at the most for a tank that starts now.
 - A missed start moves on.
 - A started tank's times never get shorter, even if it reaches a bottle sooner than was counted on,
   or a fresh batch is mixed. A bottle is taken to hold enough for several tanks at once.

@@ -1,6 +1,6 @@
 import ./baths { Pace }
 import ./board { Board }
-import ./fixtures { plain_card }
+import ./fixtures { from_second_version, plain_card }
 
 // Tank 1's pours are due at 240, 300, 480 and 780, and tank 2's are each 25 seconds later.
 fn two_developing() -> Board {
@@ -42,14 +42,16 @@ test "a late fixer gives way to a pour that's on time, and has no jobs after it"
   expect jobs_to_do(board.plan(325), 325).count(job => job.number == 1) == 1
 }
 
-test "when a long leeway makes two pours due, the earlier comes first" {
-  var board = Board()
-  board.set_pace(Pace { pour_seconds: 5, leeway: 26 })
+test "when an earlier version's long leeway makes two pours due, the earlier comes first" {
+  pace = Pace { pour_seconds: 5, leeway: 26 }
   var cards = [plain_card(1, develop: 62), plain_card(2, develop: 122)]
   cards[0].steps[2].seconds = 62
   cards[1].rhythm = :still
-  board.set_waiting(cards)
-  for (number, now) in [(1, 0), (2, 31), (1, 62)] { board.pour(number, now) }
+  var started = Schedule()
+  expect started.start(cards[0], [62, 60, 62, 300], pace, 0)
+  expect started.start(cards[1], [122, 60, 180, 300], pace, 31)
+  var board = from_second_version(pace, started, [])
+  board.pour(1, 62)
 
   // Tank 1's fixer is due at 122, and tank 2's stop bath at 153.
   expect first_job(board, 130) == (1, :pour(:fix), :due)

@@ -24,8 +24,16 @@ pub table Rhythm   | label: Str             | shake_seconds: Int | period: Int {
 pub Rhythm is Json
 
 pub type PourSeconds = Int where 5 <= it <= 120, "Enter 5 to 120 seconds."
-pub type Leeway = Int where 2 <= it <= 30, "Enter 2 to 30 seconds."
+
+// A tank that an earlier version started keeps its leeway, which may be longer than is now allowed.
+pub type Leeway = Int where 2 <= it <= 30
 
 // A pour is draining a tank, filling it and giving it its first shake. The leeway is kept free
 // after every job, so one that's begun that much late still ends before the next is due.
 pub data Pace is Json { pour_seconds: PourSeconds = 20, leeway: Leeway = 5 }
+
+// A press within the leeway is recorded as on time, so a longer one would hide a real error.
+pub const longest_leeway = 10
+
+pub type AllowedLeeway = Int where 2 <= it <= longest_leeway
+pub type AllowedPace = Pace where it.leeway <= longest_leeway

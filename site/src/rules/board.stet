@@ -1,13 +1,14 @@
 // The whole evening: the bottles on the shelf, the tanks that have started and those that wait.
 // A waiting tank has no times of its own. They're worked out afresh by `plan`, round the others.
 import json { Json }
-import ./baths { Bath, Pace, bath_count }
+import ./baths { AllowedPace, Bath, Pace, bath_count, longest_leeway }
 import ./bottle { Bottle, BottleId, lengthened }
 import ./card { Card }
 import ./run { Run, Times, pour_count }
 import ./schedule { Schedule }
 
 part board_v1
+part board_v2
 
 pub type Refusal =
   | over_capacity(name: Text, assigned: Int, capacity: Int)
@@ -20,7 +21,7 @@ pub type Refusal =
 
 // `is_sample` says that its times and counts began as made-up ones, however it has changed since.
 pub type Board {
-  pub readonly pace: Pace,
+  pub readonly pace: AllowedPace,
   pub readonly bottles: List<Bottle>,
   pub readonly started: Schedule,
   pub readonly waiting: List<Card>,
@@ -57,14 +58,21 @@ pub type Board {
 
 pub Board is Json {
   is_saved = true
-  version = 2
+  version = 3
 
-  // A missing bottle was neither counted nor adjusted for, so its bath was as good as one-shot.
-  fn upgrade(take old: BoardV1) -> Board {
-    BoardV1 { pace, bottles, started, waiting } = take old
-    var kept = started
-    kept.forget_missing(bottles)
-    Board { pace, bottles, started: kept, waiting: waiting.map(card => card.limited_to(bottles)) }
+  fn upgrade(take saved: BoardV2) -> Board {
+    claim result.pace == Pace { ..saved.pace, leeway: min(saved.pace.leeway, 10) }
+    claim result.started == saved.started and result.waiting == saved.waiting
+    claim result.bottles == saved.bottles and not result.is_sample
+
+    BoardV2 { pace, bottles, started, waiting } = take saved
+    Board {
+      pace: Pace { ..pace, leeway: min(pace.leeway, longest_leeway) },
+      bottles,
+      started,
+      waiting,
+      is_sample: false,
+    }
   }
 }
 
@@ -230,7 +238,7 @@ pub fn Board.set_waiting(edit self, cards: List<Card>) {
   @waiting = cards
 }
 
-pub fn Board.set_pace(edit self, pace: Pace) {
+pub fn Board.set_pace(edit self, pace: AllowedPace) {
   claim succeeds == can_be_poured(pace, @waiting)
   claim if fails { identical(self, old self) } else { @pace == pace and @waiting == old @waiting }
 

@@ -3,13 +3,12 @@ import ./baths { Bath, Rhythm, bath_count }
 import ./bottle { BottleId }
 import ./card { BathSeconds, Card, Roll, Step, longest_bath_minutes }
 import ./minutes
+import ./typed { Mistake }
 
 pub data StepDraft { time: Text, serial: Int? = none }
 
 // `seen` is the card that's being changed. A new tank has none, and so no number until it's saved.
 pub data CardDraft { seen: Card?, rolls: List<Roll>, steps: List<StepDraft>, rhythm: Rhythm }
-
-pub data Mistake { message: Text }
 
 pub fn from_card(card: Card) -> CardDraft {
   steps = card.steps.map(step => StepDraft {

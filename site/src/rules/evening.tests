@@ -1,11 +1,11 @@
 // Plays whole evenings with generated tanks, and checks them as a bystander with a stopwatch would.
 import json
 import ./agenda { Job, jobs_to_do }
-import ./baths { Bath, Pace, Rhythm }
+import ./baths { AllowedPace, Bath, Pace, Rhythm }
 import ./board { Board }
 import ./bottle { Bottle }
 import ./card { Card }
-import ./fixtures { bottled_card, stocked_board }
+import ./fixtures { bottled_card, from_second_version, plain_card, stocked_board }
 import ./run { Run }
 import ./schedule { Schedule }
 
@@ -15,7 +15,7 @@ type FewRolls = Size where 1 <= it <= 3
 data Order { seconds: [ShortBath; 4], rolls: FewRolls, rhythm: Rhythm }
 type Orders = List<Order> where it.size <= 5
 
-fn board_for(orders: [Order], pace: Pace) -> Board {
+fn board_for(orders: [Order], pace: AllowedPace) -> Board {
   var board = stocked_board(), cards = List<Card>()
   board.set_pace(pace)
   small = copy board.bottles[0]
@@ -60,7 +60,7 @@ fn is_overtaken(board: Board, job: Job) -> Bool {
 
 test "a volunteer who keeps within the leeway keeps the plan, unless a fixer needs longer" (
   orders: Orders,
-  pace: Pace,
+  pace: AllowedPace,
   reaction: u8,
 ) {
   var board = board_for(orders, pace), now = 0
@@ -84,7 +84,7 @@ test "a volunteer who keeps within the leeway keeps the plan, unless a fixer nee
 
 test "a volunteer who runs late is never wanted twice, and no film is cut short" (
   orders: Orders,
-  pace: Pace,
+  pace: AllowedPace,
   delays: [u8; 7],
 ) {
   var board = board_for(orders, pace), now = 0, presses = 0
@@ -103,9 +103,32 @@ test "a volunteer who runs late is never wanted twice, and no film is cut short"
   }
 }
 
-test "a volunteer who dawdles only over pours that can wait is never cued into another tank's job" (
+test "a tank that was started with any leeway keeps its plan, among new ones with 10 at most" (
   orders: Orders,
   pace: Pace,
+  reaction: u8,
+) {
+  var started = Schedule(), now = 0
+  expect started.start(plain_card(9), [240, 60, 180, 300], pace, 0)
+  queue = board_for(orders, Pace { ..pace, leeway: min(pace.leeway, 10) })
+  var board = from_second_version(pace, started, queue.waiting.map(card => card.limited_to([])))
+  promised = board.plan(0).runs.map(tank => tank.pours)
+  expect board.pace == queue.pace and not needs_two_people(board.plan(0))
+  while next_pour(board, now) is some(job) {
+    now = max(
+      now,
+      job.at + reaction % if job.number == 9 { pace.leeway } else { queue.pace.leeway },
+    )
+    board.pour(job.number, now)
+  }
+
+  expect board.started.runs.map(tank => tank.pours) == promised
+  expect board.started.runs[0].pace == pace and promised[0] == started.runs[0].pours
+}
+
+test "a volunteer who dawdles only over pours that can wait is never cued into another tank's job" (
+  orders: Orders,
+  pace: AllowedPace,
   delays: [u8; 7],
 ) {
   var board = board_for(orders, pace), now = 0, presses = 0, ready_at = 0
@@ -170,7 +193,7 @@ fn cued(board: Board, tank: Run, now: Int) -> List<Int> {
 
 test "in an unruly evening, a ledger agrees with the counts and every developer is shaken" (
   orders: Orders,
-  pace: Pace,
+  pace: AllowedPace,
   moves: Moves,
 ) {
   var board = board_for(orders, pace), now = 0, presses = [0; 6], ledger = [1, 3]

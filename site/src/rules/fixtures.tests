@@ -1,7 +1,10 @@
 // Cards and bottles that the rules' tests share.
+import json
+import ./baths { Pace }
 import ./board { Board }
 import ./bottle { Adjustment, Bottle, BottleId }
 import ./card { BathSeconds, Card, Roll, Step }
+import ./schedule { Schedule }
 
 pub const developer = BottleId { bath: :develop, serial: 1 }
 pub const fixer = BottleId { bath: :fix, serial: 2 }
@@ -47,4 +50,16 @@ pub fn stocked_board() -> Board {
   })
 
   board
+}
+
+// Reads a board that has no bottles, as it was saved when the leeway could be 30 seconds.
+pub fn from_second_version(pace: Pace, started: Schedule, waiting: List<Card>) -> Board {
+  json.decode_saved<Board>(
+    json.fill(
+      `{"stet_version":2,"pace":?,"bottles":[],"started":?,"waiting":?}`,
+      pace,
+      started,
+      waiting,
+    )
+  )
 }

@@ -1,23 +1,29 @@
 // The form for how much time the plan allows the volunteer.
 import ../evening
-import ../rules/baths { Leeway, Pace, PourSeconds }
+import ../rules/baths { AllowedLeeway, AllowedPace, Pace, PourSeconds, longest_leeway }
 import ../rules/board { Refusal }
+import ../rules/typed { Mistake, whole_number }
 import ../words
 import ./form_dialog { FormDialog }
 
 pub view PaceForm(on.close) {
   var opened_on = evening.board.pace
-  var pour_seconds: PourSeconds? = evening.board.pace.pour_seconds
-  var leeway: Leeway? = evening.board.pace.leeway
+  var pour_seconds = "{evening.board.pace.pour_seconds}"
+  var leeway = "{evening.board.pace.leeway}"
   var problem: Text? = none
 
-  fn entered() -> Pace? {
-    Pace { pour_seconds: try @pour_seconds, leeway: try @leeway }
+  fn entered() -> AllowedPace {
+    Pace {
+      pour_seconds: PourSeconds.of(whole_number(@pour_seconds))
+        else fail Mistake { message: "A pour takes 5 to 120 seconds." },
+      leeway: AllowedLeeway.of(whole_number(@leeway))
+        else fail Mistake { message: "The leeway is 2 to {longest_leeway} seconds." },
+    }
   }
 
   fn save() {
-    pace = entered() else {
-      @problem = "Fill in both fields."
+    pace = entered() catch mistake {
+      @problem = mistake.message
       return
     }
 

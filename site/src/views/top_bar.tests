@@ -124,7 +124,7 @@ test "the leeway is 10 seconds at most, so a developer that's 29 seconds over sa
     tab.type(css("#leeway"), refused)
     tab.click("Save")
     expect tab.stored(:unsent, "board") == before
-    expect tab.has_text(css("dialog"), "Enter 2 to 10 seconds.")
+    expect tab.has_text(css("dialog"), "The leeway is 2 to 10 seconds.")
   }
 
   tab.type(css("#leeway"), "10")
