@@ -168,3 +168,11 @@ test "a bottle's form says to save a typed count before a pour from it, and the 
   for target in [pour_button, "Save"] { tab.click(target) }
   expect tab.texts(css(".count"))[1] == "4 of 30 rolls treated"
 }
+
+test "a pour from a bottle's form keeps a number that's half typed" {
+  tab = open_evening([(1, 0)], 25)
+  tab.click("Add a bottle")
+  tab.type("Add this % to the time", "12.")
+  tab.click(pour_button)
+  expect tab.value("Add this % to the time") == "12."
+}
