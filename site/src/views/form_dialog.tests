@@ -176,3 +176,18 @@ test "a pour from a bottle's form keeps a number that's half typed" {
   tab.click(pour_button)
   expect tab.value("Add this % to the time") == "12."
 }
+
+test "a pour keeps whatever is in every field of every form, valid or not" {
+  tab = open_evening([(1, 0)], 25)
+  _ = open_each_form(tab)
+  (fields, focused) = (tab.count(css("dialog input")), css("dialog input:focus"))
+  for _ in 0..fields {
+    while tab.count(focused) == 0 { tab.press("tab") }
+    tab.type(focused, "1?")
+    tab.press("tab")
+  }
+
+  tab.click(pour_button)
+  expect tab.count(css("article.wet")) == 2
+  expect tab.screen().split_text(`: "1?">`).list().size == fields + 1
+}
