@@ -2,39 +2,46 @@
 import ../evening
 import ../rules/baths { Bath }
 import ../rules/bottle { Adjustment, Bottle, BottleId, Percent, Rolls, SomeRolls }
+import ../rules/typed { Mistake, filled_in, whole_number }
 import ../words
 import ./form_dialog { FormDialog }
 
 pub view BottleForm(first: Bottle?, on.close) {
   var name: Text = first?.name else ""
   var bath: Bath = first?.id.bath else Bath.develop
-  var capacity: SomeRolls? = first?.capacity
-  var treated: Rolls? = first?.treated else 0
-  var percent: Percent? = first?.adjustment.percent else 0
-  var per_rolls: SomeRolls? = first?.adjustment.per_rolls else 1
+  var capacity = first.map(bottle => "{bottle.capacity}") else ""
+  var treated = "{first?.treated else 0}"
+  var percent = "{first?.adjustment.percent else 0}"
+  var per_rolls = "{first?.adjustment.per_rolls else 1}"
   var problem: Text? = none
   live caution: Text? = if (first, evening.pour_due) is (some(seen), some(pour))
-      and @treated != seen.treated
+      and @treated.trim().to_int() != Int(seen.treated)
       and evening.bottle_for(pour)?.id == seen.id {
     "Save first. This pour will change the count that you're correcting."
   } else {
     none
   }
 
-  fn entered() -> Bottle? {
-    if @name.is_blank() { return none }
+  fn entered() -> Bottle {
     Bottle {
       id: first?.id else BottleId { bath: @bath, serial: evening.board.free_serial() },
-      name: @name.trim(),
-      capacity: try @capacity,
-      treated: try @treated,
-      adjustment: Adjustment { percent: try @percent, per_rolls: try @per_rolls },
+      name: filled_in(@name),
+      capacity: SomeRolls.of(whole_number(@capacity))
+        else fail Mistake { message: "A capacity is 1 to 999 rolls." },
+      treated: Rolls.of(whole_number(@treated))
+        else fail Mistake { message: "A count is 0 to 999 rolls." },
+      adjustment: Adjustment {
+        percent: Percent.of(whole_number(@percent))
+          else fail Mistake { message: "Add 0 to 100 percent." },
+        per_rolls: SomeRolls.of(whole_number(@per_rolls))
+          else fail Mistake { message: "Add it after every 1 to 999 rolls." },
+      },
     }
   }
 
   fn save() {
-    filled = entered() else {
-      @problem = "Fill in every field."
+    filled = entered() catch mistake {
+      @problem = mistake.message
       return
     }
 

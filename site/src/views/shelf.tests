@@ -127,3 +127,19 @@ test "a tank that's overtaken gets the time for the fixer as it finds it" {
   pour_after(tab, [60s])
   expect states(tab)[0] == "Fixing 3:45"
 }
+
+test "a bottle's form says what's wrong with a number" {
+  tab = open_board(stocked_board())
+  for label in ["More for Rapid", "Edit the bottle"] { tab.click(label) }
+  (field, text, message) = each(
+    ("Capacity in rolls", "0", "A capacity is 1 to 999 rolls."),
+    ("Rolls treated so far", "-1", "A count is 0 to 999 rolls."),
+    ("Add this % to the time", "101", "Add 0 to 100 percent."),
+    ("Add this % to the time", "12.5", "“12.5” isn't a whole number."),
+    ("After every so many rolls", "1000", "Add it after every 1 to 999 rolls."),
+  )
+
+  tab.type(field, text)
+  tab.click("Save")
+  expect tab.texts(css("dialog [role=alert]")) == [message]
+}
