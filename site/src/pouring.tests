@@ -198,3 +198,14 @@ test "in any bath, that question stays for just as long as the pour would be ear
   wait(1s)
   expect not tab.is_visible("Move tank 1 on early?") and cue(tab)[0] == "Get ready 0:04"
 }
+
+test "of two pours in hand, the cue shows the one that was pressed last" {
+  (pause, first, last) = each((235s, "1", "2"), (240s, "2", "1"))
+  tab = open_tanks(2)
+  pour_after(tab, [0s, 25s])
+  wait(pause)
+  tab.press(first)
+  wait(5s)
+  tab.press(last)
+  expect cue(tab) == ["Keep going for 0:20", "Pour the stop bath", "Tank {last} · Ada"]
+}
