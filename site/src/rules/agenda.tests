@@ -57,4 +57,62 @@ test "when an earlier version's long leeway makes two pours due, the earlier com
   expect first_job(board, 130) == (1, :pour(:fix), :due)
 }
 
+// The stop baths are due at 240, 265 and 320, and tank 3 has a shake at 290.
+fn three_developing() -> Board {
+  var board = Board(), cards = [plain_card(1), plain_card(2), plain_card(3, develop: 210)]
+  for edit card in cards {
+    card.rhythm = if card.number == 3 { :sparing } else { :still }
+    card.steps[1].seconds = 120
+  }
+
+  board.set_waiting(cards)
+  for (number, now) in [(1, 0), (2, 25), (3, 110)] { board.pour(number, now) }
+  board
+}
+
+// Each press is of one of three tanks, a few seconds after the last.
+type TankNumber = Int where 1 <= it <= 3
+type Gap = Int where 1 <= it <= 12
+type Presses = List<(TankNumber, Gap)> where it.size <= 6
+
+fn is_in_hand(job: Job) -> Bool { job.stage == :under_way and job.chore != :shake }
+
+test "pours in hand are listed from the last press back, behind all that outranks each" (
+  presses: Presses,
+  delay: u8,
+) {
+  var board = three_developing(), now = 230 + Int(delay) % 90, latest_first = List<Int>()
+  for (number, gap) in presses {
+    now += gap
+    board.pour(number, now) catch :out_of_date { continue }
+    latest_first = [Int(number)] + latest_first.filter(it => it != number)
+    for time in now..now + 25 {
+      jobs = jobs_to_do(board.plan(time), time)
+      in_hand = jobs.filter(is_in_hand).map(job => job.number)
+      expect in_hand == latest_first.filter(it => in_hand.has(it))
+      for place, job in jobs {
+        if not is_in_hand(job) { continue }
+        for behind in jobs[place + 1..].filter(it => not is_in_hand(it)) {
+          expect not (behind.stage == :late and behind.chore == :pour(:stop))
+          expect not (behind.stage is :due | :under_way and behind.at < job.at)
+        }
+      }
+    }
+  }
+}
+
+test "it's the press that counts, though one within the leeway is recorded at its planned time" {
+  // Tank 2's pour is due at 265.
+  (presses, last) = each(([(2, 261), (1, 263)], 1), ([(1, 267), (2, 269)], 2))
+  var board = two_developing()
+  for (number, now) in presses { board.pour(number, now) }
+  expect first_job(board, 270) == (last, :pour(:stop), :under_way)
+}
+
+test "a shake that began before the last pour in hand still comes ahead of it" {
+  var board = three_developing()
+  for (number, now) in [(1, 285), (2, 292)] { board.pour(number, now) }
+  expect jobs_to_do(board.plan(292), 292)[..3].map(job => job.number) == [3, 2, 1]
+}
+
 expect jobs_to_do(Schedule(), 0).is_empty()
