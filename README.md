@@ -38,6 +38,8 @@ These are proved, in site/src/rules, for calls that return. Each says where its 
 - That list has each tank's next pour and, unless the pour is overdue, all of its shakes to come.
 - An overdue pour heads the list only when there's time for it before the next job, unless it ends a
   developer. You can still make it sooner, with the tank's number.
+- Of two pours in hand, the one that was pressed last is listed first. A pour in hand is never ahead
+  of an overdue developer, or of a shake or a due pour whose time came before its own.
 - Each of a tank's own pours is over before its next is due. So a stop, fix or wash is planned to
   last at least a pour and its leeway. A card or a pace that makes a developer shorter is refused.
 - These are about recorded times. A press within the leeway is recorded at its planned time, and the

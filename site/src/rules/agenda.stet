@@ -12,8 +12,16 @@ pub fn Chore.bath(self) -> Bath? {
 // A job that's `due` or `late` is waiting for its key press.
 pub type Stage = ahead | due | late | under_way
 
-// `until` is when the work itself should end, and so leaves out the leeway.
-pub data Job { number: Int, chore: Chore, stage: Stage, at: Int, until: Int }
+// `until` is when the work itself should end, and so leaves out the leeway. Only a pour in hand has
+// a `pressed_at`, which may be up to a leeway from `at`.
+pub data Job {
+  number: Int,
+  chore: Chore,
+  stage: Stage,
+  at: Int,
+  until: Int,
+  pressed_at: Int? = none,
+}
 
 pub fn Job.awaits_press(self) -> Bool { @stage is :due | :late }
 
@@ -40,10 +48,42 @@ pub fn jobs_to_do(plan: Schedule, now: Int) -> List<Job> {
     }
   }
 
+  // Of two pours in hand, the one that was pressed last comes first. Neither hides an overdue
+  // developer, or any other job whose time came before its own and isn't over.
+  claim every job in result {
+    any tank in plan.runs { job.number == tank.card.number and has_its_press(job, tank) }
+  }
+
+  claim every place, pour in result {
+    every later, job in result {
+      if place < later and pour.pressed_at is some(time) { may_follow(job, pour.at, time) }
+    }
+  }
+
   // No job is left off it, which would be the easy way to avoid a clash.
   claim every tank in plan.runs { lists_jobs_of(result, tank, now) }
 
-  plan.runs.flat_map(tank => jobs_of(tank, now)).sorted_by(job => job.urgency(now))
+  jobs = plan.runs.flat_map(tank => jobs_of(tank, now))
+  last_press = jobs.filter_map(job => job.pressed_at).max()
+  jobs.sorted_by(job => job.urgency(now, last_press))
+}
+
+spec fn has_its_press(job: Job, tank: Run) -> Bool {
+  if job.stage == :under_way and job.chore != :shake {
+    job.pressed_at == (tank.pressed_at else job.at)
+  } else {
+    job.pressed_at is none
+  }
+}
+
+// Whether a job may be listed behind a pour in hand.
+spec fn may_follow(job: Job, poured_at: Int, pressed_at: Int) -> Bool {
+  if job.pressed_at is some(time) { return time <= pressed_at }
+  match job.stage {
+    :late => job.chore != :pour(:stop)
+    :due | :under_way => job.at >= poured_at
+    :ahead => true
+  }
 }
 
 // The pour that Space means. A shake or a pour that's under way may still be ahead of it.
@@ -82,12 +122,14 @@ spec fn is_off_time_pour(job: Job, tank: Run) -> Bool {
 
 // A film that's overstaying its developer comes before anything else. Any other pour that's already
 // late can be a little later, so it gives way to each job that begins before it could be over.
-fn Job.urgency(self, now: Int) -> (Int, Int, Int) {
+// A pour in hand steps back once another has been pressed, since the hands have moved on.
+fn Job.urgency(self, now: Int, last_press: Int?) -> (Int, Int, Int) {
+  if @pressed_at is some(time) and time != last_press { return (2, -time, @at) }
   match @stage {
     :late if @chore == :pour(:stop) => (0, @at, @at)
     :due | :under_way => (1, @at, @at)
-    :late => (2, now + @until - @at, @at)
-    :ahead => (2, @at, @at)
+    :late => (3, now + @until - @at, @at)
+    :ahead => (3, @at, @at)
   }
 }
 
@@ -96,6 +138,7 @@ fn jobs_of(tank: Run, now: Int) -> List<Job> {
     job.number == tank.card.number and (is_planned(job, tank) or is_off_time_pour(job, tank))
   }
 
+  claim every job in result { has_its_press(job, tank) }
   claim lists_jobs_of(result, tank, now)
 
   // Nothing after a late pour has a time, until that pour is made.
@@ -121,5 +164,6 @@ fn jobs_of(tank: Run, now: Int) -> List<Job> {
 fn pour_job(tank: Run, index: Int, stage: Stage) -> Job {
   at = tank.pours[index].from
   until = at + tank.pace.pour_seconds
-  Job { number: tank.card.number, chore: chore_of_pour(index), stage, at, until }
+  pressed_at: Int? = if stage == :under_way { tank.pressed_at else at } else { none }
+  Job { number: tank.card.number, chore: chore_of_pour(index), stage, at, until, pressed_at }
 }

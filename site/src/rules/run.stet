@@ -17,7 +17,8 @@ pub type Times = [Int; bath_count]
 pub type Timing = early | on_time | late
 
 // The first `made` pours have been begun, and the rest are still planned. `was_on_time` says that
-// the latest was pressed within its leeway, and so kept its place in the plan.
+// the latest was pressed within its leeway, and so kept its place in the plan. `pressed_at` is
+// when that press was really made, unless an earlier version recorded it.
 pub type Run {
   pub readonly card: Card,
   pub readonly pace: Pace,
@@ -26,6 +27,7 @@ pub type Run {
   pub readonly shakes: List<Span>,
   pub readonly made: PoursMade,
   pub readonly was_on_time: Bool = false,
+  pub readonly pressed_at: Int? = none,
 }
   // A job that took no time would overlap nothing, so the plan has to allow for each one's length.
   claim every pour in @pours { pour.to - pour.from == @pace.pour_seconds + @pace.leeway }
@@ -187,7 +189,8 @@ pub spec fn Run.follows(self, before: Run, now: Int, needed: Int, busy: [Span]) 
       and @runs_from(before.made, if is_on_time { due } else { now }, busy)
   }
 
-  is_same_tank and @made == before.made + 1 and @was_on_time == is_on_time and has_right_times
+  is_recorded = @made == before.made + 1 and @was_on_time == is_on_time and @pressed_at == now
+  is_same_tank and is_recorded and has_right_times
 }
 
 // The baths from this one on run from `now`. One runs long only during its own pour, or while the
@@ -224,6 +227,7 @@ pub fn Run.pour(edit self, now: Int, busy: [Span], needed: Int = 0) {
       and every shake in @shakes { (old @shakes).has(shake) or shake.is_clear_of(busy) }
   }
 
+  @pressed_at = now
   @was_on_time = @timing(now) == :on_time
   is_too_short = @made < bath_count and @times[@made] < needed
   if is_too_short { @times[@made] = needed }
