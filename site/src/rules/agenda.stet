@@ -40,32 +40,53 @@ pub fn jobs_to_do(plan: Schedule, now: Int) -> List<Job> {
     }
   }
 
+  claim every job in result {
+    any tank in plan.runs { job.number == tank.card.number and has_its_press(job, tank) }
+  }
+
+  claim is_in_order(result, now)
+
+  // No job is left off it, which would be the easy way to avoid a clash.
+  claim every tank in plan.runs { lists_jobs_of(result, tank, now) }
+
+  jobs = by_urgency(plan.runs.flat_map(tank => jobs_of(tank, now)), now)
+  prove every job in jobs {
+    any tank in plan.runs {
+      job.number == tank.card.number and (is_planned(job, tank) or is_off_time_pour(job, tank))
+    }
+  }
+
+  jobs
+}
+
+fn by_urgency(jobs: [Job], now: Int) -> List<Job> {
+  proved require every job in jobs { job.pressed_at is none or job.stage == :under_way }
+  claim is_permutation(result, jobs) and is_in_order(result, now)
+
+  last_press = jobs.filter_map(job => job.pressed_at).max()
+  jobs.sorted_by(job => job.urgency(now, last_press))
+}
+
+spec fn is_in_order(jobs: [Job], now: Int) -> Bool {
   // An overdue pour would be made now. It leads the list only if it would be over before any other
   // job begins, or if it takes a film out of its developer.
-  claim if result.first() is some(first) and first.stage == :late and first.chore != :pour(:stop) {
-    every other in result {
+  has_time = if jobs.first() is some(first)
+      and first.stage == :late
+      and first.chore != :pour(:stop) {
+    every other in jobs {
       other.stage == :late or other.at >= now + first.until - first.at
     }
   }
 
   // Of two pours in hand, the one that was pressed last comes first. Neither hides an overdue
-  // developer, or any other job whose time came before its own and isn't over.
-  claim every job in result {
-    any tank in plan.runs { job.number == tank.card.number and has_its_press(job, tank) }
-  }
-
-  claim every place, pour in result {
-    every later, job in result {
+  // developer, or a shake or a due pour whose time came before its own.
+  hides_nothing = every place, pour in jobs {
+    every later, job in jobs {
       if place < later and pour.pressed_at is some(time) { may_follow(job, pour.at, time) }
     }
   }
 
-  // No job is left off it, which would be the easy way to avoid a clash.
-  claim every tank in plan.runs { lists_jobs_of(result, tank, now) }
-
-  jobs = plan.runs.flat_map(tank => jobs_of(tank, now))
-  last_press = jobs.filter_map(job => job.pressed_at).max()
-  jobs.sorted_by(job => job.urgency(now, last_press))
+  has_time and hides_nothing
 }
 
 spec fn has_its_press(job: Job, tank: Run) -> Bool {
