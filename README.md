@@ -95,10 +95,10 @@ board, a bath whose bottle had been discarded is read as one-shot.
 **Only tested:** that on-time presses keep the whole queue's plan until a bath has to be lengthened,
 that the queue starts in order and as soon as it can, that each rhythm's label matches its seconds,
 the rest of the cue's order, that it shows both jobs in a clash, reading the forms, which tank a key
-means, the question before an early pour, saving, Undo, two tabs at once, and all that's drawn.
+means, the question before an early pour, that a press reads the clock afresh when the browser has
+held its timers back, saving, Undo, two tabs at once, and all that's drawn.
 
-**Neither:** that a press reads the clock afresh when the browser has held its timers back. If the
-device's clock is changed, every countdown jumps with it. If two tabs save within a few
+**Neither:** If the device's clock is changed, every countdown jumps with it. If two tabs save within a few
 milliseconds, one change may be lost.
 
 Where the brief is silent:

@@ -2,12 +2,15 @@
 import widgets/dialog
 import widgets/toasts
 import widgets/tooltips
+import ./clock { EachSecond, Ticker }
 import ./keys
 import ./views/cue { Cue }
 import ./views/shelf { Shelf }
 import ./views/tanks { Tanks }
 import ./views/timeline { Timeline }
 import ./views/top_bar { SampleNotice, TopBar }
+
+with Ticker = EachSecond {}
 
 view Page() {
   <div class="darkroom dark" on.keydown={keys.hear(event)}>
