@@ -4,6 +4,8 @@ import widgets/toasts
 import widgets/tooltips
 import ./clock { EachSecond, Ticker }
 import ./keys
+import ./pouring
+import ./rules/board { Board }
 import ./views/cue { Cue }
 import ./views/shelf { Shelf }
 import ./views/tanks { Tanks }
@@ -11,6 +13,9 @@ import ./views/timeline { Timeline }
 import ./views/top_bar { SampleNotice, TopBar }
 
 with Ticker = EachSecond {}
+
+// Every pour is recorded by the one function that reads the clock for it.
+claim never uses Board.pour except [pouring.record]
 
 view Page() {
   <div class="darkroom dark" on.keydown={keys.hear(event)}>
