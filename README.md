@@ -7,23 +7,22 @@ written in Stet, whose pages are experimental. Serve it with `stet run`.
 Add your bottles, and then a card for each tank. Follow the large cue: press **Space** as you begin
 the pour that's due, or a tank's **number** to move that tank on. **Ctrl+Z** undoes a slip. Space
 means a pour even on a button or in a menu, so use **Enter** for those. No key pours while a form or
-a question is open. Instead, while any film is in a bath, each form has the cue's job at its top,
-and a button for the pour that Space would record. The form keeps what you've typed. The page makes no sound, so keep it in sight, and away from film that isn't yet
+a question is open. The page makes no sound, so keep it in sight, and away from film that isn't yet
 in a closed tank.
+
+While any film is in a bath, each form has the cue's job at its top, however it's scrolled, and a
+button for the pour that Space would record. The form stays open, and keeps what you've typed.
 
 A first visit shows a sample evening. Its warning stays, through presses, edits and reloads, until
 you empty the board or choose **Keep this board**, and Undo brings it back. Once the sample has been
 changed, **Start my own** asks first. A board that an earlier version saved is your own.
 
-## Open questions
+## Limits
 
-- **May a late developer's end run into another tank's job?** It does now, since that film can't
-  wait and the other tank may not move. The alternative is to let the other tank's shake slip.
-- **How long may a film wait in its stop, fixer or wash?** There's no limit, and a waiting fixer can
-  miss shakes. In simulated evenings with some late pours, the worst was 2 minutes more in the stop
-  bath and 6 in the fixer, with nearly 4 between shakes. A limit would mean allowing a clash.
-- **Can one bottle fill several tanks at once?** It's taken to, as in the sample. If it can't, the
-  tanks that share one would have to take turns.
+- A late developer's end may run into another tank's job, and that tank doesn't move.
+- A wait in the stop, fixer or wash has no limit, and a waiting fixer can miss shakes.
+- For now, a bottle is taken to fill several tanks at once.
+- A shake that falls inside the tank's own pour is skipped.
 
 ## The rules
 
@@ -39,7 +38,8 @@ These are proved, in site/src/rules, for calls that return. Each says where its 
 - An overdue pour heads the list only when there's time for it before the next job, unless it ends a
   developer. You can still make it sooner, with the tank's number.
 - Of two pours in hand, the one that was pressed last is listed first. A pour in hand is never ahead
-  of an overdue developer, or of a shake or a due pour whose time came before its own.
+  of an overdue developer, or of a shake under way or a due pour whose time came before its own.
+  For a pour that an earlier version recorded, its recorded time stands for the press.
 - Each of a tank's own pours is over before its next is due. So a stop, fix or wash is planned to
   last at least a pour and its leeway. A card or a pace that makes a developer shorter is refused.
 - These are about recorded times. A press within the leeway is recorded at its planned time, and the
@@ -50,7 +50,8 @@ These are proved, in site/src/rules, for calls that return. Each says where its 
 - A press moves a started tank on by exactly one bath, and is refused only if the tank is done.
   If it's on time, none of the tank's times change, unless its bottle now calls for a longer bath.
 - The board's leeway is 2 to 10 s, and a tank starts with no more. A board that was saved with more
-  opens with 10, and its started tanks keep their own pace and times.
+  opens with 10, and its started tanks keep their own pace and times. For a board from the very
+  first version, that's only tested.
 - After a late or early press, that tank's own remaining baths run from the real pour, and no other
   started tank moves. Its stop, fix or wash runs long only for its own pour, or while another tank
   is in the way.
@@ -95,11 +96,13 @@ board, a bath whose bottle had been discarded is read as one-shot.
 **Only tested:** that on-time presses keep the whole queue's plan until a bath has to be lengthened,
 that the queue starts in order and as soon as it can, that each rhythm's label matches its seconds,
 the rest of the cue's order, that it shows both jobs in a clash, reading the forms, which tank a key
-means, the question before an early pour, that a press reads the clock afresh when the browser has
-held its timers back, saving, Undo, two tabs at once, and all that's drawn.
+means, the question before an early pour, the cue and the button in a form, saving, Undo, two tabs
+at once, and all that's drawn. So is that a pour is recorded as of its press when the browser has
+held its timers back, though the compiler checks that every pour goes through the tested function.
 
-**Neither:** If the device's clock is changed, every countdown jumps with it. If two tabs save within a few
-milliseconds, one change may be lost.
+**Neither:** that a form's cue stays in sight above a real phone's keyboard. A short window is
+tested, but some browsers slide the page up instead. If the device's clock is changed, every
+countdown jumps with it. If two tabs save within a few milliseconds, one change may be lost.
 
 Where the brief is silent:
 
@@ -108,7 +111,7 @@ Where the brief is silent:
   8 s as it comes, and 18 s at the most for a tank that starts now.
 - A missed start moves on.
 - A started tank's times never get shorter, even if it reaches a bottle sooner than was counted on,
-  or a fresh batch is mixed. A bottle is taken to hold enough for several tanks at once.
+  or a fresh batch is mixed.
 - A form or a question is refused if another tab has since changed its tank, bottle or pace.
 - With no film in a bath, a form shows no job and no button, even if a start is due.
 - A form's own button can get it refused in two ways: by starting the tank whose card it is, or by

@@ -97,3 +97,12 @@ test "the keyboard can find out why a bath's time was changed" {
 test "whatever has a tooltip can take the focus" {
   expect open_tab("/").count(css("[data-tip]:not(button):not([tabindex])")) == 0
 }
+
+test "the first version's leeway is read as 10 at most too, and its started tank keeps its own" {
+  board = json.decode_saved<Board>(
+    first_board.replace(`{"pace":{"pour_seconds":20,"leeway":5}`, `{"pace":{"leeway":30}`)
+  )
+
+  expect board.pace.leeway == 10 and board.started.runs[0].pace.leeway == 5
+  expect board.started.runs[0].pours.map(pour => pour.from) == [0, 264, 324, 504, 804]
+}
