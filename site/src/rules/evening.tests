@@ -115,11 +115,13 @@ test "a tank that was started with any leeway keeps its plan, among new ones wit
   promised = board.plan(0).runs.map(tank => tank.pours)
   expect board.pace == queue.pace and not needs_two_people(board.plan(0))
   while next_pour(board, now) is some(job) {
-    now = max(
-      now,
-      job.at + reaction % if job.number == 9 { pace.leeway } else { queue.pace.leeway },
-    )
-    board.pour(job.number, now)
+    leeway: Int = if job.number == 9 { pace.leeway } else { queue.pace.leeway }
+    if now >= job.at + reaction % leeway {
+      board.pour(job.number, now)
+    } else {
+      // A long leeway makes a pour due before an earlier one is, so keep watching the cue.
+      now = max(now + 1, job.at - pace.leeway)
+    }
   }
 
   expect board.started.runs.map(tank => tank.pours) == promised
