@@ -17,11 +17,31 @@ A first visit shows a sample evening. Its warning stays, through presses, edits 
 you empty the board or choose **Keep this board**, and Undo brings it back. Once the sample has been
 changed, **Start my own** asks first. A board that an earlier version saved is your own.
 
+## Volumes
+
+- A bottle may have a volume of 100 to 20000 ml, and with none it's never short. A tank may have one
+  of 100 to 5000 ml, and with none it takes the whole of any bottle that has a volume. A board that
+  an earlier version saved has neither.
+- A tank has its volume out of a bottle from the pour that begins that bath until the pour that ends
+  it, however overdue that is. A bottle is short when more than its volume would be out. One-shot
+  baths and the wash draw on nothing.
+- A waiting tank gets the first start at which hands are free and none of its bottles is short,
+  counting the started tanks and those ahead of it. If hands alone would allow a sooner one, its card
+  says "Waiting for" the bottles that would be short then. A start out of turn is refused, naming
+  the bottle, if it would leave one short beside the started tanks.
+- No shortage moves a started tank, or holds a film in its developer. If the stop bath is short, the
+  cue says to use water, and the rolls are counted as ever.
+- If the fixer is short, the film waits in its stop bath. The cue and Space pass over that pour, and
+  it holds up no other job. The tank's own key or button records it, but asks first.
+- A card is refused if its tank takes more than one of its bottles holds. A bottle's volume is
+  refused if it's less than one tank takes that has yet to be filled from it. A fresh batch keeps it.
+- The cue gives the amount to pour, if the card has one, and the bottle to drain the last bath into.
+
 ## Limits
 
 - A late developer's end may run into another tank's job, and that tank doesn't move.
 - A wait in the stop, fixer or wash has no limit, and a waiting fixer can miss shakes.
-- For now, a bottle is taken to fill several tanks at once.
+- A question, or the list of keys, may cover the cue.
 - A shake that falls inside the tank's own pour is skipped.
 
 ## The rules
