@@ -10,6 +10,10 @@ pub const first_board: Str = embed "first_board.json"
 // The second saved this, with a leeway of 30. Its one plain tank starts as a test's clock does.
 pub const second_board: Str = embed "second_board.json"
 
+// The third saved this, before there were volumes. Its two tanks share both bottles, and tank 1
+// starts as a test's clock does.
+pub const third_board: Str = embed "third_board.json"
+
 pub fn open_saved(text: Str) -> BrowserTab {
   tab = open_tab("/")
   tab.store(:unsent, "board", text)
@@ -45,4 +49,18 @@ pub fn start_tank_unheard(tab: BrowserTab) {
   var board = json.decode_saved<Board>(tab.stored(:unsent, "board") else panic("nothing is saved"))
   board.pour(1, 0)
   tab.store(:unsent, "board", json.encode(board), is_heard: false)
+}
+
+pub fn set_bottle_volume(tab: BrowserTab, name: Str, text: Str) {
+  tab.click("More for {name}")
+  tab.click("Edit the bottle")
+  tab.type("Volume in ml", text)
+  tab.click("Save")
+}
+
+pub fn set_tank_volume(tab: BrowserTab, number: Int, text: Str) {
+  tab.click("More for tank {number}")
+  tab.click("Edit the card")
+  tab.type("Tank volume in ml", text)
+  tab.click("Save")
 }

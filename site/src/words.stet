@@ -26,6 +26,8 @@ pub fn explain(refusal: Refusal) -> Text {
   match refusal {
     :over_capacity(name, assigned, capacity) =>
       "{name} is good for {rolls(capacity)}, and that would give it {assigned}."
+    :over_volume(name, takes, holds) =>
+      "A {takes} ml tank can't be filled from {holds} ml of {name}."
     :bottle_in_use(name) => "A tank on the board still needs {name}."
     :not_on_shelf(bath) =>
       "That {bath.chemical} is no longer on the shelf. Choose another, or one-shot."

@@ -12,6 +12,7 @@ part board_v2
 
 pub type Refusal =
   | over_capacity(name: Text, assigned: Int, capacity: Int)
+  | over_volume(name: Text, takes: Int, holds: Int)
   | bottle_in_use(name: Text)
   | not_on_shelf(Bath)
   | number_taken(number: Int)
@@ -47,6 +48,9 @@ pub type Board {
   // allow(slow-guard): As above.
   claim are_numbered_apart(@started.runs, @waiting)
   claim every tank in @started.runs { tank.made > 0 }
+  // No tank waits for a bottle that couldn't fill it even with nothing out.
+  // allow(slow-guard): As above.
+  claim can_be_filled(@bottles, @started.runs, @waiting)
   // Nothing but a pour moves a started tank, and only these take one off the board.
   claim every pub method except [pour, remove_tank, clear_finished] { @started == old @started }
   // Nothing else touches a count. Each of these says just what it does to the shelf.
@@ -79,6 +83,15 @@ pub Board is Json {
 spec fn are_stocked(shelf: [Bottle], started: [Run], waiting: [Card]) -> Bool {
   (every tank in started { tank.card.is_stocked(shelf, tank.made) })
     and every card in waiting { card.is_stocked(shelf, 0) }
+}
+
+spec fn can_be_filled(shelf: [Bottle], started: [Run], waiting: [Card]) -> Bool {
+  every bottle in shelf { fills_each(bottle, started, waiting) }
+}
+
+spec fn fills_each(bottle: Bottle, started: [Run], waiting: [Card]) -> Bool {
+  (every tank in started { tank.made > Int(bottle.id.bath) or tank.card.fits(bottle) })
+    and every card in waiting { card.fits(bottle) }
 }
 
 spec fn are_numbered_apart(started: [Run], waiting: [Card]) -> Bool {
@@ -233,7 +246,11 @@ pub fn Board.set_waiting(edit self, cards: List<Card>) {
     }
   }
 
-  for bottle in @bottles { check_capacity(bottle, @started.runs, cards) }
+  for bottle in @bottles {
+    check_capacity(bottle, @started.runs, cards)
+    check_volume(bottle, @started.runs, cards)
+  }
+
   check_pace(@pace, cards)
   @waiting = cards
 }
@@ -262,6 +279,7 @@ fn check_pace(pace: Pace, queue: [Card]) {
 spec fn Board.has_room_for(self, queue: [Card]) -> Bool {
   are_numbered_apart(@started.runs, queue)
     and are_stocked(@bottles, @started.runs, queue)
+    and can_be_filled(@bottles, @started.runs, queue)
     and can_be_poured(@pace, queue)
     and every it in @bottles {
       it.treated + rolls_to_come(@started.runs, queue, it.id) <= it.capacity
@@ -296,6 +314,17 @@ fn check_capacity(bottle: Bottle, started: [Run], waiting: [Card]) {
   }
 }
 
+// The refusal gives the largest tank that has yet to be filled, as that's the volume to reach.
+fn check_volume(bottle: Bottle, started: [Run], waiting: [Card]) {
+  claim succeeds == fills_each(bottle, started, waiting)
+
+  holds = bottle.volume else return
+  unfilled = started.filter(tank => tank.made <= Int(bottle.id.bath)).map(tank => tank.card)
+  cards = (unfilled + waiting).filter(card => card.uses(bottle))
+  takes = cards.filter_map(card => card.volume).max() else return
+  if takes > holds { fail Refusal.over_volume(bottle.name, takes, holds) }
+}
+
 pub fn Board.add_bottle(edit self, bottle: Bottle) {
   spec is_new = every it in old @bottles { it.id != bottle.id }
   claim succeeds == (is_new and bottle.treated + old @reserved(bottle.id) <= bottle.capacity)
@@ -323,9 +352,11 @@ pub fn Board.revise_bottle(edit self, seen: Bottle, typed: Bottle) {
     }
   }
 
-  // A form that's up to date is refused only for the bottle's capacity.
+  // A form that's up to date is refused only for the bottle's capacity or volume.
   claim if old @bottles.has(seen) {
-    succeeds == (typed.treated + old @reserved(seen.id) <= typed.capacity)
+    succeeds
+      == (typed.treated + old @reserved(seen.id) <= typed.capacity
+        and fills_each(typed, @started.runs, @waiting))
   }
 
   index = @place_on_shelf(seen.id) else fail Refusal.out_of_date
@@ -337,6 +368,7 @@ pub fn Board.revise_bottle(edit self, seen: Bottle, typed: Bottle) {
 
   if @bottles[index] != expected { fail Refusal.out_of_date }
   check_capacity(revised, @started.runs, @waiting)
+  check_volume(revised, @started.runs, @waiting)
   @bottles[index] = revised
 }
 

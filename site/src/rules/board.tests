@@ -1,4 +1,4 @@
-import ./fixtures { bottled_card, developer, fixer, plain_card, stocked_board }
+import ./fixtures { bottled_card, developer, fixer, plain_card, sharing, stocked_board }
 
 fn evening() -> Board {
   var board = stocked_board()
@@ -114,4 +114,25 @@ test "a count that's corrected after a tank starts can lengthen its fixer, but n
   board.pour(1, 326)
   expect board.started.runs[0].pours[2..].map(pour => pour.from)
     == [324, 324 + seconds, 624 + seconds]
+}
+
+test "a bottle has to hold the largest tank that's yet to be filled from it, started or not" {
+  var board = sharing([:fix], [500, 700, none])
+  for (number, now) in [(2, 0), (2, 240)] { board.pour(number, now) }
+  seen = copy board.bottles[0]
+  expect board.revise_bottle(seen, Bottle { ..seen, volume: 400 }) fails Refusal.over_volume(
+    "Rapid",
+    700,
+    400,
+  )
+  board.pour(2, 300)
+  expect board.revise_bottle(seen, Bottle { ..seen, volume: 400 }) fails Refusal.over_volume(
+    "Rapid",
+    500,
+    400,
+  )
+  board.remove_tank(1)
+  board.revise_bottle(seen, Bottle { ..seen, volume: 400 })
+  board.refill(seen.id)
+  expect board.bottles[0].volume == 400
 }

@@ -16,5 +16,7 @@ type BoardV1 { pace: Pace, bottles: List<Bottle>, started: Schedule, waiting: Li
   // allow(slow-guard): As above.
   claim are_numbered_apart(@started.runs, @waiting)
   claim every tank in @started.runs { tank.made > 0 }
+  // allow(slow-guard): As above. This version saved no volumes, so it always holds.
+  claim can_be_filled(@bottles, @started.runs, @waiting)
 
 pub BoardV1 is Json

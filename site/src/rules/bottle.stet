@@ -9,15 +9,20 @@ pub type Rolls = Int where 0 <= it <= 999, "Enter 0 to 999 rolls."
 pub type SomeRolls = Int where 1 <= it <= 999, "Enter 1 to 999 rolls."
 pub type Percent = Int where 0 <= it <= 100, "Enter 0 to 100 percent."
 
+// Here and in the other rules, a volume is a whole number of ml.
+pub type BottleVolume = Int where 100 <= it <= 20_000
+
 // The club adds `percent` of the supplied time for every `per_rolls` rolls that a bottle has had.
 pub data Adjustment is Json { percent: Percent = 0, per_rolls: SomeRolls = 1 }
 
+// A bottle with no volume is never short.
 pub data Bottle is Json {
   id: BottleId,
   name: Text,
   capacity: SomeRolls,
   treated: Rolls = 0,
   adjustment: Adjustment = Adjustment {},
+  volume: BottleVolume? = none,
 }
 
 pub fn Adjustment.percent_after(self, rolls: Int) -> Int {

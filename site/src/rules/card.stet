@@ -6,6 +6,7 @@ import ./bottle { Bottle, BottleId }
 pub const longest_bath_minutes = 240
 
 pub type BathSeconds = Int where 5 <= it <= longest_bath_minutes * 60
+pub type TankVolume = Int where 100 <= it <= 5000
 
 pub data Roll is Json { member: Text, film: Text = "" }
 
@@ -22,6 +23,7 @@ pub data Card is Json {
   rolls: List<Roll>,
   steps: [Step; bath_count],
   rhythm: Rhythm = :each_minute,
+  volume: TankVolume? = none,
 }
 
 pub fn Card.step(self, bath: Bath) -> Step { @steps[Int(bath)] }
@@ -29,6 +31,13 @@ pub fn Card.step(self, bath: Bath) -> Step { @steps[Int(bath)] }
 // How many rolls this tank puts through a bottle.
 pub fn Card.rolls_for(self, id: BottleId) -> Size {
   if @step(id.bath).bottle == id { @rolls.size } else { 0 }
+}
+
+pub fn Card.uses(self, bottle: Bottle) -> Bool { @step(bottle.id.bath).bottle == bottle.id }
+
+// The bottle holds enough to fill this tank, if it has to.
+pub spec fn Card.fits(self, bottle: Bottle) -> Bool {
+  if @uses(bottle) and (@volume, bottle.volume) is (some(takes), some(holds)) { takes <= holds }
 }
 
 // Each bath, from this one on, is one-shot or has a bottle of its own chemical on the shelf.

@@ -1,9 +1,9 @@
 // Cards and bottles that the rules' tests share.
 import json
-import ./baths { Pace }
+import ./baths { Bath, Pace }
 import ./board { Board }
-import ./bottle { Adjustment, Bottle, BottleId }
-import ./card { BathSeconds, Card, Roll, Step }
+import ./bottle { Adjustment, Bottle, BottleId, BottleVolume }
+import ./card { BathSeconds, Card, Roll, Step, TankVolume }
 import ./schedule { Schedule }
 
 pub const developer = BottleId { bath: :develop, serial: 1 }
@@ -49,6 +49,25 @@ pub fn stocked_board() -> Board {
     adjustment: Adjustment { percent: 25, per_rolls: 4 },
   })
 
+  board
+}
+
+// Each of these is good for 20 rolls, and adds no time.
+pub fn plain_bottle(bath: Bath, volume: BottleVolume? = 1000) -> Bottle {
+  name = ["ID-11", "Citric stop", "Rapid"][Int(bath)]
+  Bottle { id: BottleId { bath, serial: Int(bath) + 1 }, name, capacity: 20, volume }
+}
+
+// Plain tanks of these volumes, which share a bottle for each of these baths.
+pub fn sharing(baths: [Bath], tanks: [TankVolume?], holds: BottleVolume? = 1000) -> Board {
+  var board = Board(), card = plain_card(0)
+  for bath in baths {
+    bottle = plain_bottle(bath, volume: holds)
+    card.steps[Int(bath)].bottle = bottle.id
+    board.add_bottle(bottle)
+  }
+
+  for volume in tanks { board.add_card(Card { ..card, volume }) }
   board
 }
 

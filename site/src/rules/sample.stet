@@ -9,6 +9,7 @@ const developer = Bottle {
   capacity: 10,
   treated: 2,
   adjustment: Adjustment { percent: 10, per_rolls: 2 },
+  volume: 1000,
 }
 
 const stop = Bottle {
@@ -16,6 +17,7 @@ const stop = Bottle {
   name: "Citric stop",
   capacity: 15,
   treated: 8,
+  volume: 1000,
 }
 
 const fixer = Bottle {
@@ -24,6 +26,7 @@ const fixer = Bottle {
   capacity: 24,
   treated: 9,
   adjustment: Adjustment { percent: 25, per_rolls: 12 },
+  volume: 1000,
 }
 
 fn steps(develop: BathSeconds, bottle: BottleId?) -> [Step; 4] {
@@ -45,18 +48,26 @@ pub fn evening() -> Board {
       number: 1,
       rolls: [roll("Ada", "HP5 Plus"), roll("Ada", "HP5 Plus")],
       steps: steps(435, developer.id),
+      volume: 500,
     },
     Card {
       number: 2,
       rolls: [roll("Ben", "FP4 Plus"), roll("Noor", "FP4 Plus")],
       steps: steps(500, developer.id),
+      volume: 500,
     },
-    Card { number: 3, rolls: [roll("Kenji", "Tri-X 400")], steps: steps(420, developer.id) },
+    Card {
+      number: 3,
+      rolls: [roll("Kenji", "Tri-X 400")],
+      steps: steps(420, developer.id),
+      volume: 500,
+    },
     Card {
       number: 4,
       rolls: [roll("Marta", "Fomapan 100")],
       steps: steps(1200, none),
       rhythm: :sparing,
+      volume: 500,
     },
   ])
 

@@ -12,3 +12,7 @@ pub fn whole_number(text: Str) -> Int {
   digits = filled_in(text)
   digits.to_int() else fail Mistake { message: "“{digits}” isn't a whole number." }
 }
+
+pub fn whole_number_or_blank(text: Str) -> Int? {
+  if text.is_blank() { none } else { whole_number(text) }
+}

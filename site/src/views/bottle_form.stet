@@ -1,8 +1,8 @@
 // The form for a bottle, and for the club's time adjustment that goes with it.
 import ../evening
 import ../rules/baths { Bath }
-import ../rules/bottle { Adjustment, Bottle, BottleId, Percent, Rolls, SomeRolls }
-import ../rules/typed { Mistake, filled_in, whole_number }
+import ../rules/bottle { Adjustment, Bottle, BottleId, BottleVolume, Percent, Rolls, SomeRolls }
+import ../rules/typed { Mistake, filled_in, whole_number, whole_number_or_blank }
 import ../words
 import ./form_dialog { FormDialog }
 
@@ -13,6 +13,7 @@ pub view BottleForm(first: Bottle?, on.close) {
   var treated = "{first?.treated else 0}"
   var percent = "{first?.adjustment.percent else 0}"
   var per_rolls = "{first?.adjustment.per_rolls else 1}"
+  var volume = first?.volume.map(ml => "{ml}") else ""
   var problem: Text? = none
   live caution: Text? = if (first, evening.pour_due) is (some(seen), some(pour))
       and @treated.trim().to_int() != Int(seen.treated)
@@ -36,6 +37,7 @@ pub view BottleForm(first: Bottle?, on.close) {
         per_rolls: SomeRolls.of(whole_number(@per_rolls))
           else fail Mistake { message: "Add it after every 1 to 999 rolls." },
       },
+      volume: parse_volume(@volume),
     }
   }
 
@@ -81,5 +83,16 @@ pub view BottleForm(first: Bottle?, on.close) {
         "After every so many rolls" <input inputmode="numeric" value={edit @per_rolls}/>
       </label>
     </div>
+    <label>
+      "Volume in ml"
+      <input inputmode="numeric" placeholder="Never short, if left blank" value={edit @volume}/>
+    </label>
   </FormDialog>
+}
+
+fn parse_volume(text: Str) -> BottleVolume? {
+  ml = try whole_number_or_blank(text)
+  volume = BottleVolume.of(ml)
+    else fail Mistake { message: "A bottle's volume is 100 to 20000 ml." }
+  volume
 }

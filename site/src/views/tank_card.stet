@@ -28,6 +28,7 @@ pub view TankCard(tank: Run, on.revise) {
       <div>
         <h3>{tank.card.owners()}</h3>
         <p class="films">{films(tank.card)}</p>
+        if tank.card.volume is some(volume) { <p class="volume">"{volume} ml tank"</p> }
       </div>
       <menus.Menu aria-label="More for tank {tank.card.number}" class="ghost icon small">
         view label() { <Icon name={icons.ellipsis}/> }

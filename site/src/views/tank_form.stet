@@ -57,6 +57,14 @@ pub view TankForm(first: CardDraft, on.close) {
         for rhythm in Rhythm.all { <option value={rhythm.name}>{rhythm.label}</option> }
       </select>
     </label>
+    <label>
+      "Tank volume in ml"
+      <input
+        inputmode="numeric"
+        placeholder="A whole bottle, if left blank"
+        value={edit @draft.volume}
+      />
+    </label>
   </FormDialog>
 }
 

@@ -1,6 +1,6 @@
 import test_tabs { css, open_tab }
-import ../bench { open_board, open_tanks, states }
-import ../rules/fixtures { bottled_card, developer, stocked_board }
+import ../bench { open_board, open_tanks, set_tank_volume, states }
+import ../rules/fixtures { bottled_card, developer, sharing, stocked_board }
 
 with test_tabs
 
@@ -136,4 +136,31 @@ test "a card's form doesn't replace another member's tank that has since taken i
   tab.click("Save")
   expect tab.texts(css("article h3")) == ["Ines"]
   expect tab.is_visible("The board has changed since then, so nothing was done.")
+}
+
+test "a card shows its tank's volume, which is 100 to 5000 ml or blank, and isn't borrowed" {
+  tab = open_board(sharing([], [500]))
+  (text, shown) =
+    each<(Text, List<Text>)>(("100", ["100 ml tank"]), ("5000", ["5000 ml tank"]), ("", []))
+  for label in ["More for tank 1", "Edit the card"] { tab.click(label) }
+  expect tab.value("Tank volume in ml") == "500"
+  tab.click("Cancel")
+  set_tank_volume(tab, 1, text)
+  expect tab.texts(css(".volume")) == shown
+  tab.click("Add a tank")
+  expect tab.value("Tank volume in ml") == ""
+}
+
+test "any other volume is refused, and so is one that its bottle couldn't fill" {
+  tab = open_board(sharing([:develop], [500, 500]))
+  (text, message) = each(
+    ("99", "A tank's volume is 100 to 5000 ml."),
+    ("5001", "A tank's volume is 100 to 5000 ml."),
+    ("500.5", "“500.5” isn't a whole number."),
+    ("1001", "A 1001 ml tank can't be filled from 1000 ml of ID-11."),
+  )
+
+  set_tank_volume(tab, 2, text)
+  expect tab.texts(css("dialog [role=alert]")) == [message]
+  expect tab.texts(css(".volume")) == ["500 ml tank", "500 ml tank"]
 }

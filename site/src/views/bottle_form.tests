@@ -1,0 +1,37 @@
+import test_tabs { BrowserTab, css }
+import ../bench { open_board, open_saved, set_bottle_volume, states, third_board }
+import ../rules/fixtures { sharing }
+
+with test_tabs
+
+fn saved_volume(tab: BrowserTab) -> Text {
+  tab.reload()
+  for label in ["More for ID-11", "Edit the bottle"] { tab.click(label) }
+  tab.value("Volume in ml")
+}
+
+test "a bottle's volume is 100 to 20000 ml, or blank" {
+  (tab, text) = (open_board(sharing([:develop], [none])), each("100", "20000", ""))
+  set_bottle_volume(tab, "ID-11", text)
+  expect saved_volume(tab) == text
+}
+
+test "any other volume is refused, and so is one that wouldn't fill a tank" {
+  tab = open_board(sharing([:develop], [500, 500]))
+  (text, message) = each(
+    ("99", "A bottle's volume is 100 to 20000 ml."),
+    ("20001", "A bottle's volume is 100 to 20000 ml."),
+    ("500.5", "“500.5” isn't a whole number."),
+    ("499", "A 500 ml tank can't be filled from 499 ml of ID-11."),
+  )
+
+  set_bottle_volume(tab, "ID-11", text)
+  expect tab.texts(css("dialog [role=alert]")) == [message]
+  expect saved_volume(tab) == "1000"
+}
+
+test "a board that was saved before there were volumes opens with none, and keeps its times" {
+  tab = open_saved(third_board)
+  expect states(tab) == ["Developing 4:24", "Starts at 9:09 AM, in 9:01"]
+  expect tab.count(css(".volume")) == 0 and saved_volume(tab) == ""
+}
