@@ -43,6 +43,11 @@ pub fn bottle_for(job: Job) -> Bottle? {
   @board.bottle(card.step(try job.chore.bath()).bottle)
 }
 
+pub fn bottle_to_drain_into(job: Job) -> Bottle? {
+  card = try tank(job.number)?.card
+  @board.bottle(card.step(try agenda.ended_by(job.chore)).bottle)
+}
+
 // Another tab may have poured a tank, or given its number to another, while a question was open or
 // while this tab was frozen. If so, this says that nothing was done.
 pub fn is_current_or_warn(seen: Run) -> Bool {

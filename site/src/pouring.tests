@@ -104,11 +104,16 @@ test "the cue names the bottle to reach for, and its button pours the tank that'
   tab = open_tab("/")
   tab.press("2")
   wait(547s)
-  expect cue(tab)
-    == ["Get ready 0:03", "Pour the stop bath", "Tank 2 · Ben & Noor · from Citric stop"]
+  expect cue(tab) == [
+    "Get ready 0:03",
+    "Pour the stop bath",
+    "Tank 2 · Ben & Noor · 500 ml from Citric stop",
+    "Drain into ID-11 stock",
+  ]
   tab.click(css(".instruction button"))
   wait(63s)
-  expect cue(tab)[1..] == ["Pour the fixer", "Tank 2 · Ben & Noor · from Rapid fixer"]
+  expect cue(tab)[1..]
+    == ["Pour the fixer", "Tank 2 · Ben & Noor · 500 ml from Rapid fixer", "Drain into Citric stop"]
 }
 
 test "a key that's held down records one pour" {

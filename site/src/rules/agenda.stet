@@ -9,6 +9,15 @@ pub fn Chore.bath(self) -> Bath? {
   if self is :pour(bath) { bath } else { none }
 }
 
+// The bath that's emptied out first.
+pub table ended_by(chore: Chore) -> Bath? {
+  :pour(:stop) => :develop
+  :pour(:fix)  => :stop
+  :pour(:wash) => :fix
+  :hang_up     => :wash
+  else         => none
+}
+
 // A job that's `due` or `late` is waiting for its key press.
 pub type Stage = ahead | due | late | under_way
 

@@ -35,6 +35,13 @@ pub fn Card.rolls_for(self, id: BottleId) -> Size {
 
 pub fn Card.uses(self, bottle: Bottle) -> Bool { @step(bottle.id.bath).bottle == bottle.id }
 
+// How much this tank takes from a bottle. Nothing is measured out of one that has no volume.
+pub fn Card.takes_from(self, bottle: Bottle) -> Int {
+  whole = bottle.volume else return 0
+  if not @uses(bottle) { return 0 }
+  @volume else whole
+}
+
 // The bottle holds enough to fill this tank, if it has to.
 pub spec fn Card.fits(self, bottle: Bottle) -> Bool {
   if @uses(bottle) and (@volume, bottle.volume) is (some(takes), some(holds)) { takes <= holds }

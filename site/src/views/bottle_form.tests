@@ -33,5 +33,5 @@ test "any other volume is refused, and so is one that wouldn't fill a tank" {
 test "a board that was saved before there were volumes opens with none, and keeps its times" {
   tab = open_saved(third_board)
   expect states(tab) == ["Developing 4:24", "Starts at 9:09 AM, in 9:01"]
-  expect tab.count(css(".volume")) == 0 and saved_volume(tab) == ""
+  expect tab.count(css(".volume, .out")) == 0 and saved_volume(tab) == ""
 }

@@ -38,6 +38,7 @@ p { margin: 0 }
 .job span { color: var(--muted-foreground); font-size: 0.8rem }
 .job strong { display: block; color: var(--accent); font-size: 2.4rem; line-height: 1 }
 .job h3 { margin: 0; font-size: 1.3rem }
+.job .drain { grid-column: 2 }
 .job h3 + p { height: 2.5em; overflow: hidden; line-height: 1.25; overflow-wrap: anywhere }
 
 @media (max-width: 60rem) {

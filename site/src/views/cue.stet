@@ -39,6 +39,7 @@ pub view FormCue(caution: Text?) {
       <p role="timer"><span>"{caption} "</span><strong>{figure}</strong></p>
       <h3 aria-live="polite">{words.instruction(job.chore)}</h3>
       <p aria-live="polite">{subject(job)}</p>
+      <BottleNotes job={job}/>
     </div>
     if evening.pour_due is some(pour) {
       // The focus stays in the field that's being filled in.
@@ -57,12 +58,19 @@ view Instruction(job: Job) {
   <div class="instruction" aria-live="polite">
     <h2>{words.instruction(job.chore)}</h2>
     <p>{subject(job)}</p>
+    <BottleNotes job={job}/>
     if job.awaits_press() {
       <button class="primary" on.click={pouring.press(job.number)}>
         "Press as you begin " <kbd>"Space"</kbd>
       </button>
     }
   </div>
+}
+
+view BottleNotes(job: Job) {
+  if evening.bottle_to_drain_into(job) is some(bottle) {
+    <p class="drain" aria-live="polite">"Drain into {bottle.name}"</p>
+  }
 }
 
 view Preview() {
@@ -107,10 +115,15 @@ fn when(job: Job, now: Int) -> Text {
   if job.at <= now { "now" } else { "in {minutes.show(job.at - now)}" }
 }
 
-// Names the tank, and the bottle to reach for.
+// Names the tank, the amount to pour and the bottle to reach for.
 fn subject(job: Job) -> Text {
   card = evening.tank(job.number)?.card else return ""
   name = "Tank {job.number} · {card.owners()}"
-  bottle = evening.bottle_for(job) else return name
-  "{name} · from {bottle.name}"
+  if job.chore.bath() is none | some(:wash) { return name }
+  match (card.volume, evening.bottle_for(job)) {
+    (some(volume), some(bottle)) => "{name} · {volume} ml from {bottle.name}"
+    (some(volume), none) => "{name} · {volume} ml"
+    (none, some(bottle)) => "{name} · from {bottle.name}"
+    (none, none) => name
+  }
 }

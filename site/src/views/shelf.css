@@ -12,7 +12,8 @@ li {
 li > div { flex: 1; min-width: 0; overflow-wrap: anywhere }
 h3 { margin: 0; font-size: 1.1rem }
 p { margin: 0; color: var(--muted-foreground); font-size: 0.8rem }
-.count { color: var(--bath); font-size: 0.92rem }
+.count, .out { color: var(--bath); font-size: 0.92rem }
+.out.short { color: var(--alarm) }
 
 /* The level shows the life that's left, and its dim part is what the tanks have reserved. */
 svg { flex: none; width: 3rem }

@@ -3,6 +3,7 @@ import icons { Icon }
 import widgets/menus
 import ../evening
 import ../rules/bottle { Bottle }
+import ../rules/supply
 import ../words
 import ./bottle_form { BottleForm }
 
@@ -62,6 +63,10 @@ view BottleCard(bottle: Bottle, on.revise) {
       <h3>{bottle.name}</h3>
       <p class="count">"{bottle.treated} of {words.rolls(bottle.capacity)} treated"</p>
       <p class="promised">"{@reserved} reserved, {@free} free"</p>
+      if bottle.volume is some(volume) {
+        out = supply.out_of(bottle, evening.board.started.runs)
+        <p class="out" class.short={out > volume}>"{out} of {volume} ml out"</p>
+      }
       <p class="rule">{describe_adjustment(bottle)}</p>
     </div>
     <menus.Menu aria-label="More for {bottle.name}" class="ghost icon small">

@@ -1,7 +1,7 @@
-import test_tabs { BrowserTab, css, open_tab }
-import ../bench { open_board, open_tanks, pour_after, states }
-import ../rules/card { Card }
-import ../rules/fixtures { bottled_card, stocked_board }
+import test_tabs { BrowserTab, css, open_tab, wait }
+import ../bench { open_board, open_tanks, pour_after, set_bottle_volume, states }
+import ../rules/card { Card, TankVolume }
+import ../rules/fixtures { bottled_card, sharing, stocked_board }
 
 with test_tabs
 
@@ -142,4 +142,26 @@ test "a bottle's form says what's wrong with a number" {
   tab.type(field, text)
   tab.click("Save")
   expect tab.texts(css("dialog [role=alert]")) == [message]
+}
+
+test "a tank has its volume out, or the whole bottle, until it's moved on or taken off" {
+  (volume, out) = each<(TankVolume?, Int)>((600, 600), (none, 1000))
+  tab = open_board(sharing([:develop, :stop], [volume]))
+  expect tab.texts(css(".out")) == ["0 of 1000 ml out", "0 of 1000 ml out"]
+  tab.press("space")
+  wait(10m)
+  expect tab.texts(css(".out")) == ["{out} of 1000 ml out", "0 of 1000 ml out"]
+  tab.press("space")
+  expect tab.texts(css(".out")) == ["0 of 1000 ml out", "{out} of 1000 ml out"]
+  for label in ["More for tank 1", "Take off the board", "Stop timing it"] { tab.click(label) }
+  expect tab.texts(css(".out")) == ["0 of 1000 ml out", "0 of 1000 ml out"]
+}
+
+test "a volume can be corrected to less than is out, which moves no started tank" {
+  tab = open_board(sharing([:develop], [500, 500]))
+  pour_after(tab, [0s, 25s])
+  set_bottle_volume(tab, "ID-11", "400")
+  if each(false, true) { tab.reload() }
+  expect tab.texts(css(".out")) == ["1000 of 400 ml out"]
+  expect states(tab) == ["Developing 3:35", "Developing 4:00"]
 }
