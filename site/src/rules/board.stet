@@ -18,6 +18,7 @@ pub type Refusal =
   | number_taken(number: Int)
   | too_brief(number: Int)
   | no_room_to_start(number: Int)
+  | too_little_to_start(number: Int, names: List<Text>)
   | out_of_date  // What was asked for no longer applies, as when another tab got there first.
 
 // `is_sample` says that its times and counts began as made-up ones, however it has changed since.
@@ -219,12 +220,12 @@ pub fn Board.plan(self, now: Int) -> Schedule {
   }
 
   claim if @waiting.first() is some(card) {
-    result.runs[begun] == @started.next_run(card, @times_for(card, []), @pace, now)
+    result.runs[begun] == @started.next_run(card, @times_for(card, []), @pace, @bottles, now)
   }
 
   var plan = @started
   for place, card in @waiting {
-    plan.add(card, @times_for(card, @waiting[..place]), @pace, now)
+    plan.add(card, @times_for(card, @waiting[..place]), @pace, @bottles, now)
   }
 
   plan
@@ -455,13 +456,16 @@ pub fn Board.pour(edit self, number: Int, now: Int) {
     tank.card.number == number or @started.runs.get(index) == tank
   }
 
-  // A waiting tank starts if there's room, and the rest of the queue keeps its order.
+  // A waiting tank starts if there's room and enough in its bottles, and the rest of the queue
+  // keeps its order.
   claim every place, card in old @waiting {
     if card.number == number {
       times = old @times_for(card, [])
-      succeeds == old @started.has_room_to_start(card, times, @pace, now)
+      succeeds
+          == (old @started.has_room_to_start(card, times, @pace, @bottles, now)
+            and old @started.short_for_start(card, times, @pace, @bottles, now).is_empty())
         and if succeeds {
-          @started.has_started(old @started, card, times, @pace, now)
+          @started.has_started(old @started, card, times, @pace, old @bottles, now)
             and @waiting == old @waiting.without(place)
         }
     }
@@ -517,8 +521,11 @@ spec fn has_its_time(tank: Run, shelf: [Bottle]) -> Bool {
 
 fn Board.start(edit self, place: Size, now: Int) {
   card = copy @waiting[place]
-  if not @started.start(card, @times_for(card, []), @pace, now) {
-    fail Refusal.no_room_to_start(card.number)
+  times = @times_for(card, [])
+  if not @started.start(card, times, @pace, @bottles, now) {
+    short = @started.short_for_start(card, times, @pace, @bottles, now)
+    if short.is_empty() { fail Refusal.no_room_to_start(card.number) }
+    fail Refusal.too_little_to_start(card.number, short.map(bottle => bottle.name))
   }
 
   _ = @waiting.remove(place)

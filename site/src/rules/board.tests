@@ -1,3 +1,4 @@
+import ./baths { Pace }
 import ./fixtures { bottled_card, developer, fixer, plain_card, sharing, stocked_board }
 
 fn evening() -> Board {
@@ -135,4 +136,18 @@ test "a bottle has to hold the largest tank that's yet to be filled from it, sta
   board.revise_bottle(seen, Bottle { ..seen, volume: 400 })
   board.refill(seen.id)
   expect board.bottles[0].volume == 400
+}
+
+test "a start isn't due while its developer is in another tank, even within a long leeway" {
+  var board = sharing([:develop], [600, 600])
+  board.set_pace(Pace { pour_seconds: 5, leeway: 10 })
+
+  // With no shakes to fit in, tank 2 can start as soon as tank 1's stop bath has been poured.
+  board.replace_card(copy board.waiting[1], Card { ..board.waiting[1], rhythm: :still })
+  board.pour(1, 0)
+  expect board.plan(0).runs[1].start() == 255
+  expect board.plan(249).runs[1].timing(249) == :early
+  expect board.pour(2, 249) fails Refusal.too_little_to_start(2, ["ID-11"])
+  board.pour(1, 249)
+  expect board.plan(249).runs[1].start() == 255
 }

@@ -145,6 +145,11 @@ pub fn Run.seconds_in(self, bath: Bath) -> Int {
   @pours[Int(bath) + 1].from - @pours[Int(bath)].from
 }
 
+// From the pour that begins a bath until the pour that ends it.
+pub fn Run.span_in(self, bath: Bath) -> Span {
+  Span { from: @pours[Int(bath)].from, to: @pours[Int(bath) + 1].from }
+}
+
 // The rolls that this tank has yet to put through a bottle.
 pub fn Run.rolls_to_come(self, id: BottleId) -> Int {
   if @made <= Int(id.bath) { @card.rolls_for(id) } else { 0 }

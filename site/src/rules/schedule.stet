@@ -6,6 +6,7 @@ import ./card { Card }
 import ./run { Run, Times, pour_at }
 import ./shaking { beats }
 import ./spans { Span, are_clear }
+import ./supply { Supply, delay_for, short_for, supplies_for }
 
 pub type Schedule { pub readonly runs: List<Run> }
   // No job of one tank overlaps a job of another, and nor does a pour that was begun on time.
@@ -95,29 +96,80 @@ pub fn Schedule.jobs_of_others(self, index: Size) -> List<Span> {
 }
 
 // The timetable that one more tank would get, if it started after all those here.
-pub fn Schedule.next_run(self, card: Card, times: Times, pace: Pace, now: Int) -> Run {
+pub fn Schedule.next_run(
+  self,
+  card: Card,
+  times: Times,
+  pace: Pace,
+  shelf: [Bottle],
+  now: Int,
+) -> Run {
   proved require every time in times { time > 0 }
   claim result.card == card and result.times == times and result.pace == pace and result.made == 0
   claim result.start() > now - pace.leeway
   claim result.is_clear_of(@busy(now)) and result.is_shaken_throughout()
   claim result.has_time_to_pour(0)
 
-  busy = @busy(now)
+  @next_in_turn(card, times, pace, @busy(now), supplies_for(card, pace, @runs, shelf, now), now)
+}
+
+fn Schedule.next_in_turn(
+  self,
+  card: Card,
+  times: Times,
+  pace: Pace,
+  busy: [Span],
+  supplies: [Supply],
+  now: Int,
+) -> Run {
+  proved require every time in times { time > 0 }
+
   if @runs.last() is some(ahead) and ahead.made == 0 {
-    return Run(card, times, pace, max(now, ahead.start()), busy)
+    return first_run(card, times, pace, max(now, ahead.start()), busy, supplies)
   }
 
   // A start that has just come due is held for the leeway, so that there's time to press its key.
   lapsed = now - pace.leeway
-  held = Run(card, times, pace, lapsed, busy)
-  if held.start() > lapsed { held } else { Run(card, times, pace, now, busy) }
+  held = first_run(card, times, pace, lapsed, busy, supplies)
+  if held.start() > lapsed { held } else { first_run(card, times, pace, now, busy, supplies) }
 }
 
-pub fn Schedule.add(edit self, card: Card, times: Times, pace: Pace, now: Int) {
+// The first timetable, from `earliest` on, for which hands are free and no bottle is short.
+fn first_run(
+  card: Card,
+  times: Times,
+  pace: Pace,
+  earliest: Int,
+  busy: [Span],
+  supplies: [Supply],
+) -> Run {
   proved require every time in times { time > 0 }
-  claim @runs == old @runs + [old @next_run(card, times, pace, now)]
 
-  tank = @next_run(card, times, pace, now)
+  var tank = Run(card, times, pace, earliest, busy)
+  while delay_for(tank, supplies) is some(delay) {
+    tank = Run(card, times, pace, tank.start() + delay, busy)
+  }
+
+  tank
+}
+
+// The bottles that keep a waiting tank from the start that hands alone would allow it.
+pub fn Schedule.awaited_by(self, number: Int, shelf: [Bottle], now: Int) -> List<Bottle> {
+  index = @position(number) else return []
+  tank = @runs[index]
+  if tank.made > 0 { return [] }
+  supplies = supplies_for(tank.card, tank.pace, @runs[..index], shelf, now)
+  if supplies.is_empty() { return [] }
+  ahead = Schedule { runs: @runs[..index] }
+  by_hands = ahead.next_in_turn(tank.card, tank.times, tank.pace, ahead.busy(now), [], now)
+  if by_hands.start() < tank.start() { short_for(by_hands, supplies) } else { [] }
+}
+
+pub fn Schedule.add(edit self, card: Card, times: Times, pace: Pace, shelf: [Bottle], now: Int) {
+  proved require every time in times { time > 0 }
+  claim @runs == old @runs + [old @next_run(card, times, pace, shelf, now)]
+
+  tank = @next_run(card, times, pace, shelf, now)
   proof fits_among(tank, @runs, @busy(now))
   @runs.push(tank)
 }
@@ -128,9 +180,10 @@ pub spec fn Schedule.has_room_to_start(
   card: Card,
   times: Times,
   pace: Pace,
+  shelf: [Bottle],
   now: Int,
 ) -> Bool {
-  is_due = (now - @next_run(card, times, pace, now).start()).abs() < pace.leeway
+  is_due = (now - @next_run(card, times, pace, shelf, now).start()).abs() < pace.leeway
   is_due
     or (pour_at(now, pace).is_clear_of(@busy(now))
       and pour_at(now + times[0], pace).is_clear_of(@busy(now))
@@ -145,30 +198,73 @@ pub spec fn Schedule.has_started(
   card: Card,
   times: Times,
   pace: Pace,
+  shelf: [Bottle],
   now: Int,
 ) -> Bool {
   tank = @runs.last() else return false
   @runs == before.runs + [tank]
-    and tank.follows(before.next_run(card, times, pace, now), now, 0, before.busy(now))
+    and tank.follows(before.next_run(card, times, pace, shelf, now), now, 0, before.busy(now))
     and tank.is_shaken(:develop, card.rhythm)
     and are_clear(tank.pours, before.busy(now))
 }
 
-// Adds a tank whose developer goes in now. Returns false if the others leave no room for that.
-pub fn Schedule.start(edit self, card: Card, times: Times, pace: Pace, now: Int) -> Bool {
+// The timetable that a tank would get if its developer went in now, if hands are free for that.
+fn Schedule.run_from_now(
+  self,
+  card: Card,
+  times: Times,
+  pace: Pace,
+  shelf: [Bottle],
+  now: Int,
+) -> Run? {
   proved require every time in times { time > 0 }
-  claim result == old @has_room_to_start(card, times, pace, now)
+
+  busy = @busy(now)
+  var tank = @next_run(card, times, pace, shelf, now)
+  if not tank.can_start(now, busy) { return none }
+  tank.pour(now, busy)
+  tank
+}
+
+// The bottles that a start now would leave short. If hands aren't free for it either, it's judged
+// by the timetable that it would have alone.
+pub fn Schedule.short_for_start(
+  self,
+  card: Card,
+  times: Times,
+  pace: Pace,
+  shelf: [Bottle],
+  now: Int,
+) -> List<Bottle> {
+  proved require every time in times { time > 0 }
+
+  tank = @run_from_now(card, times, pace, shelf, now) else Run(card, times, pace, now, [])
+  short_for(tank, supplies_for(card, pace, @runs, shelf, now))
+}
+
+// Adds a tank whose developer goes in now. Returns false if the others leave no room for that, or
+// too little in a bottle.
+pub fn Schedule.start(
+  edit self,
+  card: Card,
+  times: Times,
+  pace: Pace,
+  shelf: [Bottle],
+  now: Int,
+) -> Bool {
+  proved require every time in times { time > 0 }
+  claim result
+    == (old @has_room_to_start(card, times, pace, shelf, now)
+      and old @short_for_start(card, times, pace, shelf, now).is_empty())
   claim if result {
-    @has_started(old self, card, times, pace, now)
+    @has_started(old self, card, times, pace, shelf, now)
   } else {
     identical(self, old self)
   }
 
-  busy = @busy(now)
-  var tank = @next_run(card, times, pace, now)
-  if not tank.can_start(now, busy) { return false }
-  tank.pour(now, busy)
-  proof fits_among(tank, @runs, busy)
+  tank = @run_from_now(card, times, pace, shelf, now) else return false
+  if not @short_for_start(card, times, pace, shelf, now).is_empty() { return false }
+  proof fits_among(tank, @runs, @busy(now))
   @runs.push(tank)
   true
 }

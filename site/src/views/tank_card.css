@@ -16,6 +16,7 @@ header { display: flex; flex: 1; gap: 0.6rem; align-items: start }
 header > div { flex: 1; min-width: 0; overflow-wrap: anywhere }
 h3 { margin: 0; font-size: 1.15rem; line-height: 1.15 }
 p { margin: 0; color: var(--muted-foreground); font-size: 0.82rem }
+.awaited { color: var(--paper); font-size: 0.95rem; font-weight: 600; overflow-wrap: anywhere }
 
 .state { display: flex; gap: 0.9rem; align-items: center }
 .state strong { display: block; color: var(--foreground); font-size: 2.3rem; line-height: 1.1 }

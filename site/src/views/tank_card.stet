@@ -1,5 +1,6 @@
 // One tank on the board: its rolls, its countdown and its baths.
 import icons { Icon }
+import locale
 import widgets/dialog
 import widgets/menus
 import ../evening
@@ -16,6 +17,7 @@ pub view TankCard(tank: Run, on.revise) {
   live is_shaking = tank.is_wet()
     and tank.timing(evening.now) != :late
     and tank.shakes.any(shake => shake.from <= evening.now < shake.to - tank.pace.leeway)
+  live awaited = evening.plan.awaited_by(tank.card.number, evening.board.bottles, evening.now)
 
   <article
     aria-label="Tank {tank.card.number}"
@@ -38,6 +40,9 @@ pub view TankCard(tank: Run, on.revise) {
         <menus.MenuItem on.click={take_off(tank)}>"Take off the board"</menus.MenuItem>
       </menus.Menu>
     </header>
+    if not @awaited.is_empty() {
+      <p class="awaited">"Waiting for {locale.list(@awaited.map(bottle => bottle.name))}"</p>
+    }
     <div class="state">
       <TankPicture rolls={tank.card.rolls.size} bath={tank.bath()} is_shaking={@is_shaking}/>
       (caption, figure) = status(tank, evening.now)

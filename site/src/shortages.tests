@@ -1,0 +1,76 @@
+// What the page does when a bottle can't fill every tank at once.
+import test_tabs { BrowserTab, css, open_tab, wait }
+import ./bench { cue, open_board, pour_after, set_bottle_volume, set_tank_volume, states }
+import ./rules/fixtures { sharing }
+
+with test_tabs
+
+fn awaited(tab: BrowserTab, number: Int) -> List<Text> {
+  tab.texts(css("article[aria-label='Tank {number}'] .awaited"))
+}
+
+test "a tank waits for its developer only if both wouldn't fit in the bottle" {
+  tab = open_board(sharing([:develop], [500, 500]))
+  expect states(tab) == ["Can start now Ready", "Starts at 9:00 AM, in 0:25"]
+  expect tab.count(css(".awaited")) == 0
+  for (first, second) in [("500", "501"), ("", "100")] {
+    set_tank_volume(tab, 1, first)
+    set_tank_volume(tab, 2, second)
+    expect states(tab) == ["Can start now Ready", "Starts at 9:04 AM, in 4:25"]
+    expect awaited(tab, 1).is_empty() and awaited(tab, 2) == ["Waiting for ID-11"]
+  }
+
+  set_bottle_volume(tab, "ID-11", "")
+  set_tank_volume(tab, 2, each("", "5000"))
+  expect states(tab)[1] == "Starts at 9:00 AM, in 0:25" and awaited(tab, 2).is_empty()
+}
+
+test "a smaller volume moves a waiting tank, and Undo brings it back" {
+  tab = open_board(sharing([:develop], [500, 500]))
+  set_bottle_volume(tab, "ID-11", "500")
+  expect states(tab)[1] == "Starts at 9:04 AM, in 4:25"
+  tab.press("ctrl+z")
+  expect states(tab)[1] == "Starts at 9:00 AM, in 0:25"
+}
+
+test "a tank can't start until the one that has its developer is moved on, however overdue" {
+  tab = open_board(sharing([:develop], [600, 600]))
+  expect cue(tab)[2] == "Tank 1 · Ada · 600 ml from ID-11"
+  tab.press("space")
+  expect tab.texts(css(".out")) == ["600 of 1000 ml out"]
+  wait(25s)
+  tab.press("2")
+  expect tab.is_visible("Don't start tank 2 yet. It would leave ID-11 short.")
+  wait(215s)
+  expect cue(tab)[1..] == ["Pour the stop bath", "Tank 1 · Ada · 600 ml", "Drain into ID-11"]
+  wait(25s)
+  tab.press("2")
+  expect tab.count(css("article.wet")) == 1
+  wait(5s)
+  tab.press("1")
+  expect tab.texts(css(".out")) == ["0 of 1000 ml out"]
+  expect states(tab)[1] == "Starts at 9:04 AM, in 0:25"
+}
+
+test "a start is refused if its fixer would be short later, and no count changes" {
+  tab = open_board(sharing([:fix], [600, 600]))
+  expect states(tab) == ["Can start now Ready", "Starts at 9:03 AM, in 3:25"]
+  pour_after(tab, [0s])
+  wait(25s)
+  before = tab.stored(:unsent, "board")
+  tab.press("2")
+  expect tab.is_visible("Don't start tank 2 yet. It would leave Rapid short.")
+  expect tab.stored(:unsent, "board") == before
+}
+
+test "a card names each bottle that would have been short, and the queue keeps its order" {
+  tab = open_board(sharing([:fix, :develop], [600, 600, 100]))
+  expect awaited(tab, 2) == ["Waiting for ID-11 and Rapid"] and awaited(tab, 3).is_empty()
+  expect states(tab)[1] == "Starts at 9:04 AM, in 4:25"
+}
+
+test "the sample's bottles hold enough to delay none of its tanks" {
+  tab = open_tab("/")
+  expect tab.texts(css(".state strong")) == ["Ready", "0:25", "21:50", "22:21"]
+  expect tab.count(css(".awaited")) == 0
+}
