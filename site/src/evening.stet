@@ -8,6 +8,7 @@ import ./rules/board { Board, Refusal }
 import ./rules/bottle { Bottle }
 import ./rules/run { Run }
 import ./rules/sample
+import ./rules/supply
 import ./words
 
 const sample_board = sample.evening()
@@ -43,9 +44,18 @@ pub fn bottle_for(job: Job) -> Bottle? {
   @board.bottle(card.step(try job.chore.bath()).bottle)
 }
 
+// Water that stood in for a stop bath would only dilute that bottle.
 pub fn bottle_to_drain_into(job: Job) -> Bottle? {
-  card = try tank(job.number)?.card
-  @board.bottle(card.step(try agenda.ended_by(job.chore)).bottle)
+  (drained, bath) = (try tank(job.number), try agenda.ended_by(job.chore))
+  if bath == :stop and drained.had_water { return none }
+  @board.bottle(drained.card.step(bath).bottle)
+}
+
+// The bottle that this job would be poured from, if water has to stand in for it.
+pub fn short_stop_for(job: Job) -> Bottle? {
+  if job.chore != :pour(:stop) { return none }
+  is_short = supply.stops_in_water(try tank(job.number), @plan.runs, @board.bottles)
+  if is_short { bottle_for(job) } else { none }
 }
 
 // Another tab may have poured a tank, or given its number to another, while a question was open or

@@ -74,3 +74,52 @@ test "the sample's bottles hold enough to delay none of its tanks" {
   expect tab.texts(css(".state strong")) == ["Ready", "0:25", "21:50", "22:21"]
   expect tab.count(css(".awaited")) == 0
 }
+
+const use_water = "Citric stop is short. Use water."
+
+// Tank 1 is left in its stop bath, and it's 5:25, when tank 2's is due.
+fn second_stop_is_due() -> BrowserTab {
+  tab = open_board(sharing([:stop], [600, 600]))
+  expect states(tab) == ["Can start now Ready", "Starts at 9:01 AM, in 1:25"]
+  pour_after(tab, [0s, 85s, 155s])
+  expect cue(tab)[1..] == ["Pour the stop bath", "Tank 1 · Ada · 600 ml from Citric stop"]
+  wait(85s)
+  tab
+}
+
+test "a developer doesn't wait for a stop bath that's short, and the cue says to use water" {
+  tab = second_stop_is_due()
+  job: List<Text> = ["Pour the stop bath", "Tank 2 · Ada · 600 ml from Citric stop", use_water]
+  expect cue(tab)[0] == "It's time Now" and cue(tab)[1..] == job
+  tab.press("space")
+  expect tab.count(css("dialog")) == 0 and states(tab)[1] == "Stopping 1:00"
+  expect tab.texts(css("article li[data-bath=develop] time"))[1] == "4:00"
+  expect tab.texts(css(".count, .out")) == ["2 of 20 rolls treated", "1200 of 1000 ml out"]
+  tab.reload()
+  expect cue(tab)[0] == "Keep going for 0:20" and cue(tab)[1..] == job
+}
+
+test "only a real stop bath is drained into its bottle" {
+  tab = second_stop_is_due()
+  pour_after(tab, [0s, 20s])
+  expect cue(tab)[1..] == ["Pour the fixer", "Tank 1 · Ada · 600 ml", "Drain into Citric stop"]
+  wait(40s)
+  expect cue(tab)[1..] == ["Pour the fixer", "Tank 2 · Ada · 600 ml"]
+}
+
+test "a form says to use water until the stop bath is back, even when its cue is another job" {
+  tab = second_stop_is_due()
+  tab.click("Add a bottle")
+  expect tab.texts(css(".form-cue .use-water")) == [use_water]
+  for label in ["Cancel", "Tank 1: Pour the fixer"] { tab.click(label) }
+  wait(5s)
+  expect cue(tab)[1..] == ["Pour the stop bath", "Tank 2 · Ada · 600 ml from Citric stop"]
+
+  // Tank 1's late stop bath is in hand as tank 2's comes due.
+  other = open_board(sharing([:stop], [600, 600]))
+  pour_after(other, [0s, 85s, 235s])
+  wait(5s)
+  other.click("Add a bottle")
+  expect other.texts(css(".form-cue :is(h3 + p, button, .use-water)"))
+    == ["Tank 1 · Ada · 600 ml from Citric stop", "Tank 2: Pour the stop bath", use_water]
+}

@@ -6,6 +6,7 @@ import ./bottle { Bottle, BottleId, lengthened }
 import ./card { Card }
 import ./run { Run, Times, pour_count }
 import ./schedule { Schedule }
+import ./supply { stops_in_water }
 
 part board_v1
 part board_v2
@@ -535,7 +536,8 @@ fn Board.start(edit self, place: Size, now: Int) {
 fn Board.move_on(edit self, index: Size, now: Int) {
   tank = copy @started.runs[index]
   if not tank.is_wet() { fail Refusal.out_of_date }
-  @started.pour(index, now, needed: @next_bath_needs(tank))
+  with_water = stops_in_water(tank, @started.runs, @bottles)
+  @started.pour(index, now, needed: @next_bath_needs(tank), with_water: with_water)
   @bottles = @bottles.map(bottle => after_pour(bottle, tank.card, tank.made))
 }
 

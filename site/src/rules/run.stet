@@ -18,7 +18,8 @@ pub type Timing = early | on_time | late
 
 // The first `made` pours have been begun, and the rest are still planned. `was_on_time` says that
 // the latest was pressed within its leeway, and so kept its place in the plan. `pressed_at` is
-// when that press was really made, unless an earlier version recorded it.
+// when that press was really made, unless an earlier version recorded it. `had_water` says that
+// its stop bath's bottle was short at that pour, so that the cue said to use water.
 pub type Run {
   pub readonly card: Card,
   pub readonly pace: Pace,
@@ -28,6 +29,7 @@ pub type Run {
   pub readonly made: PoursMade,
   pub readonly was_on_time: Bool = false,
   pub readonly pressed_at: Int? = none,
+  pub readonly had_water: Bool = false,
 }
   // A job that took no time would overlap nothing, so the plan has to allow for each one's length.
   claim every pour in @pours { pour.to - pour.from == @pace.pour_seconds + @pace.leeway }
@@ -158,6 +160,8 @@ pub fn Run.rolls_to_come(self, id: BottleId) -> Int {
 pub fn Run.limited_to(self, shelf: [Bottle]) -> Run {
   Run { ..self, card: @card.limited_to(shelf) }
 }
+
+pub fn Run.note_water(edit self) { @had_water = true }
 
 // How the next pour would count, if it were made now.
 pub fn Run.timing(self, now: Int) -> Timing? {

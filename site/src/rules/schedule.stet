@@ -270,7 +270,7 @@ pub fn Schedule.start(
 }
 
 // Records a started tank's next pour. However late that is, no other tank moves.
-pub fn Schedule.pour(edit self, index: Size, now: Int, needed: Int = 0) {
+pub fn Schedule.pour(edit self, index: Size, now: Int, needed: Int = 0, with_water: Bool = false) {
   proved require index < @runs.size and @runs[index].is_wet()
   claim @runs.size == old @runs.size
   claim every other, tank in old @runs { other == index or identical(@runs[other], tank) }
@@ -279,6 +279,7 @@ pub fn Schedule.pour(edit self, index: Size, now: Int, needed: Int = 0) {
   busy = @jobs_of_others(index)
   spec before = @runs[index]
   @runs[index].pour(now, busy, needed: needed)
+  if with_water { @runs[index].note_water() }
   prove every other, tank in @runs {
     if other != index { @runs[index].avoids(tank) and tank.avoids(@runs[index]) }
   } by {

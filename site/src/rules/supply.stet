@@ -12,6 +12,22 @@ fn in_tank(bottle: Bottle, tank: Run) -> Int {
 
 pub fn out_of(bottle: Bottle, tanks: [Run]) -> Int { tanks.sum(tank => in_tank(bottle, tank)) }
 
+// The bottle for this tank's next pour, if it has too little in it now.
+pub fn lacking(tank: Run, tanks: [Run], shelf: [Bottle]) -> Bottle? {
+  shelf.first_where(bottle => is_too_low(bottle, tank, out_of(bottle, tanks)))
+}
+
+fn is_too_low(bottle: Bottle, tank: Run, out: Int) -> Bool {
+  volume = bottle.volume else return false
+  is_next = tank.made == Int(bottle.id.bath) and tank.card.uses(bottle)
+  is_next and out + tank.card.takes_from(bottle) > volume
+}
+
+// A developer can't wait for its stop bath, so water stands in for one that's short.
+pub fn stops_in_water(tank: Run, tanks: [Run], shelf: [Bottle]) -> Bool {
+  if tank.bath() == :develop { lacking(tank, tanks, shelf) is not none } else { tank.had_water }
+}
+
 // A tank is expected to have this much out of a bottle, for this long.
 data Draw { amount: Int, span: Span }
 

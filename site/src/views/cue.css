@@ -23,6 +23,7 @@ p { margin: 0 }
 .instruction h2 { margin: 0; font-size: clamp(1.7rem, 4vw, 2.7rem); line-height: 1.1 }
 .instruction p { font-size: 1.15rem }
 .instruction button { margin-top: 0.5rem }
+.use-water { color: var(--alarm); font-weight: 700 }
 
 .preview { --bath: var(--foreground); display: grid; flex: 0 0 17rem; gap: 0.5rem; margin: 0; padding: 0; list-style: none }
 .preview li { display: flex; gap: 0.6rem; align-items: center; margin: 0; font-size: 0.92rem }
@@ -38,7 +39,7 @@ p { margin: 0 }
 .job span { color: var(--muted-foreground); font-size: 0.8rem }
 .job strong { display: block; color: var(--accent); font-size: 2.4rem; line-height: 1 }
 .job h3 { margin: 0; font-size: 1.3rem }
-.job .drain { grid-column: 2 }
+.job :is(.drain, .use-water) { grid-column: 2; line-height: 1.25; overflow-wrap: anywhere }
 .job h3 + p { height: 2.5em; overflow: hidden; line-height: 1.25; overflow-wrap: anywhere }
 
 @media (max-width: 60rem) {

@@ -2,6 +2,7 @@
 import ../evening
 import ../pouring
 import ../rules/agenda { Job }
+import ../rules/bottle { Bottle }
 import ../rules/minutes
 import ../words
 
@@ -46,6 +47,9 @@ pub view FormCue(caution: Text?) {
       <button class="primary" on.mousedown.prevent={} on.click={pouring.press(pour.number)}>
         "Tank {pour.number}: {words.instruction(pour.chore)}"
       </button>
+      if pour != job and evening.short_stop_for(pour) is some(bottle) {
+        <p class="use-water" aria-live="polite">{use_water(bottle)}</p>
+      }
       if caution is some(text) { <p class="warning" role="status">{text}</p> }
     }
   </section>
@@ -71,7 +75,12 @@ view BottleNotes(job: Job) {
   if evening.bottle_to_drain_into(job) is some(bottle) {
     <p class="drain" aria-live="polite">"Drain into {bottle.name}"</p>
   }
+  if evening.short_stop_for(job) is some(bottle) {
+    <p class="use-water" aria-live="polite">{use_water(bottle)}</p>
+  }
 }
+
+fn use_water(bottle: Bottle) -> Text { "{bottle.name} is short. Use water." }
 
 view Preview() {
   <ol class="preview" aria-label="After that">
