@@ -30,7 +30,7 @@ task keep_up {
 pub live board = @saved.value
 pub live now = clock.now
 pub live plan = @board.plan(@now)
-pub live jobs = agenda.jobs_to_do(@plan, @now)
+pub live jobs = agenda.jobs_to_do(@plan, @board.bottles, @now)
 pub live pour_due = agenda.pour_due(@jobs)
 
 pub live is_unreadable = @saved.is_unreadable
@@ -56,6 +56,11 @@ pub fn short_stop_for(job: Job) -> Bottle? {
   if job.chore != :pour(:stop) { return none }
   is_short = supply.stops_in_water(try tank(job.number), @plan.runs, @board.bottles)
   if is_short { bottle_for(job) } else { none }
+}
+
+// The bottle for this tank's next pour, if that's a fixer with too little in it now.
+pub fn short_fixer_for(next: Run) -> Bottle? {
+  if next.bath() == :stop { supply.lacking(next, @plan.runs, @board.bottles) } else { none }
 }
 
 // Another tab may have poured a tank, or given its number to another, while a question was open or

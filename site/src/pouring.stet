@@ -32,7 +32,24 @@ pub action press(number: Int) {
   clock.catch_up()
   tank = evening.tank(number) else return
   if tank.timing(evening.now) == :early and not await may_cut_short(tank) { return }
-  if evening.is_current_or_warn(tank) { record(number) }
+  if not evening.is_current_or_warn(tank) { return }
+  if evening.short_fixer_for(tank) is some(fixer) {
+    if not await may_run_short(number, fixer.name) or not evening.is_current_or_warn(tank) {
+      return
+    }
+  }
+
+  record(number)
+}
+
+fn may_run_short(number: Int, name: Text) -> Bool {
+  await dialog.confirm(
+    "Pour tank {number}'s fixer anyway?",
+    detail: "{name} is short. The film can wait in its stop bath until there's enough.",
+    accept: "Pour it anyway",
+    decline: "Wait",
+    is_destructive: true,
+  )
 }
 
 fn may_cut_short(tank: Run) -> Bool {

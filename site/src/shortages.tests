@@ -1,6 +1,9 @@
 // What the page does when a bottle can't fill every tank at once.
+import json
 import test_tabs { BrowserTab, css, open_tab, wait }
 import ./bench { cue, open_board, pour_after, set_bottle_volume, set_tank_volume, states }
+import ./rules/board { Board }
+import ./rules/bottle { Bottle }
 import ./rules/fixtures { sharing }
 
 with test_tabs
@@ -122,4 +125,87 @@ test "a form says to use water until the stop bath is back, even when its cue is
   other.click("Add a bottle")
   expect other.texts(css(".form-cue :is(h3 + p, button, .use-water)"))
     == ["Tank 1 · Ada · 600 ml from Citric stop", "Tank 2: Pour the stop bath", use_water]
+}
+
+// It's 7:25, and tank 2's stop bath has just been begun. Tank 1's fixer went in late, so it has
+// that bottle until 8:50, though tank 2 is due to need it at 8:25.
+fn fixer_will_be_short() -> BrowserTab {
+  tab = open_board(sharing([:fix], [600, 600]))
+  pour_after(tab, [0s, 205s, 35s])
+  wait(105s)
+  tab.press("1")
+  wait(100s)
+  tab.press("2")
+  tab
+}
+
+const question = "Rapid is short. The film can wait in its stop bath until there's enough."
+
+test "a film waits in its stop bath for a fixer that's short, and is overdue once there's enough" {
+  tab = fixer_will_be_short()
+  wait(1m)
+  expect awaited(tab, 2) == ["Waiting for Rapid"]
+  expect cue(tab) == ["Hands free for 0:25", "Start the wash", "Tank 1 · Ada", "Drain into Rapid"]
+  before = tab.stored(:unsent, "board")
+  for key in ["space", "2"] { tab.press(key) }
+  expect tab.is_visible("No pour is due yet.") and tab.is_visible(question)
+  tab.click("Wait")
+  expect tab.stored(:unsent, "board") == before
+  pour_after(tab, [25s])
+  expect states(tab)[0] == "Washing 5:00" and awaited(tab, 2).is_empty()
+  wait(20s)
+  expect cue(tab) == ["Late by 0:45", "Pour the fixer", "Tank 2 · Ada · 600 ml from Rapid"]
+  tab.press("space")
+  expect states(tab)[1] == "Fixing 3:00"
+}
+
+test "the cue doesn't count down to a fixer that will be short, but shows the pour in hand" {
+  tab = fixer_will_be_short()
+  expect cue(tab) == ["Keep going for 0:20", "Pour the stop bath", "Tank 2 · Ada · 600 ml"]
+  wait(40s)
+  expect cue(tab)[..2] == ["Hands free for 0:45", "Start the wash"]
+  expect tab.texts(css(".preview li")) == ["1 Hang up the film in 5:45"]
+}
+
+test "a fixer that's due back in time is waited for only if it isn't" {
+  tab = open_board(sharing([:fix], [600, 600]))
+  pour_after(tab, [0s, 205s, 35s, 1m, 145s])
+  wait(35s)
+  expect awaited(tab, 2).is_empty()
+    and tab.texts(css(".preview li"))[0] == "2 Pour the fixer in 0:25"
+
+  // Tank 1's overdue wash doesn't give way to the pour that needs its fixer.
+  wait(15s)
+  expect awaited(tab, 2) == ["Waiting for Rapid"]
+  expect cue(tab)[..2] == ["Late by 0:15", "Start the wash"]
+}
+
+test "the tank's own key or button pours a short fixer after a yes, early or late" {
+  (tab, is_early) = (fixer_will_be_short(), each(false, true))
+  wait(if is_early { 30s } else { 70s })
+  if each(true, false) { tab.press("2") } else { tab.click("Tank 2: Pour the fixer") }
+  if is_early { tab.click("Move it on") }
+  expect tab.is_visible(question)
+  tab.click("Pour it anyway")
+  expect states(tab)[1] == "Fixing 3:00"
+  expect tab.texts(css(".count, .out")) == ["2 of 20 rolls treated", "1200 of 1000 ml out"]
+}
+
+test "a short fixer that two tabs both confirm is poured once" {
+  (one, other) = (fixer_will_be_short(), open_tab("/"))
+  wait(1m)
+  for tab in [one, other] { tab.press("2") }
+  for tab in [one, other] { tab.click("Pour it anyway") }
+  expect states(one)[1] == "Fixing 3:00" and states(other)[1] == "Fixing 3:00"
+}
+
+test "Space asks first if a change that this tab hadn't heard of has left the fixer short" {
+  tab = open_board(sharing([:fix], [500, 500]))
+  pour_after(tab, [0s, 25s, 215s, 25s, 35s])
+  wait(25s)
+  var board = json.decode_saved<Board>(tab.stored(:unsent, "board") else panic("nothing is saved"))
+  board.revise_bottle(copy board.bottles[0], Bottle { ..board.bottles[0], volume: 900 })
+  tab.store(:unsent, "board", json.encode(board), is_heard: false)
+  tab.press("space")
+  expect tab.is_visible(question)
 }

@@ -1,7 +1,9 @@
 // Turns a schedule into a list of what the volunteer has to do, with the most pressing job first.
 import ./baths { Bath }
+import ./bottle { Bottle }
 import ./run { Run, pour_count }
 import ./schedule { Schedule }
+import ./supply { awaited_fixer }
 
 pub type Chore = pour(Bath) | shake | hang_up
 
@@ -39,7 +41,7 @@ pub fn chore_of_pour(index: Int) -> Chore {
   if Bath.all.get(index) is some(bath) { :pour(bath) } else { :hang_up }
 }
 
-pub fn jobs_to_do(plan: Schedule, now: Int) -> List<Job> {
+pub fn jobs_to_do(plan: Schedule, shelf: [Bottle], now: Int) -> List<Job> {
   // The list never has two tanks' work at once, unless one is a pour that was pressed off its time.
   claim every one in result {
     every other in result {
@@ -55,10 +57,16 @@ pub fn jobs_to_do(plan: Schedule, now: Int) -> List<Job> {
 
   claim is_in_order(result, now)
 
-  // No job is left off it, which would be the easy way to avoid a clash.
-  claim every tank in plan.runs { lists_jobs_of(result, tank, now) }
+  // No job is left off it, which would be the easy way to avoid a clash, unless it waits for a
+  // fixer.
+  claim every tank in plan.runs {
+    awaited_fixer(tank, plan.runs, shelf, now) is not none or lists_jobs_of(result, tank, now)
+  }
 
-  jobs = by_urgency(plan.runs.flat_map(tank => jobs_of(tank, now)), now)
+  listed = plan.runs.flat_map(
+    tank => jobs_of(tank, awaited_fixer(tank, plan.runs, shelf, now) is not none, now)
+  )
+  jobs = by_urgency(listed, now)
   prove every job in jobs {
     any tank in plan.runs {
       job.number == tank.card.number and (is_planned(job, tank) or is_off_time_pour(job, tank))
@@ -163,19 +171,23 @@ fn Job.urgency(self, now: Int, last_press: Int?) -> (Int, Int, Int) {
   }
 }
 
-fn jobs_of(tank: Run, now: Int) -> List<Job> {
+fn jobs_of(tank: Run, awaits_fixer: Bool, now: Int) -> List<Job> {
   claim every job in result {
     job.number == tank.card.number and (is_planned(job, tank) or is_off_time_pour(job, tank))
   }
 
   claim every job in result { has_its_press(job, tank) }
-  claim lists_jobs_of(result, tank, now)
+  claim awaits_fixer or lists_jobs_of(result, tank, now)
+
+  var jobs = List<Job>()
+  if tank.made > 0 { jobs.push(pour_job(tank, tank.made - 1, :under_way)) }
+
+  // A pour that waits for its fixer is passed over, along with all that follows it.
+  if awaits_fixer { return jobs.filter(job => now < job.until) }
 
   // Nothing after a late pour has a time, until that pour is made.
   if tank.timing(now) == :late { return [pour_job(tank, tank.made, :late)] }
 
-  var jobs = List<Job>()
-  if tank.made > 0 { jobs.push(pour_job(tank, tank.made - 1, :under_way)) }
   for shake in tank.shakes {
     stage: Stage = if shake.from <= now { :under_way } else { :ahead }
     until = shake.to - tank.pace.leeway

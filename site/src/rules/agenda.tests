@@ -1,6 +1,7 @@
 import ./baths { Pace }
-import ./board { Board }
-import ./fixtures { from_second_version, plain_card }
+import ./board { Board, Refusal }
+import ./card { Card }
+import ./fixtures { from_second_version, plain_card, sharing }
 
 // Tank 1's pours are due at 240, 300, 480 and 780, and tank 2's are each 25 seconds later.
 fn two_developing() -> Board {
@@ -12,7 +13,7 @@ fn two_developing() -> Board {
 }
 
 fn first_job(board: Board, now: Int) -> (Int, Chore, Stage) {
-  job = jobs_to_do(board.plan(now), now)[0]
+  job = jobs_to_do(board.plan(now), board.bottles, now)[0]
   (job.number, job.chore, job.stage)
 }
 
@@ -39,7 +40,7 @@ test "a late fixer gives way to a pour that's on time, and has no jobs after it"
   expect first_job(board, 325) == (2, :pour(:fix), :due)
   board.pour(2, 325)
   expect first_job(board, 345) == (1, :pour(:fix), :late)
-  expect jobs_to_do(board.plan(325), 325).count(job => job.number == 1) == 1
+  expect jobs_to_do(board.plan(325), board.bottles, 325).count(job => job.number == 1) == 1
 }
 
 test "when an earlier version's long leeway makes two pours due, the earlier comes first" {
@@ -87,7 +88,7 @@ test "pours in hand are listed from the last press back, behind all that outrank
     board.pour(number, now) catch :out_of_date { continue }
     latest_first = [Int(number)] + latest_first.filter(it => it != number)
     for time in now..now + 25 {
-      jobs = jobs_to_do(board.plan(time), time)
+      jobs = jobs_to_do(board.plan(time), board.bottles, time)
       in_hand = jobs.filter(is_in_hand).map(job => job.number)
       expect in_hand == latest_first.filter(it => in_hand.has(it))
       for place, job in jobs {
@@ -112,7 +113,34 @@ test "it's the press that counts, though one within the leeway is recorded at it
 test "a shake that began before the last pour in hand still comes ahead of it" {
   var board = three_developing()
   for (number, now) in [(1, 285), (2, 292)] { board.pour(number, now) }
-  expect jobs_to_do(board.plan(292), 292)[..3].map(job => job.number) == [3, 2, 1]
+  expect jobs_to_do(board.plan(292), board.bottles, 292)[..3].map(job => job.number) == [3, 2, 1]
 }
 
-expect jobs_to_do(Schedule(), 0).is_empty()
+expect jobs_to_do(Schedule(), [], 0).is_empty()
+
+// Tank 1 has the fixer from 300 until 1500. Tank 2 has been due to get it since 325.
+fn waiting_for_fixer() -> Board {
+  var board = sharing([:stop, :fix], [500, 500])
+  var slow = copy board.waiting[0]
+  slow.steps[2].seconds = 1200
+  board.replace_card(copy board.waiting[0], slow)
+  for (number, now) in [(1, 0), (2, 25), (1, 240), (2, 265), (1, 300)] { board.pour(number, now) }
+  for seen in copy board.bottles { board.revise_bottle(seen, Bottle { ..seen, volume: 900 }) }
+  board
+}
+
+test "a film that waits for its fixer doesn't hold up a start, as an overdue one would" {
+  var board = waiting_for_fixer()
+  board.add_card(plain_card(0))
+  expect first_job(board, 860) == (3, :pour(:develop), :due)
+  board.pour(3, 860)
+}
+
+test "no tank is planned into a bottle that such a film has, or is waiting for" {
+  (bath, free_at) = each((Bath.stop, 1525), (:fix, 1705))
+  var board = waiting_for_fixer(), card = Card { ..plain_card(0), volume: 500 }
+  card.steps[Int(bath)].bottle = board.bottles[Int(bath) - 1].id
+  board.add_card(card)
+  expect free_at <= board.plan(860).runs[2].span_in(bath).from < free_at + 60
+  expect board.pour(3, 860) fails Refusal.too_little_to_start(3, _)
+}

@@ -34,7 +34,7 @@ fn board_for(orders: [Order], pace: AllowedPace) -> Board {
 }
 
 fn next_pour(board: Board, now: Int) -> Job? {
-  jobs_to_do(board.plan(now), now)
+  jobs_to_do(board.plan(now), board.bottles, now)
     .first_where(job => job.chore != :shake and job.stage != :under_way)
 }
 
@@ -134,7 +134,7 @@ test "a volunteer who dawdles only over pours that can wait is never cued into a
   delays: [u8; 7],
 ) {
   var board = board_for(orders, pace), now = 0, presses = 0, ready_at = 0
-  while jobs_to_do(board.plan(now), now).first() is some(job) {
+  while jobs_to_do(board.plan(now), board.bottles, now).first() is some(job) {
     is_urgent = job.chore is :pour(:develop) | :pour(:stop)
     if not job.awaits_press() or now < job.at or (now < ready_at and not is_urgent) {
       now += 1
@@ -142,7 +142,7 @@ test "a volunteer who dawdles only over pours that can wait is never cued into a
     }
 
     board.pour(job.number, now)
-    for other in jobs_to_do(board.plan(now), now) {
+    for other in jobs_to_do(board.plan(now), board.bottles, now) {
       if other.number == job.number or other.stage == :late { continue }
       expect other.at >= now + pace.pour_seconds
     }
@@ -187,7 +187,7 @@ fn asked_for(tank: Run) -> List<Int> {
 
 // The seconds into the developer at which the cue will call for one.
 fn cued(board: Board, tank: Run, now: Int) -> List<Int> {
-  jobs_to_do(board.plan(now), now)
+  jobs_to_do(board.plan(now), board.bottles, now)
     .filter(job => job.number == tank.card.number and job.chore == :shake)
     .map(job => job.at - tank.start())
     .filter(second => second < tank.times[0])

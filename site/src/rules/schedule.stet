@@ -6,7 +6,7 @@ import ./card { Card }
 import ./run { Run, Times, pour_at }
 import ./shaking { beats }
 import ./spans { Span, are_clear }
-import ./supply { Supply, delay_for, short_for, supplies_for }
+import ./supply { Supply, awaited_fixer, delay_for, short_for, supplies_for }
 
 pub type Schedule { pub readonly runs: List<Run> }
   // No job of one tank overlaps a job of another, and nor does a pour that was begun on time.
@@ -59,12 +59,15 @@ pub fn Schedule.position(self, number: Int) -> Size? {
   @runs.find_where(tank => tank.card.number == number)
 }
 
-// Every job, along with any pour that's still in hand or is overdue.
-pub fn Schedule.busy(self, now: Int) -> List<Span> {
+// Every job, along with any pour that's still in hand, or is overdue and not waiting for its fixer.
+pub fn Schedule.busy(self, shelf: [Bottle], now: Int) -> List<Span> {
   claim every tank in @runs { tank.has_jobs_in(result) }
   claim every span in result {
     any tank in @runs {
-      tank.takes(span) or (tank.timing(now) == :late and span == pour_at(now, tank.pace))
+      tank.takes(span)
+        or (tank.timing(now) == :late
+          and awaited_fixer(tank, @runs, shelf, now) is none
+          and span == pour_at(now, tank.pace))
     }
   }
 
@@ -72,7 +75,10 @@ pub fn Schedule.busy(self, now: Int) -> List<Span> {
   for tank in @runs {
     busy.append(tank.jobs())
     busy.extend(tank.latest_pour())
-    if tank.is_wet() and tank.timing(now) == :late { busy.push(pour_at(now, tank.pace)) }
+    is_overdue = tank.is_wet() and tank.timing(now) == :late
+    if is_overdue and awaited_fixer(tank, @runs, shelf, now) is none {
+      busy.push(pour_at(now, tank.pace))
+    }
   }
 
   busy
@@ -107,10 +113,17 @@ pub fn Schedule.next_run(
   proved require every time in times { time > 0 }
   claim result.card == card and result.times == times and result.pace == pace and result.made == 0
   claim result.start() > now - pace.leeway
-  claim result.is_clear_of(@busy(now)) and result.is_shaken_throughout()
+  claim result.is_clear_of(@busy(shelf, now)) and result.is_shaken_throughout()
   claim result.has_time_to_pour(0)
 
-  @next_in_turn(card, times, pace, @busy(now), supplies_for(card, pace, @runs, shelf, now), now)
+  @next_in_turn(
+    card,
+    times,
+    pace,
+    @busy(shelf, now),
+    supplies_for(card, pace, @runs, shelf, now),
+    now,
+  )
 }
 
 fn Schedule.next_in_turn(
@@ -153,15 +166,17 @@ fn first_run(
   tank
 }
 
-// The bottles that keep a waiting tank from the start that hands alone would allow it.
+// The bottles that keep a waiting tank from the start that hands alone would allow it, or the fixer
+// that keeps a started one in its stop bath.
 pub fn Schedule.awaited_by(self, number: Int, shelf: [Bottle], now: Int) -> List<Bottle> {
   index = @position(number) else return []
   tank = @runs[index]
+  if awaited_fixer(tank, @runs, shelf, now) is some(fixer) { return [fixer] }
   if tank.made > 0 { return [] }
   supplies = supplies_for(tank.card, tank.pace, @runs[..index], shelf, now)
   if supplies.is_empty() { return [] }
   ahead = Schedule { runs: @runs[..index] }
-  by_hands = ahead.next_in_turn(tank.card, tank.times, tank.pace, ahead.busy(now), [], now)
+  by_hands = ahead.next_in_turn(tank.card, tank.times, tank.pace, ahead.busy(shelf, now), [], now)
   if by_hands.start() < tank.start() { short_for(by_hands, supplies) } else { [] }
 }
 
@@ -170,7 +185,7 @@ pub fn Schedule.add(edit self, card: Card, times: Times, pace: Pace, shelf: [Bot
   claim @runs == old @runs + [old @next_run(card, times, pace, shelf, now)]
 
   tank = @next_run(card, times, pace, shelf, now)
-  proof fits_among(tank, @runs, @busy(now))
+  proof fits_among(tank, @runs, @busy(shelf, now))
   @runs.push(tank)
 }
 
@@ -185,9 +200,9 @@ pub spec fn Schedule.has_room_to_start(
 ) -> Bool {
   is_due = (now - @next_run(card, times, pace, shelf, now).start()).abs() < pace.leeway
   is_due
-    or (pour_at(now, pace).is_clear_of(@busy(now))
-      and pour_at(now + times[0], pace).is_clear_of(@busy(now))
-      and are_clear(beats(now, now + times[0], card.rhythm, pace), @busy(now)))
+    or (pour_at(now, pace).is_clear_of(@busy(shelf, now))
+      and pour_at(now + times[0], pace).is_clear_of(@busy(shelf, now))
+      and are_clear(beats(now, now + times[0], card.rhythm, pace), @busy(shelf, now)))
 }
 
 // This is `before` with one more tank, which is in its developer. However far out of turn it
@@ -203,9 +218,14 @@ pub spec fn Schedule.has_started(
 ) -> Bool {
   tank = @runs.last() else return false
   @runs == before.runs + [tank]
-    and tank.follows(before.next_run(card, times, pace, shelf, now), now, 0, before.busy(now))
+    and tank.follows(
+      before.next_run(card, times, pace, shelf, now),
+      now,
+      0,
+      before.busy(shelf, now),
+    )
     and tank.is_shaken(:develop, card.rhythm)
-    and are_clear(tank.pours, before.busy(now))
+    and are_clear(tank.pours, before.busy(shelf, now))
 }
 
 // The timetable that a tank would get if its developer went in now, if hands are free for that.
@@ -219,7 +239,7 @@ fn Schedule.run_from_now(
 ) -> Run? {
   proved require every time in times { time > 0 }
 
-  busy = @busy(now)
+  busy = @busy(shelf, now)
   var tank = @next_run(card, times, pace, shelf, now)
   if not tank.can_start(now, busy) { return none }
   tank.pour(now, busy)
@@ -264,7 +284,7 @@ pub fn Schedule.start(
 
   tank = @run_from_now(card, times, pace, shelf, now) else return false
   if not @short_for_start(card, times, pace, shelf, now).is_empty() { return false }
-  proof fits_among(tank, @runs, @busy(now))
+  proof fits_among(tank, @runs, @busy(shelf, now))
   @runs.push(tank)
   true
 }

@@ -1,5 +1,5 @@
 // How much of each bottle is out in the tanks, and whether that leaves enough for another.
-import ./baths { Pace }
+import ./baths { Bath, Pace }
 import ./bottle { Bottle }
 import ./card { Card }
 import ./run { Run }
@@ -28,6 +28,20 @@ pub fn stops_in_water(tank: Run, tanks: [Run], shelf: [Bottle]) -> Bool {
   if tank.bath() == :develop { lacking(tank, tanks, shelf) is not none } else { tank.had_water }
 }
 
+// The fixer that keeps this film in its stop bath. Until that pour is due, it counts on getting
+// back whatever is due back first, unless that's overdue.
+pub fn awaited_fixer(tank: Run, tanks: [Run], shelf: [Bottle], now: Int) -> Bottle? {
+  if tank.bath() != :stop { return none }
+  if tank.timing(now) != :early { return lacking(tank, tanks, shelf) }
+  due = try tank.due()
+  keepers = tanks.filter(other => other.bath() == :fix and not is_moved_by(other, due, now))
+  lacking(tank, keepers, shelf)
+}
+
+fn is_moved_by(tank: Run, time: Int, now: Int) -> Bool {
+  tank.due() is some(due) and due < time and tank.timing(now) != :late
+}
+
 // A tank is expected to have this much out of a bottle, for this long.
 data Draw { amount: Int, span: Span }
 
@@ -44,15 +58,24 @@ pub fn supplies_for(
   shelf.filter_map(bottle => {
     volume = try bottle.volume
     if not card.uses(bottle) { return none }
-    draws = others.map(tank => draw_on(bottle, tank, expected_delay(tank, now), now, pace))
+    draws =
+      others.map(tank => draw_on(bottle, tank, expected_delay(tank, others, shelf, now), now, pace))
     Supply { bottle, spare: volume - card.takes_from(bottle), draws }
   })
 }
 
-// An overdue tank is expected to be moved on now, which puts off the end of each bath that's left.
-fn expected_delay(tank: Run, now: Int) -> Int {
+// An overdue tank is expected to be moved on now, and one that waits for its fixer when that's all
+// back. Either puts off the end of each bath that it has left.
+fn expected_delay(tank: Run, tanks: [Run], shelf: [Bottle], now: Int) -> Int {
   due = tank.due() else return 0
-  if tank.timing(now) == :late { now - due } else { 0 }
+  var moved_at = if tank.timing(now) == :late { now } else { due }
+  if awaited_fixer(tank, tanks, shelf, now) is some(fixer) {
+    for other in tanks {
+      if in_tank(fixer, other) > 0 { moved_at = max(moved_at, other.pours[Int(Bath.wash)].to) }
+    }
+  }
+
+  max(moved_at - due, 0)
 }
 
 fn draw_on(bottle: Bottle, tank: Run, delay: Int, now: Int, pace: Pace) -> Draw {
