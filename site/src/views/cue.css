@@ -12,7 +12,7 @@ section[data-stage]:not([data-stage="ahead"]) {
   background: color-mix(in srgb, var(--accent) 12%, var(--card));
 }
 
-.cue { display: flex; gap: 0.6rem 2rem; align-items: center; min-height: 9.6rem; padding: 0.8rem 1.5rem }
+.cue { display: flex; gap: 0.6rem 2rem; align-items: center; min-height: 10.5rem; padding: 0.8rem 1.5rem }
 p { margin: 0 }
 
 .countdown { flex: none; min-width: 13rem }
@@ -31,19 +31,19 @@ p { margin: 0 }
 .preview time { color: var(--muted-foreground) }
 .preview .late time { color: var(--alarm) }
 
-/* There's always room for the button, so that the fields don't move as it comes and goes. */
+/* There's always room for the button and the drain, so that the fields don't move as they come and go. */
 .form-cue { display: grid; flex: none; grid-template-rows: auto 2.75rem; gap: 0.4rem; padding: 0.7rem 1rem; border-width: 0 0 1px; border-radius: 0 }
 .form-cue button { height: 100% }
-.job { display: grid; grid-template-columns: auto minmax(0, 1fr); column-gap: 1rem }
+.job { display: grid; grid-template-columns: auto minmax(0, 1fr); grid-template-rows: auto auto minmax(1.25em, auto); column-gap: 1rem }
 .job [role="timer"] { grid-row: span 2; min-width: 6.5rem }
 .job span { color: var(--muted-foreground); font-size: 0.8rem }
 .job strong { display: block; color: var(--accent); font-size: 2.4rem; line-height: 1 }
 .job h3 { margin: 0; font-size: 1.3rem }
 .job :is(.drain, .use-water) { grid-column: 2; line-height: 1.25; overflow-wrap: anywhere }
-.job h3 + p { height: 2.5em; overflow: hidden; line-height: 1.25; overflow-wrap: anywhere }
+.job h3 + p { min-height: 2.5em; max-height: 5em; overflow: hidden; line-height: 1.25; overflow-wrap: anywhere }
 
 @media (max-width: 60rem) {
   .cue { flex-wrap: wrap; padding-inline: 1rem }
-  .instruction { flex-basis: 16rem; min-height: 6.8rem }
+  .instruction { flex-basis: 16rem; min-height: 8.5rem }
   .preview { flex-basis: 100% }
 }

@@ -1,5 +1,6 @@
 import test_tabs { css, open_tab, wait }
 import ../bench { cue, open_board, pour_after }
+import ../rules/card { Card, Roll }
 import ../rules/fixtures { sharing }
 
 with test_tabs
@@ -34,4 +35,27 @@ test "with no volumes, the cue still names both bottles" {
 
 test "the sample's first cue gives its amount" {
   expect cue(open_tab("/"))[2..] == ["Tank 1 · Ada · 500 ml from ID-11 stock"]
+}
+
+test "on a phone, a form's fields stay put when a drain is cued, and many owners hide no amount" {
+  var board = sharing([:develop, :stop], [600])
+  is_shared = each(false, true)
+  if is_shared {
+    rolls = ["Benedict", "Marguerite", "Bartholomew", "Kenji"].map(member => Roll { member })
+    board.replace_card(copy board.waiting[0], Card { ..board.waiting[0], rolls })
+  }
+
+  tab = open_board(board)
+  tab.resize(390, 800)
+  tab.press("space")
+  wait(1m)
+  tab.click("Add a tank")
+  (field, subject) = (tab.bounding_box("Develop time"), tab.bounding_box(css(".job h3 + p")))
+  wait(3m)
+  expect tab.texts(css(".form-cue .drain")) == ["Drain into ID-11"]
+  if is_shared {
+    expect tab.bounding_box(css(".job h3 + p")).height > subject.height
+  } else {
+    expect tab.bounding_box("Develop time").y == field.y
+  }
 }
