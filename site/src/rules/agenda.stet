@@ -3,7 +3,7 @@ import ./baths { Bath }
 import ./bottle { Bottle }
 import ./run { Run, pour_count }
 import ./schedule { Schedule }
-import ./supply { awaited_fixer }
+import ./supply { awaited_fixer, can_be_poured_now }
 
 pub type Chore = pour(Bath) | shake | hang_up
 
@@ -57,16 +57,21 @@ pub fn jobs_to_do(plan: Schedule, shelf: [Bottle], now: Int) -> List<Job> {
 
   claim is_in_order(result, now)
 
-  // No job is left off it, which would be the easy way to avoid a clash, unless it waits for a
-  // fixer.
-  claim every tank in plan.runs {
-    awaited_fixer(tank, plan.runs, shelf, now) is not none or lists_jobs_of(result, tank, now)
+  // A pour is called for only once its time has come, and a fixer only if there's enough of it.
+  claim every job in result {
+    if job.awaits_press() {
+      any tank in plan.runs {
+        is_next_pour(job, tank, now) and not lacks_fixer(tank, plan, shelf)
+      }
+    }
   }
 
-  listed = plan.runs.flat_map(
-    tank => jobs_of(tank, awaited_fixer(tank, plan.runs, shelf, now) is not none, now)
-  )
-  jobs = by_urgency(listed, now)
+  // No job is left off it, which would be the easy way to avoid a clash, unless a fixer is short.
+  claim every tank in plan.runs {
+    lacks_fixer(tank, plan, shelf) or lists_jobs_of(result, tank, now)
+  }
+
+  jobs = by_urgency(plan.runs.flat_map(tank => jobs_of(tank, plan, shelf, now)), now)
   prove every job in jobs {
     any tank in plan.runs {
       job.number == tank.card.number and (is_planned(job, tank) or is_off_time_pour(job, tank))
@@ -149,6 +154,16 @@ spec fn lists_jobs_of(jobs: [Job], tank: Run, now: Int) -> Bool {
   has_pour and has_shakes
 }
 
+spec fn lacks_fixer(tank: Run, plan: Schedule, shelf: [Bottle]) -> Bool {
+  tank.made == Int(Bath.fix) and not can_be_poured_now(tank, plan.runs, shelf)
+}
+
+spec fn is_next_pour(job: Job, tank: Run, now: Int) -> Bool {
+  job.number == tank.card.number
+    and job.chore == chore_of_pour(tank.made)
+    and tank.timing(now) is some(:on_time | :late)
+}
+
 spec fn is_planned(job: Job, tank: Run) -> Bool {
   (any pour in tank.planned_pours() { pour.from == job.at and job.until <= pour.to })
     or any shake in tank.shakes { shake.from == job.at and job.until <= shake.to }
@@ -171,19 +186,27 @@ fn Job.urgency(self, now: Int, last_press: Int?) -> (Int, Int, Int) {
   }
 }
 
-fn jobs_of(tank: Run, awaits_fixer: Bool, now: Int) -> List<Job> {
+fn jobs_of(tank: Run, plan: Schedule, shelf: [Bottle], now: Int) -> List<Job> {
   claim every job in result {
     job.number == tank.card.number and (is_planned(job, tank) or is_off_time_pour(job, tank))
   }
 
   claim every job in result { has_its_press(job, tank) }
-  claim awaits_fixer or lists_jobs_of(result, tank, now)
+  claim every job in result {
+    if job.awaits_press() {
+      not lacks_fixer(tank, plan, shelf) and is_next_pour(job, tank, now)
+    }
+  }
+
+  claim lacks_fixer(tank, plan, shelf) or lists_jobs_of(result, tank, now)
 
   var jobs = List<Job>()
   if tank.made > 0 { jobs.push(pour_job(tank, tank.made - 1, :under_way)) }
 
   // A pour that waits for its fixer is passed over, along with all that follows it.
-  if awaits_fixer { return jobs.filter(job => now < job.until) }
+  if awaited_fixer(tank, plan.runs, shelf, now) is not none {
+    return jobs.filter(job => now < job.until)
+  }
 
   // Nothing after a late pour has a time, until that pour is made.
   if tank.timing(now) == :late { return [pour_job(tank, tank.made, :late)] }

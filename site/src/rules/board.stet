@@ -6,7 +6,9 @@ import ./bottle { Bottle, BottleId, lengthened }
 import ./card { Card }
 import ./run { Run, Times, pour_count }
 import ./schedule { Schedule }
-import ./supply { stops_in_water }
+import ./supply {
+  can_be_poured_now, drawn_at, has_enough, only_started_tanks_count, out_now, stops_in_water,
+}
 
 part board_v1
 part board_v2
@@ -213,11 +215,36 @@ pub fn Board.plan(self, now: Int) -> Schedule {
   claim result.runs.size == begun + @waiting.size and result.runs[..begun] == @started.runs
   claim every place, card in @waiting {
     result.runs[begun + place].card == card
-      and result.runs[begun + place].pace == @pace
       and result.runs[begun + place].times == @times_for(card, @waiting[..place])
-      and result.runs[begun + place].start() > now - @pace.leeway
-      and result.runs[begun + place].is_shaken_throughout()
-      and result.runs[begun + place].has_time_to_pour(0)
+  }
+
+  claim every tank in result.runs[begun..] {
+    tank.made == 0 and tank.pace == @pace and tank.start() > now - @pace.leeway
+  }
+
+  claim every tank in result.runs[begun..] {
+    tank.is_shaken_throughout() and tank.has_time_to_pour(0)
+  }
+
+  // No waiting tank is short of a bottle, counting the started tanks and those ahead of it.
+  claim every index in begun..result.runs.size {
+    has_enough(result.runs[index], result.runs[..index], @bottles, now)
+  }
+
+  // So a bottle is overdrawn only in a second when the started tanks do that by themselves.
+  claim every bottle in @bottles {
+    every time: Int {
+      drawn = drawn_at(result.runs, bottle, time)
+      if bottle.volume is some(volume) and drawn > volume {
+        drawn == drawn_at(@started.runs, bottle, time)
+      }
+    }
+  }
+
+  // No start is due, and so none is cued, while its developer is short.
+  claim every index in begun..result.runs.size {
+    result.runs[index].start() >= now + @pace.leeway
+      or can_be_poured_now(result.runs[index], @started.runs, @bottles)
   }
 
   claim if @waiting.first() is some(card) {
@@ -227,6 +254,16 @@ pub fn Board.plan(self, now: Int) -> Schedule {
   var plan = @started
   for place, card in @waiting {
     plan.add(card, @times_for(card, @waiting[..place]), @pace, @bottles, now)
+    prove has_enough(plan.runs[begun + place], plan.runs[..begun + place], @bottles, now)
+  }
+
+  // The waiting tanks that are ahead of one have nothing out yet.
+  prove every index in begun..plan.runs.size {
+    every bottle in @bottles {
+      out_now(bottle, plan.runs[..index]) == out_now(bottle, @started.runs)
+    }
+  } by {
+    only_started_tanks_count(plan.runs[..index], begun)
   }
 
   plan
@@ -253,6 +290,7 @@ pub fn Board.set_waiting(edit self, cards: List<Card>) {
     check_volume(bottle, @started.runs, cards)
   }
 
+  prove are_stocked(@bottles, @started.runs, cards) and are_numbered_apart(@started.runs, cards)
   check_pace(@pace, cards)
   @waiting = cards
 }

@@ -37,6 +37,12 @@ pub fn Card.uses(self, bottle: Bottle) -> Bool { @step(bottle.id.bath).bottle ==
 
 // How much this tank takes from a bottle. Nothing is measured out of one that has no volume.
 pub fn Card.takes_from(self, bottle: Bottle) -> Int {
+  claim if @step(bottle.id.bath).bottle == bottle.id and bottle.volume is some(whole) {
+    result == (@volume else whole)
+  } else {
+    result == 0
+  }
+
   whole = bottle.volume else return 0
   if not @uses(bottle) { return 0 }
   @volume else whole
@@ -60,6 +66,7 @@ pub spec fn Card.is_stocked(self, shelf: [Bottle], from: Int) -> Bool {
 pub fn Card.limited_to(self, shelf: [Bottle]) -> Card {
   claim result.is_stocked(shelf, 0) and result == Card { ..self, steps: result.steps }
   claim every bottle in shelf { result.rolls_for(bottle.id) == @rolls_for(bottle.id) }
+  claim every bottle in shelf { result.uses(bottle) == @uses(bottle) }
 
   var card = self
   for bath in Bath.all {

@@ -6,7 +6,10 @@ import ./card { Card }
 import ./run { Run, Times, pour_at }
 import ./shaking { beats }
 import ./spans { Span, are_clear }
-import ./supply { Supply, awaited_fixer, delay_for, short_for, supplies_for }
+import ./supply {
+  Supply, awaited_fixer, delay_for, has_enough, is_supplied, short_for, supplied_has_enough,
+  supplies_for,
+}
 
 pub type Schedule { pub readonly runs: List<Run> }
   // No job of one tank overlaps a job of another, and nor does a pour that was begun on time.
@@ -115,15 +118,13 @@ pub fn Schedule.next_run(
   claim result.start() > now - pace.leeway
   claim result.is_clear_of(@busy(shelf, now)) and result.is_shaken_throughout()
   claim result.has_time_to_pour(0)
+  claim is_supplied(result, supplies_for(card, pace, @runs, shelf, now))
+  claim has_enough(result, @runs, shelf, now)
 
-  @next_in_turn(
-    card,
-    times,
-    pace,
-    @busy(shelf, now),
-    supplies_for(card, pace, @runs, shelf, now),
-    now,
-  )
+  supplies = supplies_for(card, pace, @runs, shelf, now)
+  tank = @next_in_turn(card, times, pace, @busy(shelf, now), supplies, now)
+  proof supplied_has_enough(tank, supplies, @runs, shelf, now)
+  tank
 }
 
 fn Schedule.next_in_turn(
@@ -157,6 +158,9 @@ fn first_run(
   supplies: [Supply],
 ) -> Run {
   proved require every time in times { time > 0 }
+  claim result.card == card and result.times == times and result.pace == pace and result.made == 0
+  claim result.start() >= earliest and result.is_clear_of(busy) and is_supplied(result, supplies)
+  claim result.is_shaken_throughout() and result.has_time_to_pour(0)
 
   var tank = Run(card, times, pace, earliest, busy)
   while delay_for(tank, supplies) is some(delay) {
@@ -206,7 +210,8 @@ pub spec fn Schedule.has_room_to_start(
 }
 
 // This is `before` with one more tank, which is in its developer. However far out of turn it
-// started, its developer is shaken as its card says, and none of its jobs is in another tank's way.
+// started, its developer is shaken as its card says, none of its jobs is in another tank's way,
+// and none of its bottles is short.
 pub spec fn Schedule.has_started(
   self,
   before: Schedule,
@@ -226,6 +231,7 @@ pub spec fn Schedule.has_started(
     )
     and tank.is_shaken(:develop, card.rhythm)
     and are_clear(tank.pours, before.busy(shelf, now))
+    and has_enough(tank, before.runs, shelf, now)
 }
 
 // The timetable that a tank would get if its developer went in now, if hands are free for that.
@@ -238,6 +244,7 @@ fn Schedule.run_from_now(
   now: Int,
 ) -> Run? {
   proved require every time in times { time > 0 }
+  claim if result is some(tank) { tank.card == card and tank.pace == pace and tank.made == 1 }
 
   busy = @busy(shelf, now)
   var tank = @next_run(card, times, pace, shelf, now)
@@ -257,9 +264,14 @@ pub fn Schedule.short_for_start(
   now: Int,
 ) -> List<Bottle> {
   proved require every time in times { time > 0 }
+  claim if result.is_empty() and @run_from_now(card, times, pace, shelf, now) is some(tank) {
+    has_enough(tank, @runs, shelf, now)
+  }
 
   tank = @run_from_now(card, times, pace, shelf, now) else Run(card, times, pace, now, [])
-  short_for(tank, supplies_for(card, pace, @runs, shelf, now))
+  supplies = supplies_for(card, pace, @runs, shelf, now)
+  proof supplied_has_enough(tank, supplies, @runs, shelf, now)
+  short_for(tank, supplies)
 }
 
 // Adds a tank whose developer goes in now. Returns false if the others leave no room for that, or

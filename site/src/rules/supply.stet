@@ -10,11 +10,34 @@ fn in_tank(bottle: Bottle, tank: Run) -> Int {
   if tank.made == Int(bottle.id.bath) + 1 { tank.card.takes_from(bottle) } else { 0 }
 }
 
-pub fn out_of(bottle: Bottle, tanks: [Run]) -> Int { tanks.sum(tank => in_tank(bottle, tank)) }
+pub spec fn out_now(bottle: Bottle, tanks: [Run]) -> Int {
+  tanks.sum(tank => if tank.bath() == bottle.id.bath { tank.card.takes_from(bottle) } else { 0 })
+}
+
+pub fn out_of(bottle: Bottle, tanks: [Run]) -> Int {
+  claim result == out_now(bottle, tanks)
+
+  tanks.sum(tank => in_tank(bottle, tank))
+}
 
 // The bottle for this tank's next pour, if it has too little in it now.
 pub fn lacking(tank: Run, tanks: [Run], shelf: [Bottle]) -> Bottle? {
+  claim (result is none) == can_be_poured_now(tank, tanks, shelf)
+
   shelf.first_where(bottle => is_too_low(bottle, tank, out_of(bottle, tanks)))
+}
+
+// The next pour would leave no more out of its bottle than that holds.
+pub spec fn can_be_poured_now(tank: Run, tanks: [Run], shelf: [Bottle]) -> Bool {
+  every bottle in shelf {
+    if tank.made == Int(bottle.id.bath) { has_enough_now(bottle, tank.card, tanks) }
+  }
+}
+
+pub spec fn has_enough_now(bottle: Bottle, card: Card, tanks: [Run]) -> Bool {
+  if card.uses(bottle) and bottle.volume is some(volume) {
+    out_now(bottle, tanks) + card.takes_from(bottle) <= volume
+  }
 }
 
 fn is_too_low(bottle: Bottle, tank: Run, out: Int) -> Bool {
@@ -31,6 +54,14 @@ pub fn stops_in_water(tank: Run, tanks: [Run], shelf: [Bottle]) -> Bool {
 // The fixer that keeps this film in its stop bath. Until that pour is due, it counts on getting
 // back whatever is due back first, unless that's overdue.
 pub fn awaited_fixer(tank: Run, tanks: [Run], shelf: [Bottle], now: Int) -> Bottle? {
+  claim if result is not none {
+    tank.made == Int(Bath.fix) and not can_be_poured_now(tank, tanks, shelf)
+  }
+
+  claim if tank.made == Int(Bath.fix) and tank.timing(now) != :early {
+    (result is none) == can_be_poured_now(tank, tanks, shelf)
+  }
+
   if tank.bath() != :stop { return none }
   if tank.timing(now) != :early { return lacking(tank, tanks, shelf) }
   due = try tank.due()
@@ -55,18 +86,72 @@ pub fn supplies_for(
   shelf: [Bottle],
   now: Int,
 ) -> List<Supply> {
-  shelf.filter_map(bottle => {
-    volume = try bottle.volume
-    if not card.uses(bottle) { return none }
-    draws =
-      others.map(tank => draw_on(bottle, tank, expected_delay(tank, others, shelf, now), now, pace))
-    Supply { bottle, spare: volume - card.takes_from(bottle), draws }
-  })
+  claim are_supplies_for(result, card, pace, others, shelf, now)
+
+  var supplies = List<Supply>()
+  for place, bottle in shelf {
+    invariant are_supplies_for(supplies, card, pace, others, shelf[..place], now)
+
+    volume = bottle.volume else continue
+    if not card.uses(bottle) { continue }
+    draws = draws_on(bottle, pace, others, shelf, now)
+    supplies.push(Supply { bottle, spare: volume - card.takes_from(bottle), draws })
+  }
+
+  supplies
+}
+
+pub spec fn are_supplies_for(
+  supplies: [Supply],
+  card: Card,
+  pace: Pace,
+  others: [Run],
+  shelf: [Bottle],
+  now: Int,
+) -> Bool {
+  every bottle in shelf {
+    if card.uses(bottle) and bottle.volume is some(volume) {
+      any it in supplies {
+        it.bottle == bottle
+          and it.spare == volume - card.takes_from(bottle)
+          and are_allowed_for(it.draws, bottle, others, pace, now)
+      }
+    }
+  }
+}
+
+// The draws are no less than the timetables say, nor, for a start that's due, than is out now.
+spec fn are_allowed_for(
+  draws: [Draw],
+  bottle: Bottle,
+  others: [Run],
+  pace: Pace,
+  now: Int,
+) -> Bool {
+  every time: Int {
+    total_at(draws, time) >= drawn_at(others, bottle, time)
+      and if (time - now).abs() < pace.leeway { total_at(draws, time) >= out_now(bottle, others) }
+  }
+}
+
+fn draws_on(bottle: Bottle, pace: Pace, others: [Run], shelf: [Bottle], now: Int) -> List<Draw> {
+  claim are_allowed_for(result, bottle, others, pace, now)
+
+  var draws = List<Draw>()
+  for place, tank in others {
+    invariant are_allowed_for(draws, bottle, others[..place], pace, now)
+
+    draws.push(draw_on(bottle, tank, expected_delay(tank, others, shelf, now), now, pace))
+  }
+
+  draws
 }
 
 // An overdue tank is expected to be moved on now, and one that waits for its fixer when that's all
 // back. Either puts off the end of each bath that it has left.
 fn expected_delay(tank: Run, tanks: [Run], shelf: [Bottle], now: Int) -> Int {
+  claim result >= 0
+
   due = tank.due() else return 0
   var moved_at = if tank.timing(now) == :late { now } else { due }
   if awaited_fixer(tank, tanks, shelf, now) is some(fixer) {
@@ -89,23 +174,53 @@ fn draw_on(bottle: Bottle, tank: Run, delay: Int, now: Int, pace: Pace) -> Draw 
   Draw { amount, span }
 }
 
+spec fn total_at(draws: [Draw], time: Int) -> Int {
+  draws.sum(draw => if draw.span.from <= time < draw.span.to { draw.amount } else { 0 })
+}
+
 fn out_at(draws: [Draw], time: Int) -> Int {
+  claim result == total_at(draws, time)
+
   draws.sum(draw => if draw.span.covers(time) { draw.amount } else { 0 })
 }
 
 // When a draw next begins or ends.
 fn next_change(draws: [Draw], time: Int) -> Int? {
+  claim if result is some(next) { next > time }
+  claim every later: Int {
+    if time <= later and (result is none or result is some(next) and later < next) {
+      every draw in draws { draw.span.covers(later) == draw.span.covers(time) }
+    }
+  }
+
   draws
     .filter(draw => time < draw.span.to)
     .map(draw => if time < draw.span.from { draw.span.from } else { draw.span.to })
     .min()
 }
 
+spec fn Supply.is_enough_for(self, bath: Span) -> Bool {
+  every time in bath.from..bath.to { total_at(@draws, time) <= @spare }
+}
+
+pub spec fn is_supplied(tank: Run, supplies: [Supply]) -> Bool {
+  every it in supplies { it.is_enough_for(tank.span_in(it.bottle.id.bath)) }
+}
+
 // If the bottle would be short during a bath, returns a delay that the bath needs at the least.
 fn Supply.delay_for(self, bath: Span) -> Int? {
+  claim (result is none) == @is_enough_for(bath)
+  claim if result is some(delay) { delay > 0 }
+
   var time = bath.from
   while time < bath.to {
+    invariant bath.from <= time and @is_enough_for(Span { from: bath.from, to: time })
+
     next = next_change(@draws, time)
+    prove every later in time..(next else bath.to) {
+      total_at(@draws, later) == total_at(@draws, time)
+    }
+
     if out_at(@draws, time) > @spare {
       return (next else panic("a tank that its bottle can't fill is refused")) - bath.from
     }
@@ -118,13 +233,64 @@ fn Supply.delay_for(self, bath: Span) -> Int? {
 
 // Returns none if no bottle would be short. Otherwise no smaller delay would do.
 pub fn delay_for(tank: Run, supplies: [Supply]) -> Int? {
+  claim (result is none) == is_supplied(tank, supplies)
+  claim if result is some(delay) { delay > 0 }
+
   supplies.filter_map(it => it.delay_for(tank.span_in(it.bottle.id.bath))).max()
 }
 
 // The bottles that this timetable would leave short, in the order of their baths.
 pub fn short_for(tank: Run, supplies: [Supply]) -> List<Bottle> {
+  claim result.is_empty() == is_supplied(tank, supplies)
+
   supplies
     .filter(it => it.delay_for(tank.span_in(it.bottle.id.bath)) is not none)
     .map(it => it.bottle)
     .sorted_by(bottle => Int(bottle.id.bath))
+}
+
+// What these tanks' timetables have out of a bottle in one second, for the baths that aren't over.
+pub spec fn drawn_at(tanks: [Run], bottle: Bottle, time: Int) -> Int {
+  bath = Int(bottle.id.bath)
+  tanks.sum(
+    tank => if tank.made <= bath + 1 and tank.pours[bath].from <= time < tank.pours[bath + 1].from {
+      tank.card.takes_from(bottle)
+    } else {
+      0
+    }
+  )
+}
+
+// None of this tank's bottles is short in any second of its baths, beside the others. If its
+// developer is due, that's in the bottle now.
+pub spec fn has_enough(tank: Run, others: [Run], shelf: [Bottle], now: Int) -> Bool {
+  every bottle in shelf {
+    bath = Int(bottle.id.bath)
+    is_never_short = if tank.card.uses(bottle) and bottle.volume is some(volume) {
+      every time in tank.pours[bath].from..tank.pours[bath + 1].from {
+        drawn_at(others, bottle, time) + tank.card.takes_from(bottle) <= volume
+      }
+    }
+
+    is_due = bath == 0 and (tank.start() - now).abs() < tank.pace.leeway
+    is_never_short and if is_due { has_enough_now(bottle, tank.card, others) }
+  }
+}
+
+pub proof fn supplied_has_enough(
+  tank: Run,
+  supplies: [Supply],
+  others: [Run],
+  shelf: [Bottle],
+  now: Int,
+) {
+  require tank.made <= 1 and are_supplies_for(supplies, tank.card, tank.pace, others, shelf, now)
+  claim if is_supplied(tank, supplies) { has_enough(tank, others, shelf, now) }
+}
+
+pub proof fn only_started_tanks_count(tanks: [Run], begun: Size) {
+  require begun <= tanks.size and every tank in tanks[begun..] { tank.made == 0 }
+  claim every bottle: Bottle { out_now(bottle, tanks) == out_now(bottle, tanks[..begun]) }
+
+  if tanks.size > begun { only_started_tanks_count(tanks[..tanks.size - 1], begun) }
 }
