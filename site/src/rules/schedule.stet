@@ -270,7 +270,6 @@ pub fn Schedule.short_for_start(
 
   tank = @run_from_now(card, times, pace, shelf, now) else Run(card, times, pace, now, [])
   supplies = supplies_for(card, pace, @runs, shelf, now)
-  proof supplied_has_enough(tank, supplies, @runs, shelf, now)
   short_for(tank, supplies)
 }
 

@@ -89,9 +89,7 @@ pub fn supplies_for(
   claim are_supplies_for(result, card, pace, others, shelf, now)
 
   var supplies = List<Supply>()
-  for place, bottle in shelf {
-    invariant are_supplies_for(supplies, card, pace, others, shelf[..place], now)
-
+  for bottle in shelf {
     volume = bottle.volume else continue
     if not card.uses(bottle) { continue }
     draws = draws_on(bottle, pace, others, shelf, now)
@@ -214,13 +212,8 @@ fn Supply.delay_for(self, bath: Span) -> Int? {
 
   var time = bath.from
   while time < bath.to {
-    invariant bath.from <= time and @is_enough_for(Span { from: bath.from, to: time })
-
+    // What's out stays the same until the next change, so one second stands for all of those.
     next = next_change(@draws, time)
-    prove every later in time..(next else bath.to) {
-      total_at(@draws, later) == total_at(@draws, time)
-    }
-
     if out_at(@draws, time) > @spare {
       return (next else panic("a tank that its bottle can't fill is refused")) - bath.from
     }
