@@ -1,7 +1,7 @@
 // Plays generated evenings with bottles that run short, and checks them second by second.
 import ./agenda { Job, jobs_to_do }
 import ./baths { AllowedPace, Rhythm }
-import ./board { Board }
+import ./board { Board, Refusal }
 import ./card { TankVolume }
 import ./fixtures { plain_bottle, plain_card }
 import ./schedule { Schedule }
@@ -140,6 +140,34 @@ test "each waiting tank has the first start with hands and bottles, and says wha
     expect tank.start() == first.start()
     expect plan.awaited_by(tank.card.number, board.bottles, now).map(bottle => bottle.name)
       == short_names(board, by_hands, ahead)
+  }
+}
+
+test "a start out of turn is refused for just the bottles that it would leave short" (
+  orders: Orders,
+  pace: AllowedPace,
+  pours: FewPours,
+  pause: u8,
+) {
+  var board = board_for(orders, pace), now = 0
+  for _ in 0..pours { play(edit board, edit now, :obey_cue) }
+  now += pause
+  if board.started.runs.any(tank => tank.timing(now) == :late) { return }
+  for card in board.waiting {
+    // The same start with no volumes shows its timetable, unless one is recorded at a planned time.
+    var unmeasured = copy board, tried = copy board
+    for place in 0..3 { play(edit unmeasured, edit now, :correct(place, :blank)) }
+    unmeasured.pour(card.number, now) catch _ { continue }
+    tank = unmeasured.started.runs.last() else panic("it has just started")
+    planned = board.started.next_run(card, tank.times, pace, board.bottles, now)
+    if tank.start() != now or planned.timing(now) == :on_time { continue }
+    short = short_names(board, tank, board.started.runs)
+    if short.is_empty() {
+      tried.pour(card.number, now)
+      expect tried.started.runs.last()?.pours == tank.pours
+    } else {
+      expect tried.pour(card.number, now) fails Refusal.too_little_to_start(card.number, short)
+    }
   }
 }
 
