@@ -17,6 +17,13 @@ A first visit shows a sample evening. Its warning stays, through presses, edits 
 you empty the board or choose **Keep this board**, and Undo brings it back. Once the sample has been
 changed, **Start my own** asks first. A board that an earlier version saved is your own.
 
+## Open question
+
+When the cue says to use water, the board can't know what was really poured. It still counts that
+tank's volume as out of the stop bottle, so the shelf may read "1200 of 1000 ml out", and a third
+tank may be told to use water needlessly. But it doesn't say to drain that tank into the bottle,
+which would dilute it. Should water count as drawing nothing?
+
 ## Volumes
 
 - A bottle may have a volume of 100 to 20000 ml, and with none it's never short. A tank may have one
@@ -41,6 +48,8 @@ changed, **Start my own** asks first. A board that an earlier version saved is y
 
 - A late developer's end may run into another tank's job, and that tank doesn't move.
 - A wait in the stop, fixer or wash has no limit, and a waiting fixer can miss shakes.
+- A film that waits for its fixer keeps the times that were planned for its jobs, so no other tank
+  is planned into those.
 - A question, or the list of keys, may cover the cue.
 - A shake that falls inside the tank's own pour is skipped.
 
@@ -55,6 +64,7 @@ These are proved, in site/src/rules, for calls that return. Each says where its 
 - A pour that's pressed late, or early, can run into another tank's job, since that tank may not
   move. Nothing else puts two tanks' work at the same time on the cue's list.
 - That list has each tank's next pour and, unless the pour is overdue, all of its shakes to come.
+  The exception is a film in its stop bath whose fixer is short.
 - An overdue pour heads the list only when there's time for it before the next job, unless it ends a
   developer. You can still make it sooner, with the tank's number.
 - Of two pours in hand, the one that was pressed last is listed first. A pour in hand is never ahead
@@ -76,7 +86,8 @@ These are proved, in site/src/rules, for calls that return. Each says where its 
   started tank moves. Its stop, fix or wash runs long only for its own pour, or while another tank
   is in the way.
 - A waiting tank starts if its start is due, or if nothing is in the way of its developer's pours and
-  shakes. Otherwise it's refused. Next in the queue and on time, it gets the pours that were shown.
+  shakes, so long as no bottle is expected to be short. Otherwise it's refused. Next in the queue and
+  on time, it always starts, and gets the pours that were shown.
 - Planning and editing move no started tank. A change that's refused changes nothing.
 
 **Baths and shakes**
@@ -108,17 +119,31 @@ These are proved, in site/src/rules, for calls that return. Each says where its 
 - Undo replaces the whole board, counts and all. The one that it puts there keeps the rules too, but
   that it's the right one is only tested.
 
-**Checked as the page runs.** A saved board is checked for capacity, overlaps, bath lengths, numbers
-and bottles as it's read. If it fails, the page says so and shows the sample. Shakes and a tank's
-own pours aren't checked then, so a tank from an earlier version may break those rules. In such a
-board, a bath whose bottle had been discarded is read as one-shot.
+**Enough in each bottle**
+
+- No waiting tank is planned a bath in which its bottle is short, by the timetables of the started
+  tanks and those ahead of it. No tank starts on such a timetable beside the started ones, even out
+  of turn. That a tank is delayed or refused no more than it has to be is only tested.
+- No start is due, or is accepted, while its developer is short. No fixer is called for while it's
+  short. That the cue doesn't count down to one either, and says to use water for a short stop bath,
+  is only tested.
+- Whatever is short, a developer's end stays on the cue's list, and a press moves a started tank on
+  just as the rules above say.
+- Each bottle holds enough for any one tank that has yet to be filled from it. A bottle's form that's
+  up to date is refused only for that, or for its capacity. A fresh batch keeps the volume.
+
+**Checked as the page runs.** A saved board is checked for capacity, volumes, overlaps, bath lengths,
+numbers and bottles as it's read. If it fails, the page says so and shows the sample. Shakes and a
+tank's own pours aren't checked then, so a tank from an earlier version may break those rules. In
+such a board, a bath whose bottle had been discarded is read as one-shot.
 
 **Only tested:** that on-time presses keep the whole queue's plan until a bath has to be lengthened,
 that the queue starts in order and as soon as it can, that each rhythm's label matches its seconds,
 the rest of the cue's order, that it shows both jobs in a clash, reading the forms, which tank a key
-means, the question before an early pour, the cue and the button in a form, saving, Undo, two tabs
-at once, and all that's drawn. So is that a pour is recorded as of its press when the browser has
-held its timers back, though the compiler checks that every pour goes through the tested function.
+means, the questions before an early pour and a short fixer, which bottles a card or a refusal names,
+the cue's amounts and drains, the cue and the button in a form, saving, Undo, two tabs at once, and
+all that's drawn. So is that a pour is recorded as of its press when the browser has held its timers
+back, though the compiler checks that every pour goes through the tested function.
 
 **Neither:** that a form's cue stays in sight above a real phone's keyboard. A short window is
 tested, but some browsers slide the page up instead. If the device's clock is changed, every
@@ -132,6 +157,11 @@ Where the brief is silent:
 - A missed start moves on.
 - A started tank's times never get shorter, even if it reaches a bottle sooner than was counted on,
   or a fresh batch is mixed.
+- The plan expects an overdue tank to be moved on now, and one that waits for its fixer when all of
+  that is back. Each of its baths that's left holds its bottle that much longer.
+- A film is "Waiting for" its fixer as soon as that can't be back in time, even before the pour is
+  due. A press that's both early and short asks about each.
+- The wash is given no amount, and a bottle with no volume shows nothing out.
 - A form or a question is refused if another tab has since changed its tank, bottle or pace.
 - With no film in a bath, a form shows no job and no button, even if a start is due.
 - A form's own button can get it refused in two ways: by starting the tank whose card it is, or by
