@@ -19,10 +19,22 @@ changed, **Start my own** asks first. A board that an earlier version saved is y
 
 ## Open question
 
-When the cue says to use water, the board can't know what was really poured. It still counts that
-tank's volume as out of the stop bottle, so the shelf may read "1200 of 1000 ml out", and a third
-tank may be told to use water needlessly. But it doesn't say to drain that tank into the bottle,
-which would dilute it. Should water count as drawing nothing?
+A minute more can put a developer's new end, or a new shake, on top of another started tank's job.
+That tank may not move, no two jobs may be planned at once, and a developer is timed and shaken
+exactly. So the board refuses that minute, and says why. Should it instead put the job off to the
+next gap, and develop the film for longer than was asked?
+
+## One more minute
+
+- While a film is in any bath, its tank's menu has **One more minute**. The bath then ends 1:00 later
+  than it was due, or 1:00 from now if it's overdue. Within the leeway, it isn't yet overdue.
+- The later baths follow on, each with its own time, and waiting tanks are planned afresh.
+- Shaking carries on at the bath's rhythm, counted from its pour. A beat that has passed isn't made up.
+- No other started tank moves. If one is in the way, a stop, fix or wash ends at the next gap, and a
+  fixer's shake is put off or dropped, as after a late press. A developer's minute is refused.
+- The bath's row shows its new length, and its tip gives the minutes that were added. Any time that
+  it was already overdue is given apart, as waiting for your hands.
+- It can be chosen again. Undo takes back one choice, and a reload keeps them.
 
 ## Volumes
 
@@ -37,12 +49,14 @@ which would dilute it. Should water count as drawing nothing?
   says "Waiting for" the bottles that would be short then. A start out of turn is refused, naming
   the bottle, if it would leave one short beside the started tanks.
 - No shortage moves a started tank, or holds a film in its developer. If the stop bath is short, the
-  cue says to use water, and the rolls are counted as ever.
+  cue says to use water, and the rolls are counted as ever. Once that's recorded, the tank has nothing
+  out of the stop bottle, and isn't drained into it.
 - If the fixer is short, the film waits in its stop bath. The cue and Space pass over that pour, and
   it holds up no other job. The tank's own key or button records it, but asks first.
 - A card is refused if its tank takes more than one of its bottles holds. A bottle's volume is
   refused if it's less than one tank takes that has yet to be filled from it. A fresh batch keeps it.
 - The cue gives the amount to pour, if the card has one, and the bottle to drain the last bath into.
+  Beside "Use water", it names water in place of the bottle.
 
 ## Limits
 
