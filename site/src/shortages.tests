@@ -92,14 +92,46 @@ fn second_stop_is_due() -> BrowserTab {
 
 test "a developer doesn't wait for a stop bath that's short, and the cue says to use water" {
   tab = second_stop_is_due()
-  job: List<Text> = ["Pour the stop bath", "Tank 2 · Ada · 600 ml from Citric stop", use_water]
+  job: List<Text> = ["Pour the stop bath", "Tank 2 · Ada · 600 ml of water", use_water]
   expect cue(tab)[0] == "It's time Now" and cue(tab)[1..] == job
   tab.press("space")
   expect tab.count(css("dialog")) == 0 and states(tab)[1] == "Stopping 1:00"
   expect tab.texts(css("article li[data-bath=develop] time"))[1] == "4:00"
-  expect tab.texts(css(".count, .out")) == ["2 of 20 rolls treated", "1200 of 1000 ml out"]
+  expect tab.texts(css(".count, .out")) == ["2 of 20 rolls treated", "600 of 1000 ml out"]
   tab.reload()
   expect cue(tab)[0] == "Keep going for 0:20" and cue(tab)[1..] == job
+  pour_after(tab, [20s])
+  expect states(tab) == ["Fixing 3:00", "Stopping 0:40"]
+  expect tab.texts(css(".count, .out")) == ["2 of 20 rolls treated", "0 of 1000 ml out"]
+}
+
+test "a tank with no volume is given just water" {
+  tab = open_board(sharing([:stop], [600, none]))
+  pour_after(tab, [0s, 85s, 155s])
+  wait(85s)
+  expect cue(tab)[2..] == ["Tank 2 · Ada · water", use_water]
+}
+
+test "a tank that's stopping in water keeps no other from the stop bottle, planned or cued" {
+  var board = sharing([:stop], [600, 600])
+  var slow = copy board.waiting[1]
+  slow.steps[1].seconds = 1200
+  board.replace_card(copy board.waiting[1], slow)
+  tab = open_board(board)
+  pour_after(tab, [0s, 85s, 155s, 85s, 20s, 3m, 5m])
+  wait(35s)
+
+  // A new card begins with the last one's bottles.
+  tab.click("Add a tank")
+  tab.type("Member for roll 1", "Ben")
+  tab.type("Develop time", "4:00")
+  tab.type("Tank volume in ml", "600")
+  tab.click("Save")
+  expect states(tab)[1..] == ["Stopping 11:05", "Can start now Ready"]
+    and awaited(tab, 3).is_empty()
+  pour_after(tab, [0s, 4m])
+  expect cue(tab)[1..] == ["Pour the stop bath", "Tank 3 · Ben · 600 ml from Citric stop"]
+  expect tab.texts(css(".count, .out")) == ["3 of 20 rolls treated", "600 of 1000 ml out"]
 }
 
 test "only a real stop bath is drained into its bottle" {

@@ -157,6 +157,11 @@ pub fn Run.rolls_to_come(self, id: BottleId) -> Int {
   if @made <= Int(id.bath) { @card.rolls_for(id) } else { 0 }
 }
 
+// How much this tank takes from a bottle. Water that stood in for its stop bath draws nothing.
+pub fn Run.takes_from(self, bottle: Bottle) -> Int {
+  if @had_water and bottle.id.bath == :stop { 0 } else { @card.takes_from(bottle) }
+}
+
 pub fn Run.limited_to(self, shelf: [Bottle]) -> Run {
   Run { ..self, card: @card.limited_to(shelf) }
 }

@@ -7,11 +7,11 @@ import ./spans { Span }
 
 // A tank has its volume out from the pour that begins that bath until the pour that ends it.
 fn in_tank(bottle: Bottle, tank: Run) -> Int {
-  if tank.made == Int(bottle.id.bath) + 1 { tank.card.takes_from(bottle) } else { 0 }
+  if tank.made == Int(bottle.id.bath) + 1 { tank.takes_from(bottle) } else { 0 }
 }
 
 pub spec fn out_now(bottle: Bottle, tanks: [Run]) -> Int {
-  tanks.sum(tank => if tank.bath() == bottle.id.bath { tank.card.takes_from(bottle) } else { 0 })
+  tanks.sum(tank => if tank.bath() == bottle.id.bath { tank.takes_from(bottle) } else { 0 })
 }
 
 pub fn out_of(bottle: Bottle, tanks: [Run]) -> Int {
@@ -163,7 +163,7 @@ fn expected_delay(tank: Run, tanks: [Run], shelf: [Bottle], now: Int) -> Int {
 
 fn draw_on(bottle: Bottle, tank: Run, delay: Int, now: Int, pace: Pace) -> Draw {
   bath = bottle.id.bath
-  amount = if tank.made <= Int(bath) + 1 { tank.card.takes_from(bottle) } else { 0 }
+  amount = if tank.made <= Int(bath) + 1 { tank.takes_from(bottle) } else { 0 }
   Span { from, to } = tank.span_in(bath)
   if tank.bath() != bath { return Draw { amount, span: Span { from, to: to + delay } } }
 
@@ -247,7 +247,7 @@ pub spec fn drawn_at(tanks: [Run], bottle: Bottle, time: Int) -> Int {
   bath = Int(bottle.id.bath)
   tanks.sum(
     tank => if tank.made <= bath + 1 and tank.pours[bath].from <= time < tank.pours[bath + 1].from {
-      tank.card.takes_from(bottle)
+      tank.takes_from(bottle)
     } else {
       0
     }

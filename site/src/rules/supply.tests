@@ -77,7 +77,7 @@ fn play(edit board: Board, edit now: Int, move: Move) {
 
 // What follows is a slow model. The shelf's bottles are in the order of their baths.
 fn taken(board: Board, tank: Run, bath: Size) -> Int {
-  if tank.card.steps[bath].bottle is none { return 0 }
+  if tank.card.steps[bath].bottle is none or (bath == 1 and tank.had_water) { return 0 }
   whole = board.bottles[bath].volume else return 0
   tank.card.volume else whole
 }
@@ -202,7 +202,14 @@ test "in an unruly evening, no start overdraws a bottle, and no short one is cue
     play(edit board, edit now, move)
     plan = board.plan(now)
     for place, tank in plan.runs {
-      if place < before.started.runs.size { continue }
+      if before.started.runs.get(place) is some(was) {
+        if was.card.number == tank.card.number and was.made == 1 and tank.made == 2 {
+          expect tank.had_water == is_short_now(before, was)
+        }
+
+        continue
+      }
+
       expect short_names(board, tank, plan.runs[..place]).is_empty()
       if tank.made == 1 and taken(board, tank, 0) > 0 {
         expect not is_over(board, 0, out_now(board, 0))

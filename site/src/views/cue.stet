@@ -129,6 +129,14 @@ fn subject(job: Job) -> Text {
   card = evening.tank(job.number)?.card else return ""
   name = "Tank {job.number} · {card.owners()}"
   if job.chore.bath() is none | some(:wash) { return name }
+  if evening.short_stop_for(job) is not none {
+    return if card.volume is some(volume) {
+      "{name} · {volume} ml of water"
+    } else {
+      "{name} · water"
+    }
+  }
+
   match (card.volume, evening.bottle_for(job)) {
     (some(volume), some(bottle)) => "{name} · {volume} ml from {bottle.name}"
     (some(volume), none) => "{name} · {volume} ml"
