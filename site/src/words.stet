@@ -34,6 +34,7 @@ pub fn explain(refusal: Refusal) -> Text {
     :number_taken(number) => "There's already a tank {number}."
     :too_brief(number) => "Tank {number}'s developing time is shorter than a pour and its leeway."
     :no_room_to_start(number) => "Don't start tank {number} yet. Its developer's pours or shakes would collide with another tank."
+    :no_room_for_minute(number) => "No minute was added to tank {number}. Its developer's end or a shake would collide with another tank."
     :too_little_to_start(number, names) =>
       "Don't start tank {number} yet. It would leave {locale.list(names)} short."
     :out_of_date => "The board has changed since then, so nothing was done."

@@ -21,6 +21,7 @@ pub type Refusal =
   | number_taken(number: Int)
   | too_brief(number: Int)
   | no_room_to_start(number: Int)
+  | no_room_for_minute(number: Int)
   | too_little_to_start(number: Int, names: List<Text>)
   | out_of_date  // What was asked for no longer applies, as when another tab got there first.
 
@@ -55,8 +56,11 @@ pub type Board {
   // No tank waits for a bottle that couldn't fill it even with nothing out.
   // allow(slow-guard): As above.
   claim can_be_filled(@bottles, @started.runs, @waiting)
-  // Nothing but a pour moves a started tank, and only these take one off the board.
-  claim every pub method except [pour, remove_tank, clear_finished] { @started == old @started }
+  // Nothing but a pour or a minute more moves a started tank, and only these take one off the
+  // board.
+  claim every pub method except [pour, add_minute, remove_tank, clear_finished] {
+    @started == old @started
+  }
   // Nothing else touches a count. Each of these says just what it does to the shelf.
   claim every pub method except [pour, add_bottle, revise_bottle, refill, remove_bottle] {
     @bottles == old @bottles
@@ -452,6 +456,13 @@ pub fn Board.clear_finished(edit self) {
   claim @waiting == old @waiting
 
   @started.retain(tank => not tank.is_done())
+}
+
+// Gives the bath that a tank is in one more minute.
+pub fn Board.add_minute(edit self, number: Int, now: Int) {
+  index = @started.position(number) else fail Refusal.out_of_date
+  if not @started.runs[index].is_wet() { fail Refusal.out_of_date }
+  if not @started.add_minute(index, now) { fail Refusal.no_room_for_minute(number) }
 }
 
 // Moves a tank to its next bath, and counts its rolls against that bath's bottle.

@@ -151,3 +151,9 @@ test "a start isn't due while its developer is in another tank, even within a lo
   board.pour(1, 249)
   expect board.plan(249).runs[1].start() == 255
 }
+
+test "only a tank that's in a bath can have a minute more" {
+  var board = evening()
+  for now in [0, 264, 324, 504, 804] { board.pour(1, now) }
+  expect board.add_minute(each(1, 2, 9), 900) fails Refusal.out_of_date
+}

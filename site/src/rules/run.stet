@@ -14,12 +14,16 @@ pub type PoursMade = Int where 0 <= it <= pour_count
 // The seconds that each bath needs, with the club's adjustments.
 pub type Times = [Int; bath_count]
 
+// The seconds that "One more minute" gives a bath.
+const one_minute = 60
+
 pub type Timing = early | on_time | late
 
 // The first `made` pours have been begun, and the rest are still planned. `was_on_time` says that
 // the latest was pressed within its leeway, and so kept its place in the plan. `pressed_at` is
 // when that press was really made, unless an earlier version recorded it. `had_water` says that
-// its stop bath's bottle was short at that pour, so that the cue said to use water.
+// its stop bath's bottle was short at that pour, so that the cue said to use water. `added` has the
+// seconds that the volunteer has added to each bath, beyond its time.
 pub type Run {
   pub readonly card: Card,
   pub readonly pace: Pace,
@@ -30,17 +34,22 @@ pub type Run {
   pub readonly was_on_time: Bool = false,
   pub readonly pressed_at: Int? = none,
   pub readonly had_water: Bool = false,
+  pub readonly added: Times = [0; bath_count],
 }
   // A job that took no time would overlap nothing, so the plan has to allow for each one's length.
   claim every pour in @pours { pour.to - pour.from == @pace.pour_seconds + @pace.leeway }
   claim every shake in @shakes { shake.to - shake.from > @pace.leeway }
   claim every time in @times { time > 0 }
+  claim every bath, seconds in @added { seconds == 0 or (seconds > 0 and bath < @made) }
   // No bath that's under way or still to come is planned to end before its time is up.
   claim every bath in 0..bath_count {
-    if bath + 1 >= @made { @pours[bath + 1].from - @pours[bath].from >= @times[bath] }
+    if bath + 1 >= @made {
+      @pours[bath + 1].from - @pours[bath].from >= @times[bath] + @added[bath]
+    }
   }
-  // A developing film can't wait, so it's planned to get exactly its time.
-  claim if @made <= 1 { @pours[1].from - @pours[0].from == @times[0] }
+  // A developing film can't wait, so it's planned to get exactly its time. If it's given more,
+  // `is_extension_of` says exactly when it ends.
+  claim if @made <= 1 and @added[0] == 0 { @pours[1].from - @pours[0].from == @times[0] }
 
 pub Run is Json
 
@@ -81,7 +90,7 @@ fn soonest_end(bath: Bath, opening: Span, seconds: Int) -> Int {
 }
 
 pub spec fn Run.is_shaken(self, bath: Bath, rhythm: Rhythm) -> Bool {
-  keeps_rhythm(@shakes, @pours[Int(bath)].from, @pours[Int(bath) + 1].from, rhythm, @pace)
+  keeps_rhythm(@shakes, @pours[Int(bath)].from, @pours[Int(bath) + 1].from, rhythm, @pace, 0)
 }
 
 pub spec fn Run.is_shaken_throughout(self) -> Bool {
@@ -252,14 +261,48 @@ pub fn Run.pour(edit self, now: Int, busy: [Span], needed: Int = 0) {
     began = if @was_on_time { due } else { now }
     @shakes.retain(shake => shake.to <= min(began, due))
     @pours[@made] = pour_at(began, @pace)
-    for index in @made..bath_count {
-      (bath, opening) = (Bath.all[index], @pours[index])
-      closing = first_gap(pour_at(soonest_end(bath, opening, @times[index]), @pace), busy)
-      @pours[index + 1] = closing
-      wanted = beats(opening.from, closing.from, @card.rhythm_in(bath), @pace)
-      @shakes.append(fit_round(wanted, closing.from, busy))
-    }
+    follow_on(edit @pours, edit @shakes, @made, @card, @times, @pace, busy)
   }
 
   @made += 1
+}
+
+// Plans the baths from `first` on, round `busy`, from the pour that begins that one.
+fn follow_on(
+  edit pours: [Span; pour_count],
+  edit shakes: List<Span>,
+  first: PoursMade,
+  card: Card,
+  times: Times,
+  pace: Pace,
+  busy: [Span],
+) {
+  for index in first..bath_count {
+    (bath, opening) = (Bath.all[index], pours[index])
+    closing = first_gap(pour_at(soonest_end(bath, opening, times[index]), pace), busy)
+    pours[index + 1] = closing
+    wanted = beats(opening.from, closing.from, card.rhythm_in(bath), pace)
+    shakes.append(fit_round(wanted, closing.from, busy))
+  }
+}
+
+// Gives the bath that the film is in one more minute. If `busy` is in the way, a stop, fix or wash
+// waits for a gap. A developer and its shakes can't wait, so then this returns false.
+pub fn Run.add_minute(edit self, now: Int, busy: [Span]) -> Bool {
+  proved require @is_wet()
+
+  (bath, began, due) = (Bath.all[@made - 1], @pours[@made - 1].from, @pours[@made].from)
+  asked = pour_at((if @timing(now) == :late { now } else { due }) + one_minute, @pace)
+  closing = first_gap(asked, busy)
+
+  // The shakes that the bath has are kept, so it gains only the beats for which it was too short.
+  gained = beats(began, closing.from, @card.rhythm_in(bath), @pace, skipped: now - began)
+    .filter(beat => beat.to > due)
+  if bath == :develop and not (closing == asked and are_clear(gained, busy)) { return false }
+  @shakes.retain(shake => shake.to <= due)
+  @shakes.append(fit_round(gained, closing.from, busy))
+  @pours[@made] = closing
+  @added[Int(bath)] += one_minute
+  follow_on(edit @pours, edit @shakes, @made, @card, @times, @pace, busy)
+  true
 }

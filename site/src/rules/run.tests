@@ -88,3 +88,58 @@ test "a tank can't start off its plan if its developer couldn't come out on time
   expect not planned(0).can_start(10, busy)
   expect planned(0).can_start(45, busy)
 }
+
+// The plain tank, poured on time into this bath.
+fn in_bath(bath: Bath) -> Run {
+  var run = planned(0)
+  for index in 0..=Int(bath) { run.pour(run.pours[index].from, []) }
+  run
+}
+
+test "a minute more puts off the end of any bath, and those after it keep their own times" {
+  (bath, pours, shakes) = each<(Bath, List<Int>, List<Int>)>(
+    (:develop, [0, 300, 360, 540, 840], [60, 120, 180, 240, 420, 480]),
+    (:stop, [0, 240, 360, 540, 840], [60, 120, 180, 420, 480]),
+    (:fix, [0, 240, 300, 540, 840], [60, 120, 180, 360, 420, 480]),
+    (:wash, [0, 240, 300, 480, 840], [60, 120, 180, 360, 420]),
+  )
+
+  var run = in_bath(bath)
+  expect run.add_minute(run.span_in(bath).from + 30, [])
+  expect starts(run.pours) == pours and starts(run.shakes) == shakes and run.times == times
+}
+
+test "a minute counts from now only once the leeway has gone, and makes up no beat that has passed" {
+  (now, end, shakes) = each<(Int, Int, List<Int>)>(
+    (236, 300, [240]),
+    (240, 300, [240]),
+    (244, 300, []),
+    (245, 305, []),
+    (290, 350, [300]),
+    (400, 460, [420]),
+    (1_800_000_050, 1_800_000_110, [1_800_000_060]),
+  )
+
+  var run = developing()
+  expect run.add_minute(now, []) and run.due() == end and run.added == [60, 0, 0, 0]
+  expect starts(run.shakes) == [60, 120, 180] + shakes + [end + 120, end + 180]
+}
+
+test "a developer's minute is refused if its end or a new shake is in another tank's way" {
+  var run = developing()
+  expect not run.add_minute(150, [each(Span { from: 324, to: 340 }, Span { from: 230, to: 241 })])
+  expect run == developing()
+}
+
+test "it isn't refused for a shake that it had already, or for a later bath, which waits" {
+  var run = developing()
+  expect run.add_minute(175, [Span { from: 170, to: 195 }, Span { from: 325, to: 370 }])
+  expect starts(run.pours) == [0, 300, 370, 550, 850]
+  expect starts(run.shakes) == [60, 120, 180, 240, 430, 490]
+}
+
+test "a fixer's new end and its new shake wait for a gap" {
+  var run = in_bath(:fix)
+  expect run.add_minute(450, [Span { from: 470, to: 495 }, Span { from: 525, to: 550 }])
+  expect starts(run.pours)[3..] == [550, 850] and starts(run.shakes)[3..] == [360, 420, 495]
+}

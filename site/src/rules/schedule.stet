@@ -318,6 +318,15 @@ pub fn Schedule.pour(edit self, index: Size, now: Int, needed: Int = 0, with_wat
   }
 }
 
+// Gives a started tank's bath one more minute, and moves no other tank. Returns false if that's a
+// developer, and they leave no room for it.
+pub fn Schedule.add_minute(edit self, index: Size, now: Int) -> Bool {
+  proved require index < @runs.size and @runs[index].is_wet()
+
+  busy = @jobs_of_others(index)
+  @runs[index].add_minute(now, busy)
+}
+
 // A tank that's clear of all the others' jobs is in none of their ways, nor they in its.
 proof fn fits_among(tank: Run, others: [Run], busy: [Span]) {
   require tank.is_clear_of(busy) and every other in others { other.has_jobs_in(busy) }

@@ -11,9 +11,16 @@ pub spec fn is_beat(seconds_in: Int, bath_seconds: Int, rhythm: Rhythm, pace: Pa
     and seconds_in + rhythm.shake_seconds + pace.leeway <= bath_seconds
 }
 
-// Between `from` and `to`, there's a whole shake on every beat, and no other.
-pub spec fn keeps_rhythm(shakes: [Span], from: Int, to: Int, rhythm: Rhythm, pace: Pace) -> Bool {
-  has_every_beat = every seconds_in in 0..(to - from) {
+// Between `from` and `to`, there's a whole shake on every beat that isn't skipped, and no other.
+pub spec fn keeps_rhythm(
+  shakes: [Span],
+  from: Int,
+  to: Int,
+  rhythm: Rhythm,
+  pace: Pace,
+  skipped: Int,
+) -> Bool {
+  has_every_beat = every seconds_in in skipped..(to - from) {
     if is_beat(seconds_in, to - from, rhythm, pace) {
       any shake in shakes { shake.from == from + seconds_in }
     }
@@ -22,6 +29,7 @@ pub spec fn keeps_rhythm(shakes: [Span], from: Int, to: Int, rhythm: Rhythm, pac
   has_no_other = every shake in shakes {
     if from <= shake.from < to {
       is_beat(shake.from - from, to - from, rhythm, pace)
+        and shake.from - from >= skipped
         and shake.to - shake.from == rhythm.shake_seconds + pace.leeway
     }
   }
@@ -29,14 +37,15 @@ pub spec fn keeps_rhythm(shakes: [Span], from: Int, to: Int, rhythm: Rhythm, pac
   has_every_beat and has_no_other
 }
 
-// The shakes of a bath that's poured in at `from`, and out at `to`.
-pub fn beats(from: Int, to: Int, rhythm: Rhythm, pace: Pace) -> List<Span> {
-  claim keeps_rhythm(result, from, to, rhythm, pace)
+// The shakes of a bath that's poured in at `from`, and out at `to`, once `skipped` seconds are
+// over.
+pub fn beats(from: Int, to: Int, rhythm: Rhythm, pace: Pace, skipped: Int = 0) -> List<Span> {
+  claim keeps_rhythm(result, from, to, rhythm, pace, skipped)
   claim every shake in result { from < shake.from < shake.to <= to }
 
   if rhythm == :still { return [] }
   length = rhythm.shake_seconds + pace.leeway
-  var shakes = List<Span>(), seconds_in = rhythm.period
+  var shakes = List<Span>(), seconds_in = max(skipped.ceil_div(rhythm.period), 1) * rhythm.period
   while from + seconds_in + length <= to {
     if seconds_in >= pace.pour_seconds + pace.leeway {
       shakes.push(Span { from: from + seconds_in, to: from + seconds_in + length })
