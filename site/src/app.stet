@@ -14,8 +14,9 @@ import ./views/top_bar { SampleNotice, TopBar }
 
 with Ticker = EachSecond {}
 
-// Every pour is recorded by the one function that reads the clock for it.
+// Every pour, and every minute more, is recorded by the one function that reads the clock for it.
 claim never uses Board.pour except [pouring.record]
+claim never uses Board.add_minute except [pouring.add_minute]
 
 view Page() {
   <div class="darkroom dark" on.keydown={keys.hear(event)}>

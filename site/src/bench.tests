@@ -64,3 +64,8 @@ pub fn set_tank_volume(tab: BrowserTab, number: Int, text: Str) {
   tab.type("Tank volume in ml", text)
   tab.click("Save")
 }
+
+pub fn add_minute(tab: BrowserTab, number: Int) {
+  tab.click("More for tank {number}")
+  tab.click("One more minute")
+}

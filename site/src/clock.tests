@@ -1,5 +1,5 @@
 import test_tabs { BrowserTab, css, wait }
-import ./bench { open_tanks, states }
+import ./bench { add_minute, open_tanks, states }
 
 shared type HeldTicker { is_held: Bool = false }
 
@@ -57,4 +57,11 @@ test "an early pour is recorded as of the answer to its question" {
   wait(40s)
   tab.click("Move it on")
   expect developer_row(tab) == ["4:00 →", "3:10"] and states(tab) == ["Stopping 1:00"]
+}
+
+test "a minute more for an overdue bath runs from the choice" {
+  tab = develop_until_held(3m)
+  wait(80s)
+  add_minute(tab, 1)
+  expect developer_row(tab) == ["4:00 →", "5:20"] and states(tab) == ["Developing 1:00"]
 }

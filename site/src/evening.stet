@@ -63,11 +63,11 @@ pub fn short_fixer_for(next: Run) -> Bottle? {
   if next.bath() == :stop { supply.lacking(next, @plan.runs, @board.bottles) } else { none }
 }
 
-// Another tab may have poured a tank, or given its number to another, while a question was open or
-// while this tab was frozen. If so, this says that nothing was done.
+// Another tab may have poured a tank, added a minute to it or given its number to another, while a
+// question was open or while this tab was frozen. If so, this says that nothing was done.
 pub fn is_current_or_warn(seen: Run) -> Bool {
   @saved.read_again()
-  if tank(seen.card.number) is some(it) and it.card == seen.card and it.made == seen.made {
+  if tank(seen.card.number) is some(it) and it.card == seen.card and it.made == seen.made and it.added == seen.added {
     return true
   }
 

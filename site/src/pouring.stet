@@ -1,4 +1,4 @@
-// What happens when a key or a button says that a pour is beginning.
+// What happens when a key or a button says that a pour is beginning, or is to be put off.
 import widgets/dialog
 import widgets/toasts
 import ./clock
@@ -83,5 +83,13 @@ fn record(number: Int) {
     toasts.show(
       "Tank {number} was {minutes.spell(now - due)} late. No other started tank has moved."
     )
+  }
+}
+
+pub fn add_minute(seen: Run) {
+  clock.catch_up()
+  (number, now) = (seen.card.number, evening.now)
+  if evening.is_current_or_warn(seen) {
+    evening.change_or_warn(board => board.add_minute(number, now))
   }
 }

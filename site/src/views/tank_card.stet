@@ -37,6 +37,9 @@ pub view TankCard(tank: Run, on.revise) {
         if tank.made == 0 {
           <menus.MenuItem on.click={on.revise()}>"Edit the card"</menus.MenuItem>
         }
+        if tank.is_wet() {
+          <menus.MenuItem on.click={pouring.add_minute(tank)}>"One more minute"</menus.MenuItem>
+        }
         <menus.MenuItem on.click={take_off(tank)}>"Take off the board"</menus.MenuItem>
       </menus.Menu>
     </header>
@@ -125,12 +128,14 @@ fn source(tank: Run, bath: Bath) -> Text {
 // Says how a bath's supplied time became the one that's shown.
 fn explain_time(tank: Run, bath: Bath) -> Text {
   (supplied, adjusted) = (tank.card.step(bath).seconds, tank.times[Int(bath)])
-  drift = tank.seconds_in(bath) - adjusted
+  added = tank.added[Int(bath)]
+  drift = tank.seconds_in(bath) - adjusted - added
   var text = "{minutes.show(supplied)} supplied"
   if adjusted > supplied {
     text += ", plus {minutes.show(adjusted - supplied)} for a used bottle"
   }
 
+  if added > 0 { text += ", plus {minutes.show(added)} that you added" }
   if drift > 0 {
     text += ", plus {minutes.show(drift)} waiting for your hands"
   }
