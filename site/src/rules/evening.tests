@@ -2,7 +2,7 @@
 import json
 import ./agenda { Job, jobs_to_do }
 import ./baths { AllowedPace, Bath, Pace, Rhythm }
-import ./board { Board }
+import ./board { Board, Refusal }
 import ./bottle { Bottle }
 import ./card { Card }
 import ./fixtures { bottled_card, from_second_version, plain_card, stocked_board }
@@ -162,6 +162,7 @@ type Move =
   | press(TankNumber)
   | obey_cue
   | pause(u8)
+  | add_minute(TankNumber)
   | take_off(TankNumber)
   | refill
   | rename
@@ -169,8 +170,9 @@ type Move =
 
 type Moves = List<Move> where it.size <= 30
 
-// The seconds into the developer at which a card asks for a shake, worked out from its label.
-fn asked_for(tank: Run) -> List<Int> {
+// The seconds into a developer this long at which a card asks for a shake, worked out from its
+// label.
+fn asked_for(tank: Run, seconds: Int) -> List<Int> {
   (length, period) = match tank.card.rhythm {
     :each_minute => (10, 60)
     :each_half_minute => (5, 30)
@@ -179,9 +181,9 @@ fn asked_for(tank: Run) -> List<Int> {
   }
 
   first = tank.pace.pour_seconds + tank.pace.leeway
-  last = tank.times[0] - length - tank.pace.leeway
+  last = seconds - length - tank.pace.leeway
   List
-    .filled_by(tank.times[0], second => second)
+    .filled_by(seconds, second => second)
     .filter(second => first <= second <= last and second % period == 0)
 }
 
@@ -209,6 +211,7 @@ test "in an unruly evening, a ledger agrees with the counts and every developer 
         pressed = job.number
       }
       :pause(seconds) => now += seconds
+      :add_minute(number) => board.add_minute(number, now) catch _ {}
       :take_off(number) => board.remove_tank(number)
       :refill => {
         board.refill(first_seen.id)
@@ -227,7 +230,7 @@ test "in an unruly evening, a ledger agrees with the counts and every developer 
       if presses[number] == 1 {
         ledger[0] += orders[number - 1].rolls
         tank = board.started.runs.last() else panic("it has just started")
-        expect cued(board, tank, now) == asked_for(tank)
+        expect cued(board, tank, now) == asked_for(tank, tank.times[0])
       }
     }
 
@@ -241,4 +244,85 @@ test "in an unruly evening, a ledger agrees with the counts and every developer 
 fn is_poured(edit board: Board, number: Int, now: Int) -> Bool {
   board.pour(number, now) catch _ { return false }
   true
+}
+
+// A slow model of one more minute, which looks at each second that the other tanks have taken.
+fn check_minute(edit board: Board, index: Size, now: Int) {
+  (before, was) = (copy board, copy board.started.runs[index])
+  bath = was.bath() else return
+  var taken = Set<Int>()
+  for other in board.started.runs.filter(it => it != was) {
+    for job in other.jobs() + other.latest_pour() {
+      for second in job.from..job.to { taken.add(second) }
+    }
+  }
+
+  (began, due) = (was.pours[was.made - 1].from, was.pours[was.made].from)
+  pour_length = was.pace.pour_seconds + was.pace.leeway
+  asked = (if now - due >= was.pace.leeway { now } else { due }) + 60
+  var end = first_free(taken, asked, pour_length), new_shakes = List<Int>()
+  if bath == :develop {
+    new_shakes = asked_for(was, asked - began)
+      .filter(second => began + second >= now and not asked_for(was, due - began).has(second))
+      .map(second => began + second)
+    shake_length = was.card.rhythm.shake_seconds + was.pace.leeway
+    if end != asked or new_shakes.any(at => first_free(taken, at, shake_length) != at) {
+      expect board.add_minute(was.card.number, now) fails Refusal.no_room_for_minute(_)
+      return
+    }
+  }
+
+  board.add_minute(was.card.number, now)
+  tank = board.started.runs[index]
+  expect tank.pours[..was.made] == was.pours[..was.made] and tank.due() == end
+  if bath != :fix {
+    expect shakes_before(tank, end) == shakes_before(was, due) + new_shakes
+  }
+
+  for later in was.made..4 {
+    end = first_free(taken, end + max(was.times[later], pour_length), pour_length)
+    expect tank.pours[later + 1].from == end
+  }
+
+  expect board.started.runs == before.started.runs.map(it => if it == was { tank } else { it })
+  expect board.bottles == before.bottles and board.waiting == before.waiting
+}
+
+fn first_free(taken: Set<Int>, earliest: Int, length: Int) -> Int {
+  var start = earliest, second = earliest
+  while second < start + length {
+    if taken.has(second) { start = second + 1 }
+    second += 1
+  }
+
+  start
+}
+
+fn shakes_before(tank: Run, end: Int) -> List<Int> {
+  tank.shakes.map(shake => shake.from).filter(time => time < end)
+}
+
+// The volunteer may make the next pour, and then pauses, and gives one of the tanks a minute.
+data Turn { pours: Bool, pause: u8, tank: u8 }
+type Turns = List<Turn> where it.size <= 12
+
+test "a minute more matches a second-by-second model, and is refused only for a collision" (
+  orders: Orders,
+  pace: AllowedPace,
+  turns: Turns,
+) {
+  var board = board_for(orders, pace), now = 0
+  for turn in turns {
+    if (turn.pours or board.started.runs.size < 2) and next_pour(board, now) is some(job) {
+      now = max(now, job.at)
+      _ = is_poured(edit board, job.number, now)
+    }
+
+    if board.started.runs.size < min(orders.size, 2) or orders.is_empty() { continue }
+    now += turn.pause
+    check_minute(edit board, turn.tank % board.started.runs.size, now)
+    expect json.decode_saved<Board>(json.encode(board)) == board
+  }
+
+  expect not needs_two_people(board.plan(now))
 }

@@ -45,6 +45,7 @@ type Move =
   | obey_cue
   | dawdle(u8)
   | pause(u8)
+  | add_minute(TankNumber)
   | take_off(TankNumber)
   | correct(ShelfPlace, Amount)
 
@@ -67,6 +68,7 @@ fn play(edit board: Board, edit now: Int, move: Move) {
       board.pour(job.number, now) catch _ {}
     }
     :pause(seconds) => now += seconds
+    :add_minute(number) => board.add_minute(number, now) catch _ {}
     :take_off(number) => board.remove_tank(number)
     :correct(place, amount) => {
       seen = copy board.bottles[place]
