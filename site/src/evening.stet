@@ -67,7 +67,10 @@ pub fn short_fixer_for(next: Run) -> Bottle? {
 // question was open or while this tab was frozen. If so, this says that nothing was done.
 pub fn is_current_or_warn(seen: Run) -> Bool {
   @saved.read_again()
-  if tank(seen.card.number) is some(it) and it.card == seen.card and it.made == seen.made and it.added == seen.added {
+  if tank(seen.card.number) is some(it)
+      and it.card == seen.card
+      and it.made == seen.made
+      and it.added == seen.added {
     return true
   }
 

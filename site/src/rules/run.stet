@@ -3,7 +3,7 @@ import json { Json }
 import ./baths { Bath, Pace, Rhythm, bath_count }
 import ./bottle { Bottle, BottleId }
 import ./card { Card }
-import ./shaking { beats, fit_round, keeps_rhythm }
+import ./shaking { beats, fit_round, is_beat, keeps_rhythm }
 import ./spans { Span, are_clear, first_fit, first_gap, is_taken }
 
 // One pour begins each bath, and a last one empties the wash.
@@ -168,6 +168,9 @@ pub fn Run.rolls_to_come(self, id: BottleId) -> Int {
 
 // How much this tank takes from a bottle. Water that stood in for its stop bath draws nothing.
 pub fn Run.takes_from(self, bottle: Bottle) -> Int {
+  claim result == @card.takes_from(bottle)
+    or (result == 0 and @had_water and bottle.id.bath == :stop)
+
   if @had_water and bottle.id.bath == :stop { 0 } else { @card.takes_from(bottle) }
 }
 
@@ -199,6 +202,7 @@ pub fn Run.can_start(self, now: Int, busy: [Span]) -> Bool {
 pub spec fn Run.follows(self, before: Run, now: Int, needed: Int, busy: [Span]) -> Bool {
   is_same_tank = @card == before.card
     and @pace == before.pace
+    and @added == before.added
     and every bath, time in before.times {
       @times[bath] == if bath == before.made { max(time, needed) } else { time }
     }
@@ -216,23 +220,37 @@ pub spec fn Run.follows(self, before: Run, now: Int, needed: Int, busy: [Span]) 
   is_same_tank and is_recorded and has_right_times
 }
 
-// The baths from this one on run from `now`. One runs long only during its own pour, or while the
-// pour that would end it is in the way of `busy`. The fixer's shakes move only if one of them is.
+// The baths from this one on run from `now`.
 spec fn Run.runs_from(self, first: Int, now: Int, busy: [Span]) -> Bool {
-  waits_only_for_others = every bath in first..bath_count {
-    due = max(@pours[bath].from + @times[bath], @pours[bath].to)
-    every delay in 0..(@pours[bath + 1].from - due) {
-      is_taken(due + delay, due + delay + @pace.pour_seconds + @pace.leeway, busy)
+  @pours[first].from == now
+    and @has_time_to_pour(first)
+    and wait_only_for_others(@pours, first, @times, @pace, busy)
+    and keeps_shaking(@pours, @shakes, first, @pace, busy)
+}
+
+// A bath runs long only during its own pour, or while the pour that would end it is in the way.
+spec fn wait_only_for_others(
+  pours: [Span],
+  first: Int,
+  times: Times,
+  pace: Pace,
+  busy: [Span],
+) -> Bool {
+  every bath in first..bath_count {
+    due = max(pours[bath].from + times[bath], pours[bath].to)
+    every delay in 0..(pours[bath + 1].from - due) {
+      is_taken(due + delay, due + delay + pace.pour_seconds + pace.leeway, busy)
     }
   }
+}
 
+// The fixer's shakes move only if one of them is in the way of `busy`.
+spec fn keeps_shaking(pours: [Span], shakes: [Span], first: Int, pace: Pace, busy: [Span]) -> Bool {
   fix = Int(Bath.fix)
-  keeps_shaking = if first <= fix
-      and are_clear(beats(@pours[fix].from, @pours[fix + 1].from, :each_minute, @pace), busy) {
-    @is_shaken(:fix, :each_minute)
+  (from, to) = (pours[fix].from, pours[fix + 1].from)
+  if first <= fix and are_clear(beats(from, to, :each_minute, pace), busy) {
+    keeps_rhythm(shakes, from, to, :each_minute, pace, 0)
   }
-
-  @pours[first].from == now and @has_time_to_pour(first) and waits_only_for_others and keeps_shaking
 }
 
 // Records the next pour, and gives the bath that it begins at least `needed` seconds.
@@ -240,7 +258,7 @@ pub fn Run.pour(edit self, now: Int, busy: [Span], needed: Int = 0) {
   proved require not @is_done()
   proved require @made > 0
     or (needed == 0 and @can_start(now, busy) and @is_clear_of(busy) and @is_shaken_throughout())
-  claim @follows(old self, now, needed, busy)
+  claim @follows(old self, now, needed, busy) and @had_water == old @had_water
   claim if old @made == 0 {
     are_clear(@pours, busy) and @is_clear_of(busy) and @is_shaken(:develop, @card.rhythm)
   }
@@ -277,6 +295,25 @@ fn follow_on(
   pace: Pace,
   busy: [Span],
 ) {
+  proved require first < pour_count and every time in times { time > 0 }
+  claim every index in 0..pour_count {
+    if index <= first { pours[index] == old pours[index] } else { pours[index].is_clear_of(busy) }
+  }
+
+  claim every bath in first..bath_count {
+    pours[bath + 1].from >= soonest_end(Bath.all[bath], pours[bath], times[bath])
+  }
+
+  claim wait_only_for_others(pours, first, times, pace, busy)
+  claim if every shake in old shakes { shake.from < pours[first].from } {
+    keeps_shaking(pours, shakes, first, pace, busy)
+  }
+
+  claim every shake in old shakes { shakes.has(shake) }
+  claim every shake in shakes {
+    (old shakes).has(shake) or (shake.is_clear_of(busy) and shake.from > pours[first].from)
+  }
+
   for index in first..bath_count {
     (bath, opening) = (Bath.all[index], pours[index])
     closing = first_gap(pour_at(soonest_end(bath, opening, times[index]), pace), busy)
@@ -286,10 +323,98 @@ fn follow_on(
   }
 }
 
+// A minute more runs from when the bath was due to end, or from now if it's overdue.
+spec fn Run.asked_end(self, now: Int) -> Int {
+  due = @pours[@made].from
+  (if now >= due + @pace.leeway { now } else { due }) + 60
+}
+
+// A beat of the bath that the film is in, if that ends at `end`. It's still to come, and the bath
+// was too short for it before.
+spec fn Run.gains_beat(self, time: Int, end: Int, now: Int) -> Bool {
+  (began, rhythm) = (@pours[@made - 1].from, @card.rhythm_in(Bath.all[@made - 1]))
+  is_beat(time - began, end - began, rhythm, @pace)
+    and time >= now
+    and time + rhythm.shake_seconds + @pace.leeway > @pours[@made].from
+}
+
+// Nothing is in the way of the shakes that the bath gains by ending at `end`.
+spec fn Run.can_gain_beats(self, end: Int, now: Int, busy: [Span]) -> Bool {
+  length = @card.rhythm_in(Bath.all[@made - 1]).shake_seconds + @pace.leeway
+  every time in now..end {
+    if @gains_beat(time, end, now) { not is_taken(time, time + length, busy) }
+  }
+}
+
+// Only a developer can lack room, for its new end or for a new shake.
+pub spec fn Run.has_room_for_minute(self, now: Int, busy: [Span]) -> Bool {
+  end = @asked_end(now)
+  @made > 1
+    or (not is_taken(end, end + @pace.pour_seconds + @pace.leeway, busy)
+      and @can_gain_beats(end, now, busy))
+}
+
+// This timetable is what becomes of `before`, when its bath is given one more minute at `now`.
+pub spec fn Run.is_extension_of(self, before: Run, now: Int, busy: [Span]) -> Bool {
+  is_same_tank = @card == before.card
+    and @pace == before.pace
+    and @times == before.times
+    and @made == before.made
+    and @was_on_time == before.was_on_time
+    and @pressed_at == before.pressed_at
+    and @had_water == before.had_water
+    and @pours[..@made] == before.pours[..@made]
+  is_recorded = every bath, seconds in before.added {
+    @added[bath] == if bath == @made - 1 { seconds + 60 } else { seconds }
+  }
+
+  (asked, end) = (before.asked_end(now), @pours[@made].from)
+  waits_only_for_others = every delay in 0..(end - asked) {
+    @made > 1 and is_taken(asked + delay, asked + delay + @pace.pour_seconds + @pace.leeway, busy)
+  }
+
+  is_same_tank
+    and is_recorded
+    and end >= asked
+    and waits_only_for_others
+    and @shakes_on_from(before, now, busy)
+    and @runs_from(@made, end, busy)
+}
+
+// The bath keeps its shakes, and none is made up. Those that it gains are just its new beats,
+// unless `busy` is in the way of one.
+spec fn Run.shakes_on_from(self, before: Run, now: Int, busy: [Span]) -> Bool {
+  (due, end) = (before.pours[@made].from, @pours[@made].from)
+  is_on_beat = before.can_gain_beats(end, now, busy)
+  keeps_its_own = every shake in before.shakes {
+    if shake.to <= due { @shakes.has(shake) }
+  }
+
+  has_each_beat = every time in now..end {
+    if is_on_beat and before.gains_beat(time, end, now) {
+      any shake in @shakes { shake.from == time }
+    }
+  }
+
+  has_no_other = every shake in @shakes {
+    (before.shakes.has(shake) and shake.to <= due)
+      or shake.from > end
+      or (shake.from >= now and if is_on_beat { before.gains_beat(shake.from, end, now) })
+  }
+
+  keeps_its_own and has_each_beat and has_no_other
+}
+
 // Gives the bath that the film is in one more minute. If `busy` is in the way, a stop, fix or wash
 // waits for a gap. A developer and its shakes can't wait, so then this returns false.
 pub fn Run.add_minute(edit self, now: Int, busy: [Span]) -> Bool {
   proved require @is_wet()
+  claim result == old @has_room_for_minute(now, busy)
+  claim if result { @is_extension_of(old self, now, busy) } else { identical(self, old self) }
+  claim if result {
+    are_clear(@pours[@made..], busy)
+      and every shake in @shakes { (old @shakes).has(shake) or shake.is_clear_of(busy) }
+  }
 
   (bath, began, due) = (Bath.all[@made - 1], @pours[@made - 1].from, @pours[@made].from)
   asked = pour_at((if @timing(now) == :late { now } else { due }) + one_minute, @pace)
@@ -298,6 +423,12 @@ pub fn Run.add_minute(edit self, now: Int, busy: [Span]) -> Bool {
   // The shakes that the bath has are kept, so it gains only the beats for which it was too short.
   gained = beats(began, closing.from, @card.rhythm_in(bath), @pace, skipped: now - began)
     .filter(beat => beat.to > due)
+  prove every beat in gained {
+    @gains_beat(beat.from, closing.from, now)
+      and beat.to == beat.from + @card.rhythm_in(bath).shake_seconds + @pace.leeway
+  }
+
+  prove @can_gain_beats(closing.from, now, busy) == are_clear(gained, busy)
   if bath == :develop and not (closing == asked and are_clear(gained, busy)) { return false }
   @shakes.retain(shake => shake.to <= due)
   @shakes.append(fit_round(gained, closing.from, busy))

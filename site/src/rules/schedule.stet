@@ -306,6 +306,7 @@ pub fn Schedule.pour(edit self, index: Size, now: Int, needed: Int = 0, with_wat
   claim @runs.size == old @runs.size
   claim every other, tank in old @runs { other == index or identical(@runs[other], tank) }
   claim @runs[index].follows(old @runs[index], now, needed, old @jobs_of_others(index))
+  claim @runs[index].had_water == (with_water or old @runs[index].had_water)
 
   busy = @jobs_of_others(index)
   spec before = @runs[index]
@@ -322,9 +323,25 @@ pub fn Schedule.pour(edit self, index: Size, now: Int, needed: Int = 0, with_wat
 // developer, and they leave no room for it.
 pub fn Schedule.add_minute(edit self, index: Size, now: Int) -> Bool {
   proved require index < @runs.size and @runs[index].is_wet()
+  claim result == old @runs[index].has_room_for_minute(now, old @jobs_of_others(index))
+  claim @runs.size == old @runs.size
+  claim every other, tank in old @runs { other == index or identical(@runs[other], tank) }
+  claim if result {
+    @runs[index].is_extension_of(old @runs[index], now, old @jobs_of_others(index))
+  } else {
+    identical(self, old self)
+  }
 
   busy = @jobs_of_others(index)
-  @runs[index].add_minute(now, busy)
+  spec before = @runs[index]
+  if not @runs[index].add_minute(now, busy) { return false }
+  prove every other, tank in @runs {
+    if other != index { @runs[index].avoids(tank) and tank.avoids(@runs[index]) }
+  } by {
+    still_avoids(before, @runs[index], tank, busy)
+  }
+
+  true
 }
 
 // A tank that's clear of all the others' jobs is in none of their ways, nor they in its.

@@ -47,6 +47,13 @@ pub fn beats(from: Int, to: Int, rhythm: Rhythm, pace: Pace, skipped: Int = 0) -
   length = rhythm.shake_seconds + pace.leeway
   var shakes = List<Span>(), seconds_in = max(skipped.ceil_div(rhythm.period), 1) * rhythm.period
   while from + seconds_in + length <= to {
+    invariant seconds_in % rhythm.period == 0 and seconds_in >= max(skipped, rhythm.period)
+    invariant every earlier in skipped..seconds_in {
+      if is_beat(earlier, to - from, rhythm, pace) {
+        any shake in shakes { shake.from == from + earlier }
+      }
+    }
+
     if seconds_in >= pace.pour_seconds + pace.leeway {
       shakes.push(Span { from: from + seconds_in, to: from + seconds_in + length })
     }

@@ -51,6 +51,16 @@ pub fn stops_in_water(tank: Run, tanks: [Run], shelf: [Bottle]) -> Bool {
   if tank.bath() == :develop { lacking(tank, tanks, shelf) is not none } else { tank.had_water }
 }
 
+// A stop bottle has just as much out, now and by the timetables, as if the tanks that were stopped
+// in water weren't there. So none of them makes it short.
+pub proof fn water_draws_nothing(bottle: Bottle, tanks: [Run], time: Int) {
+  require bottle.id.bath == :stop
+
+  spec others = tanks.filter(tank => not tank.had_water)
+  claim out_now(bottle, tanks) == out_now(bottle, others)
+  claim drawn_at(tanks, bottle, time) == drawn_at(others, bottle, time)
+}
+
 // The fixer that keeps this film in its stop bath. Until that pour is due, it counts on getting
 // back whatever is due back first, unless that's overdue.
 pub fn awaited_fixer(tank: Run, tanks: [Run], shelf: [Bottle], now: Int) -> Bottle? {
@@ -162,6 +172,8 @@ fn expected_delay(tank: Run, tanks: [Run], shelf: [Bottle], now: Int) -> Int {
 }
 
 fn draw_on(bottle: Bottle, tank: Run, delay: Int, now: Int, pace: Pace) -> Draw {
+  claim if tank.had_water and bottle.id.bath == :stop { result.amount == 0 }
+
   bath = bottle.id.bath
   amount = if tank.made <= Int(bath) + 1 { tank.takes_from(bottle) } else { 0 }
   Span { from, to } = tank.span_in(bath)
