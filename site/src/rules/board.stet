@@ -539,11 +539,7 @@ pub fn Board.pour(edit self, number: Int, now: Int) {
     }
   }
 
-  claim every bottle in old @bottles {
-    if bottle.id.bath == :stop and bottle.volume is some(volume) {
-      out_now(bottle, @started.runs) <= max(volume, out_now(bottle, old @started.runs))
-    }
-  }
+  claim spares_stop_bottles(old @bottles, old @started.runs, @started.runs)
 
   // However late the pour is, no other tank that has started is shifted.
   claim every index, tank in old @started.runs {
@@ -602,6 +598,15 @@ spec fn are_counted(before: [Bottle], after: [Bottle], tank: Run) -> Bool {
   after.size == before.size and has_its_bottle and has_right_counts
 }
 
+// No more is out of a stop bottle than it holds, or than was out already.
+spec fn spares_stop_bottles(shelf: [Bottle], before: [Run], after: [Run]) -> Bool {
+  every bottle in shelf {
+    if bottle.id.bath == :stop and bottle.volume is some(volume) {
+      out_now(bottle, after) <= max(volume, out_now(bottle, before))
+    }
+  }
+}
+
 spec fn has_its_time(tank: Run, shelf: [Bottle]) -> Bool {
   every bath, step in tank.card.steps {
     every bottle in shelf {
@@ -627,6 +632,8 @@ fn Board.start(edit self, place: Size, now: Int) {
 }
 
 fn Board.move_on(edit self, index: Size, now: Int) {
+  claim spares_stop_bottles(old @bottles, old @started.runs, @started.runs)
+
   tank = copy @started.runs[index]
   if not tank.is_wet() { fail Refusal.out_of_date }
   with_water = stops_in_water(tank, @started.runs, @bottles)
