@@ -61,6 +61,8 @@ next gap, and develop the film for longer than was asked?
 ## Limits
 
 - A late developer's end may run into another tank's job, and that tank doesn't move.
+- A minute more is given even if another started tank was counting on that bottle. That tank then
+  uses water, or waits for its fixer.
 - A wait in the stop, fixer or wash has no limit, and a waiting fixer can miss shakes.
 - A film that waits for its fixer keeps the times that were planned for its jobs, so no other tank
   is planned into those.
@@ -111,12 +113,25 @@ These are proved, in site/src/rules, for calls that return. Each says where its 
 - If the bottle's count calls for more when the bath is poured, as when a quicker tank got to the
   fixer first, the bath is made that long. The tank's later baths follow, as after a late press.
 - No bath is planned shorter than its time, and the developer is planned exactly. That's the plan:
-  an early press still cuts a bath short, and a late one lengthens it.
+  an early press still cuts a bath short, and a late one or a minute more lengthens it.
 - However far out of turn a tank starts, its developer gets every shake of its card's rhythm, on the
-  beat, and no other. A beat is left out only if it would run into the tank's own pour, with leeway.
+  beat, and no other. A beat is left out only if it would run into the tank's own pour, with leeway,
+  or had passed when a minute more made room for it.
 - The fixer is planned a shake each minute in the same way. When a tank's baths are planned again,
   those shakes stay on the beat unless another tank is in the way of one. How they're then put off
   or dropped is only tested.
+
+**A minute more**
+
+- Any film that's in a bath gets it, unless it's developing and another tank is in the way of its new
+  end or a new shake. A waiting or finished tank is refused, and a refusal changes nothing.
+- The bath ends 1:00 after it was due, or after now if it's overdue. A developer ends exactly then,
+  and any other bath runs on only while another tank is in the way. The later baths follow as after a
+  late press, and no other started tank moves.
+- It shortens no bath that has begun, and leaves no later one less than its time. No bottle's treated
+  or reserved rolls change.
+- The bath keeps its shakes, and gains none in the past. It gains a shake on each new beat, and no
+  other, unless it's a fixer and another tank is in the way of one. What happens then is only tested.
 
 **Bottles and cards**
 
@@ -141,6 +156,8 @@ These are proved, in site/src/rules, for calls that return. Each says where its 
 - No start is due, or is accepted, while its developer is short. No fixer is called for while it's
   short. That the cue doesn't count down to one either, and says to use water for a short stop bath,
   is only tested.
+- A stop bath is recorded as water just when its bottle is short, so no press overdraws that bottle.
+  Such a tank has nothing out of it, now or by its timetable, and so makes it short for no other.
 - Whatever is short, a developer's end stays on the cue's list, and a press moves a started tank on
   just as the rules above say.
 - Each bottle holds enough for any one tank that has yet to be filled from it. A bottle's form that's
@@ -156,8 +173,8 @@ that the queue starts in order and as soon as it can, that each rhythm's label m
 the rest of the cue's order, that it shows both jobs in a clash, reading the forms, which tank a key
 means, the questions before an early pour and a short fixer, which bottles a card or a refusal names,
 the cue's amounts and drains, the cue and the button in a form, saving, Undo, two tabs at once, and
-all that's drawn. So is that a pour is recorded as of its press when the browser has held its timers
-back, though the compiler checks that every pour goes through the tested function.
+all that's drawn. So is that a pour or a minute more is recorded as of its press when the browser has
+held its timers back, though the compiler checks that each goes through the tested function.
 
 **Neither:** that a form's cue stays in sight above a real phone's keyboard. A short window is
 tested, but some browsers slide the page up instead. If the device's clock is changed, every
@@ -176,7 +193,8 @@ Where the brief is silent:
 - A film is "Waiting for" its fixer as soon as that can't be back in time, even before the pour is
   due. A press that's both early and short asks about each.
 - The wash is given no amount, and a bottle with no volume shows nothing out.
-- A form or a question is refused if another tab has since changed its tank, bottle or pace.
+- A form or a question is refused if another tab has since changed its tank, bottle or pace. So is a
+  press or a minute more, if another tab has just poured that tank or given it a minute.
 - With no film in a bath, a form shows no job and no button, even if a start is due.
 - A form's own button can get it refused in two ways: by starting the tank whose card it is, or by
   pouring from the bottle whose count has been retyped. The form says to save first.
