@@ -29,7 +29,8 @@ next gap, and develop the film for longer than was asked?
 - While a film is in any bath, its tank's menu has **One more minute**. The bath then ends 1:00 later
   than it was due, or 1:00 from now if it's overdue. Within the leeway, it isn't yet overdue.
 - The later baths follow on, each with its own time, and waiting tanks are planned afresh.
-- Shaking carries on at the bath's rhythm, counted from its pour. A beat that has passed isn't made up.
+- Shaking carries on at the bath's rhythm, counted from its pour. A beat that has passed isn't made
+  up.
 - No other started tank moves. If one is in the way, a stop, fix or wash ends at the next gap, and a
   fixer's shake is put off or dropped, as after a late press. A developer's minute is refused.
 - The bath's row shows its new length, and its tip gives the minutes that were added. Any time that
@@ -49,8 +50,8 @@ next gap, and develop the film for longer than was asked?
   says "Waiting for" the bottles that would be short then. A start out of turn is refused, naming
   the bottle, if it would leave one short beside the started tanks.
 - No shortage moves a started tank, or holds a film in its developer. If the stop bath is short, the
-  cue says to use water, and the rolls are counted as ever. Once that's recorded, the tank has nothing
-  out of the stop bottle, and isn't drained into it.
+  cue says to use water, and the rolls are counted as ever. Once that's recorded, the tank has
+  nothing out of the stop bottle, and isn't drained into it.
 - If the fixer is short, the film waits in its stop bath. The cue and Space pass over that pour, and
   it holds up no other job. The tank's own key or button records it, but asks first.
 - A card is refused if its tank takes more than one of its bottles holds. A bottle's volume is
