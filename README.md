@@ -72,7 +72,15 @@ next gap, and develop the film for longer than was asked?
 
 ## The rules
 
-These are proved, in site/src/rules, for calls that return. Each says where its proof stops.
+These are proved, in site/src/rules, for calls that return. Each says where its proof stops. A job is
+a pour or a shake, and a pour is "in hand" while it's being made. Three gaps are shared:
+
+- The rules are about recorded times. A press within the leeway is recorded at its planned time, and
+  the page can't know how long a pour really takes.
+- What a press does is proved, but not that every key press is heard. The page may ask a question
+  first, and it ignores a press within 1.5 s of the last pour.
+- The proofs count a tank as "in the way" wherever its timetable has a job, even if it's now too far
+  behind to do that job then. So they don't rule out a needless wait or refusal.
 
 **Hands**
 
@@ -84,13 +92,12 @@ These are proved, in site/src/rules, for calls that return. Each says where its 
   The exception is a film in its stop bath whose fixer is short.
 - An overdue pour heads the list only when there's time for it before the next job, unless it ends a
   developer. You can still make it sooner, with the tank's number.
-- Of two pours in hand, the one that was pressed last is listed first. A pour in hand is never ahead
-  of an overdue developer, or of a shake under way or a due pour whose time came before its own.
-  For a pour that an earlier version recorded, its recorded time stands for the press.
+- Of two pours in hand, the one that was pressed last is listed first. If an earlier version recorded
+  a pour, its recorded time stands for the press.
+- A pour in hand is never listed ahead of an overdue developer. Nor is it ahead of an earlier shake
+  that's still under way, or an earlier pour that's still due.
 - Each of a tank's own pours is over before its next is due. So a stop, fix or wash is planned to
   last at least a pour and its leeway. A card or a pace that makes a developer shorter is refused.
-- These are about recorded times. A press within the leeway is recorded at its planned time, and the
-  page can't know how long a pour really takes.
 
 **Presses**
 
@@ -103,8 +110,8 @@ These are proved, in site/src/rules, for calls that return. Each says where its 
   started tank moves. Its stop, fix or wash runs long only for its own pour, or while another tank
   is in the way.
 - A waiting tank starts if its start is due, or if nothing is in the way of its developer's pours and
-  shakes, so long as no bottle is expected to be short. Otherwise it's refused. Next in the queue and
-  on time, it always starts, and gets the pours that were shown.
+  shakes, so long as no bottle is expected to be short. Otherwise it's refused.
+- The next tank in the queue always starts if it's pressed on time, with the pours that were shown.
 - Planning and editing move no started tank. A change that's refused changes nothing.
 
 **Baths and shakes**
@@ -126,13 +133,13 @@ These are proved, in site/src/rules, for calls that return. Each says where its 
 
 - Any film that's in a bath gets it, unless it's developing and another tank is in the way of its new
   end or a new shake. A waiting or finished tank is refused, and a refusal changes nothing.
-- The bath ends 1:00 after it was due, or after now if it's overdue. A developer ends exactly then,
-  and any other bath runs on only while another tank is in the way. The later baths follow as after a
-  late press, and no other started tank moves.
+- The bath ends 1:00 after it was due, or 1:00 from now if it's overdue. A developer ends exactly
+  then, and any other bath runs on only while another tank is in the way. The later baths follow as
+  after a late press, and no other started tank moves.
 - It shortens no bath that has begun, and leaves no later one less than its time. No bottle's treated
   or reserved rolls change.
-- The bath keeps its shakes, and gains none in the past. It gains a shake on each new beat, and no
-  other, unless it's a fixer and another tank is in the way of one. What happens then is only tested.
+- The bath keeps its shakes, and gains one on each new beat that's still to come, and no other. If
+  another tank is in the way of a fixer's new shake, how it's put off or dropped is only tested.
 
 **Bottles and cards**
 
@@ -153,12 +160,14 @@ These are proved, in site/src/rules, for calls that return. Each says where its 
 
 - No waiting tank is planned a bath in which its bottle is short, by the timetables of the started
   tanks and those ahead of it. No tank starts on such a timetable beside the started ones, even out
-  of turn. That a tank is delayed or refused no more than it has to be is only tested.
+  of turn. Allowing for a tank that's running behind its timetable is only tested. So is that a tank
+  is delayed or refused no more than it has to be.
 - No start is due, or is accepted, while its developer is short. No fixer is called for while it's
   short. That the cue doesn't count down to one either, and says to use water for a short stop bath,
   is only tested.
-- A stop bath is recorded as water just when its bottle is short, so no press overdraws that bottle.
-  Such a tank has nothing out of it, now or by its timetable, and so makes it short for no other.
+- A stop bath is recorded as water if its bottle is short, so no press overdraws that bottle. Such a
+  tank has nothing out of it, now or by its timetable, and so makes it short for no other. That no
+  other tank is counted as having water is only tested, and all the stop bottle's rules rely on it.
 - Whatever is short, a developer's end stays on the cue's list, and a press moves a started tank on
   just as the rules above say.
 - Each bottle holds enough for any one tank that has yet to be filled from it. A bottle's form that's
@@ -169,13 +178,17 @@ numbers and bottles as it's read. If it fails, the page says so and shows the sa
 tank's own pours aren't checked then, so a tank from an earlier version may break those rules. In
 such a board, a bath whose bottle had been discarded is read as one-shot.
 
-**Only tested:** that on-time presses keep the whole queue's plan until a bath has to be lengthened,
-that the queue starts in order and as soon as it can, that each rhythm's label matches its seconds,
-the rest of the cue's order, that it shows both jobs in a clash, reading the forms, which tank a key
-means, the questions before an early pour and a short fixer, which bottles a card or a refusal names,
-the cue's amounts and drains, the cue and the button in a form, saving, Undo, two tabs at once, and
-all that's drawn. So is that a pour or a minute more is recorded as of its press when the browser has
-held its timers back, though the compiler checks that each goes through the tested function.
+**Only tested:**
+
+- The queue starts in order and as soon as it can. On-time presses keep its whole plan, until a bath
+  has to be lengthened.
+- The rest of the cue's order, its amounts and drains, and that it shows both jobs in a clash.
+- Which tank a key means, and the questions before an early pour and a short fixer.
+- A pour or a minute more is timed from its press, even if the browser has held its timers back.
+- Reading what's typed in a form, and the cue and the button at its top.
+- Each rhythm's label matches its seconds.
+- Which bottles a card or a refusal names, and all that's drawn.
+- Saving, Undo, and two tabs at once.
 
 **Neither:** that a form's cue stays in sight above a real phone's keyboard. A short window is
 tested, but some browsers slide the page up instead. If the device's clock is changed, every
