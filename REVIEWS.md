@@ -59,3 +59,77 @@ README.md gives the first three as a question, a limit or a rule. I saw each hap
   over, nothing on the page says that it had water.
 - **On a phone, scrolling to a tank's menu takes the cue off the screen.** At 390 by 800 that's so for
   the sample's second tank, and the page makes no sound.
+
+## 2027-01-09, a second look at the same code (59d76be)
+
+I drove the built page in Chromium with a set clock, and left minutes and menus to the review above.
+I tried odd numbers, times and names in the forms; removing rolls; keys in forms, after the focus was
+lost and on other keyboards; a double click on Save; a killed browser; blocked storage; an unreadable
+board; 100 finished tanks; and windows from 320 to 1920 wide. I also played 136 generated evenings on
+the page, mixing edits to bottles and the pace with off-time presses, removals, Undo and reloads. None
+panicked or stalled, and no cued pour had a wrong count, too little time or an overdrawn bottle.
+
+A plain tank and the pace are as above. Each bottle adds no time, unless it's said to.
+
+### Bugs
+
+**1. On a phone, a form's cue cuts off the bottle and the amount for a shared tank.**
+
+- Input: the window is 360 by 800. One plain tank of 1500 ml has rolls from Margaret Hughes, Kenji
+  Watanabe and Noor Rahman. It develops in ID-11 stock and stops in Citric stop, each of 2000 ml. Press
+  Space at 0:00, open "Add a tank" at 3:55, and read the form's cue at 4:00.
+- Right answer: "1500 ml from Citric stop", and then "Drain into ID-11 stock". README.md says that the
+  cue gives the amount, and that each form has the cue's job at its top. The ticket on volumes asked
+  for the amount and its bottle "in forms too".
+- What it did: one line ended "1500 ml from", and the next was "Drain into ID-11 stock". So the only
+  bottle that the cue named for the stop bath was the developer. Nothing showed that text was missing,
+  and it can't be scrolled to. With Ben Okafor's roll too, the amount was gone as well.
+- At 390 wide it takes five such names to lose the bottle, and at 320 the text is cut with two.
+
+**2. From tank 10 on, a tank's number records nothing, or pours another tank.**
+
+- Input: finish nine plain tanks and don't clear them. Add another, which is tank 10, and press Space.
+  At 4:00, type 1 and 0.
+- Right answer: its stop bath is recorded, or the page says that this tank has no key. README.md says
+  to press "a tank's number to move that tank on", and gives no limit. The page says "A tank's number
+  is its key. Press it first, and then pour."
+- What it did: nothing, with no message, and at 4:30 the card read "Developing, over by 0:30". The only
+  hint is that its button shows no key. Space and the button aren't affected.
+- With ten waiting tanks, typing 1 and 0 started tank 1, with no question.
+
+**3. While the list of keys is open, the keys that it lists don't pour.**
+
+- Input: one plain tank. Press Space at 0:00. At 3:55 open Settings and then Keys. At 4:00 press 1, and
+  then Space.
+- Right answer: the stop bath is recorded. README.md stops the keys only in a form or a question, and
+  says of this list only that it may cover the cue. It says that Space means a pour even on a button.
+- What it did: 1 did nothing, and Space closed the list. The film was still "Developing", and there was
+  no message. It's like the first bug of the review above, but here Space fails by itself.
+
+**4. A member's name in Hebrew or Arabic parts the cue's amount from its unit.**
+
+- Input: one plain tank of 500 ml develops in ID-11, and its member is שרה or فاطمة.
+- Right answer: from left to right, "Tank 1", the name, and "500 ml from ID-11".
+- What it did: it drew "Tank 1 · 500 ·", the name, and "ml from ID-11". The page's text is in the right
+  order, so this shows only in a picture.
+
+### For the owner to decide
+
+- **A number that's pressed a second before the leeway is dropped.** Press 1 at 3:55 of a 4:00
+  developer, and turn to pour. The question about an early pour goes by itself at 3:56, as README.md
+  says, and leaves no message. At 4:30 the card reads "Developing, over by 0:30".
+- **A start that says "Now" can go with no warning or leeway.** With two plain tanks, start the first at
+  0:00. The cue says "It's time" for the second from 0:25 to 0:35, and at 0:36 Space and 2 are both
+  refused. If the developer is already going in, that film can't be timed from its pour.
+- **Undo doesn't say what it took back.** Space at 3:50 records nothing, as no pour is due. Ctrl+Z for
+  that slip undoes the tank's start, and the cue says "Pour the developer" for a film that's in it.
+- **A fresh batch is accepted while some of the old one is in a tank.** The shelf then has "0 of 20
+  rolls treated" and "600 of 1000 ml out", and the cue says to drain the used developer into it. The
+  next tank is timed as for fresh developer. It asks no question, and a reload loses the old count.
+- **"Empty the board" doesn't say that a film is in a bath,** though taking one tank off does. After a
+  reload, Undo can't bring back its times or the bottles' counts.
+- **A film that's left in its wash stops every start.** With tank 1 overdue to be hung up, tank 2 stays
+  at "in 0:25", and its number is refused as colliding. It has to be recorded as hung up first.
+- **A bottle's adjustment has no ceiling, and can freeze the page.** With 100% for each of 997 rolls,
+  two 240:00 developers got no answer in a minute, on Save or on opening that board. Two of 10:00 took
+  2 s. No club has such a bottle, so I haven't counted it as a bug.
