@@ -14,8 +14,8 @@ pub const second_board: Str = embed "second_board.json"
 // starts as a test's clock does.
 pub const third_board: Str = embed "third_board.json"
 
-pub fn open_saved(text: Str) -> BrowserTab {
-  tab = open_tab("/")
+pub fn open_saved(text: Str, browser: Str = "tab") -> BrowserTab {
+  tab = open_tab("/", browser: browser)
   tab.store(:unsent, "board", text)
   tab.reload()
   tab

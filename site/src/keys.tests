@@ -1,6 +1,7 @@
 // Space and the tanks' numbers, wherever they're pressed.
-import test_tabs { BrowserTab, css, wait }
-import ./bench { open_board, states }
+import json
+import test_tabs { BrowserTab, css, role, wait }
+import ./bench { open_board, open_saved, states }
 import ./rules/fixtures { plain_bottle, sharing }
 
 with test_tabs
@@ -24,4 +25,64 @@ test "with a menu open, a number or a letter and then Space record one pour" {
   tab.press("space")
   wait(29500ms)
   expect states(tab) == ["Stopping 0:30"] and tab.count(css("dialog")) == 0
+}
+
+// What has been recorded, and what's being said or asked.
+fn outcome(tab: BrowserTab) -> (Text?, List<Text>) {
+  (tab.stored(:unsent, "board"), tab.texts(css(".toast, dialog.confirm")))
+}
+
+// Gives two browsers the same evening and the same keys, but does `prepare` in just one of them
+// before each key. Tank 1's stop bath is due in 10 s, and tank 2 is waiting for its developer.
+fn expect_same_keys_after(prepare: fn(BrowserTab)) {
+  var board = sharing([:develop], [600, 600])
+  board.pour(1, Clock.now().ms() / 1000 - 230)
+  (tab, twin) = (open_saved(json.encode(board)), open_saved(json.encode(board), browser: "twin"))
+
+  // Space is told to wait and 1 asks first. Later 1 pours, 2 is refused and Space starts tank 2.
+  for (pause, key) in [(0s, "space"), (0s, "1"), (10s, "1"), (2s, "2"), (0s, "0"), (23s, "space")] {
+    wait(pause)
+    prepare(tab)
+    for either in [tab, twin] { either.press(key) }
+    expect outcome(tab) == outcome(twin)
+    if twin.is_visible("Move it on") {
+      for either in [tab, twin] { either.click("Wait") }
+    }
+  }
+
+  expect states(tab) == ["Stopping 0:35", "Developing 4:00"]
+}
+
+const menu_buttons: List<Text> = [
+  "Settings", "More for tank 1", "More for tank 2", "More for ID-11",
+]
+
+type Fidget = keys(List<Text>) | point_and_leave
+
+test "in any menu, after any other key, Space and a digit do just what they do with none open" {
+  set_time_limit(120s)
+  button = menu_buttons[each(0..menu_buttons.size)]
+  (opens_by_key, fidget) = each<(Bool, Fidget)>(
+    (false, :keys([])),
+    (false, :keys(["x"])),
+    (false, :keys(["down", "t"])),
+    (true, :keys([])),
+    (true, :point_and_leave),
+  )
+
+  expect_same_keys_after(tab => {
+    expect tab.count(css("[aria-haspopup]")) == menu_buttons.size
+    if not tab.is_visible(role(:menu)) {
+      if opens_by_key { tab.press_in(button, "enter") } else { tab.click(button) }
+    }
+
+    match fidget {
+      :keys(keys) => for key in keys { tab.press(key) }
+      :point_and_leave => for target in ["[role=menuitem]:last-child", "h1"] {
+        tab.hover(css(target))
+      }
+    }
+
+    expect tab.is_visible(role(:menu))
+  })
 }
