@@ -1,11 +1,13 @@
 // A board that carries several film tanks through their baths, with one pair of hands.
 import widgets/dialog
+import widgets/menus
 import widgets/toasts
 import widgets/tooltips
 import ./clock { EachSecond, Ticker }
 import ./keys
 import ./pouring
 import ./rules/board { Board }
+import ./views/board_menu { BoardMenu }
 import ./views/cue { Cue }
 import ./views/shelf { Shelf }
 import ./views/tanks { Tanks }
@@ -18,8 +20,11 @@ with Ticker = EachSecond {}
 claim never uses Board.pour except [pouring.record]
 claim never uses Board.add_minute except [pouring.add_minute]
 
+// Any other menu would keep a pour's key to itself.
+claim never uses menus.Menu except [BoardMenu]
+
 view Page() {
-  <div class="darkroom dark" on.keydown={keys.hear(event)}>
+  <div class="darkroom dark" on.keydown={_ = keys.hear(event)}>
     <TopBar/>
     <main>
       <SampleNotice/>

@@ -23,11 +23,16 @@ fn tank_command(number: Int) -> Command<Key> {
   Command { id: :pour_tank(number), label: "Move tank {number} to its next bath", keys: "{number}" }
 }
 
-pub fn hear(event: KeyEvent) {
-  key = @listener.press(event, @commands) else return
+// Returns whether the key is one of the board's.
+pub fn hear(event: KeyEvent) -> Bool {
+  key = @listener.press(event, @commands) else return false
 
   // A key that's leaned on mustn't record each pour as it comes due.
-  if event.repeat { return }
+  if not event.repeat { obey(key) }
+  true
+}
+
+fn obey(key: Key) {
   match key {
     :pour_due => pouring.press_most_urgent()
     :pour_tank(number) => pouring.press(number)

@@ -1,7 +1,7 @@
 // Space and the tanks' numbers, wherever they're pressed.
 import json
 import test_tabs { BrowserTab, css, role, wait }
-import ./bench { open_board, open_saved, states }
+import ./bench { open_board, open_saved, open_tanks, states }
 import ./rules/fixtures { plain_bottle, sharing }
 
 with test_tabs
@@ -78,11 +78,40 @@ test "in any menu, after any other key, Space and a digit do just what they do w
 
     match fidget {
       :keys(keys) => for key in keys { tab.press(key) }
-      :point_and_leave => for target in ["[role=menuitem]:last-child", "h1"] {
+      :point_and_leave => for target in ["[role=menuitem]:last-child", ".floating-backdrop"] {
         tab.hover(css(target))
       }
     }
 
     expect tab.is_visible(role(:menu))
   })
+}
+
+test "a menu still has its arrows, letters, Enter and Escape, and Space picks nothing in it" {
+  tab = open_tanks(1)
+  tab.click("More for tank 1")
+  for (key, item) in [("up", "Take off the board"), ("e", "Edit the card")] {
+    tab.press(key)
+    expect tab.is_focused(item)
+  }
+
+  // The start takes away the item that has the focus.
+  tab.press("space")
+  wait(2s)
+  tab.press("1")
+  tab.click("Wait")
+  for key in ["o", "enter"] { tab.press(key) }
+  expect states(tab) == ["Developing 4:58"]
+  tab.click("More for tank 1")
+  tab.press("escape")
+  expect not tab.is_visible(role(:menu)) and tab.is_focused("More for tank 1")
+}
+
+test "a key that's held down in a menu records one pour" {
+  (tab, key) = (open_tanks(2), each("space", "1"))
+  tab.click("Settings")
+  tab.key_down(key)
+  wait(25s)
+  tab.key_repeat(key)
+  expect states(tab) == ["Developing 3:35", "Can start now Ready"] and tab.count(css("dialog")) == 0
 }

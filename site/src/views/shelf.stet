@@ -5,6 +5,7 @@ import ../evening
 import ../rules/bottle { Bottle }
 import ../rules/supply
 import ../words
+import ./board_menu { BoardMenu }
 import ./bottle_form { BottleForm }
 
 type Form = closed | adding | revising(Bottle)
@@ -69,12 +70,12 @@ view BottleCard(bottle: Bottle, on.revise) {
       }
       <p class="rule">{describe_adjustment(bottle)}</p>
     </div>
-    <menus.Menu aria-label="More for {bottle.name}" class="ghost icon small">
+    <BoardMenu aria-label="More for {bottle.name}" class="ghost icon small">
       view label() { <Icon name={icons.ellipsis}/> }
       <menus.MenuItem on.click={on.revise()}>"Edit the bottle"</menus.MenuItem>
       <menus.MenuItem on.click={refill(bottle)}>"Mix a fresh batch"</menus.MenuItem>
       <menus.MenuItem on.click={discard(bottle)}>"Discard"</menus.MenuItem>
-    </menus.Menu>
+    </BoardMenu>
   </li>
 }
 

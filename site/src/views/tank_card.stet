@@ -10,6 +10,7 @@ import ../rules/baths { Bath }
 import ../rules/card { Card }
 import ../rules/minutes
 import ../rules/run { Run }
+import ./board_menu { BoardMenu }
 import ./tank_picture { TankPicture }
 import ../words
 
@@ -32,7 +33,7 @@ pub view TankCard(tank: Run, on.revise) {
         <p class="films">{films(tank.card)}</p>
         if tank.card.volume is some(volume) { <p class="volume">"{volume} ml tank"</p> }
       </div>
-      <menus.Menu aria-label="More for tank {tank.card.number}" class="ghost icon small">
+      <BoardMenu aria-label="More for tank {tank.card.number}" class="ghost icon small">
         view label() { <Icon name={icons.ellipsis}/> }
         if tank.made == 0 {
           <menus.MenuItem on.click={on.revise()}>"Edit the card"</menus.MenuItem>
@@ -41,7 +42,7 @@ pub view TankCard(tank: Run, on.revise) {
           <menus.MenuItem on.click={pouring.add_minute(tank)}>"One more minute"</menus.MenuItem>
         }
         <menus.MenuItem on.click={take_off(tank)}>"Take off the board"</menus.MenuItem>
-      </menus.Menu>
+      </BoardMenu>
     </header>
     if not @awaited.is_empty() {
       <p class="awaited">"Waiting for {locale.list(@awaited.map(bottle => bottle.name))}"</p>

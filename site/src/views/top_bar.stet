@@ -6,6 +6,7 @@ import widgets/shortcuts
 import ../evening
 import ../keys
 import ../words
+import ./board_menu { BoardMenu }
 import ./pace_form { PaceForm }
 
 pub view TopBar() {
@@ -33,12 +34,12 @@ pub view TopBar() {
       >
         <Icon name={icons.redo_2}/>
       </button>
-      <menus.Menu aria-label="Settings" class="ghost icon">
+      <BoardMenu aria-label="Settings" class="ghost icon">
         view label() { <Icon name={icons.settings}/> }
         <menus.MenuItem on.click={@shows_pace = true}>"Your pace"</menus.MenuItem>
         <menus.MenuItem on.click={@shows_keys = true}>"Keys"</menus.MenuItem>
         <menus.MenuItem on.click={ask_to_empty()}>"Empty the board"</menus.MenuItem>
-      </menus.Menu>
+      </BoardMenu>
     </div>
   </header>
   if @shows_pace { <PaceForm on.close={@shows_pace = false}/> }

@@ -1,0 +1,2 @@
+span { display: contents }
+.items { display: grid; outline: none }
