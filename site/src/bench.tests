@@ -69,3 +69,8 @@ pub fn add_minute(tab: BrowserTab, number: Int) {
   tab.click("More for tank {number}")
   tab.click("One more minute")
 }
+
+pub fn mix_fresh(tab: BrowserTab, name: Str) {
+  tab.click("More for {name}")
+  tab.click("Mix a fresh batch")
+}
