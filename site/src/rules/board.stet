@@ -65,6 +65,11 @@ pub type Board {
   claim every pub method except [pour, add_bottle, revise_bottle, refill, remove_bottle] {
     @bottles == old @bottles
   }
+  // Used chemistry is never drained into a bottle that has since been counted as fresher, unless
+  // the volunteer typed that count.
+  claim every pub method except [revise_bottle] {
+    freshens_only_drained(old @bottles, @bottles, @started.runs)
+  }
   // No press or edit passes the sample off as the volunteer's own.
   claim every pub method except [keep] { @is_sample == old @is_sample }
 
@@ -100,6 +105,21 @@ spec fn can_be_filled(shelf: [Bottle], started: [Run], waiting: [Card]) -> Bool 
 spec fn fills_each(bottle: Bottle, started: [Run], waiting: [Card]) -> Bool {
   (every tank in started { tank.made > Int(bottle.id.bath) or tank.card.fits(bottle) })
     and every card in waiting { card.fits(bottle) }
+}
+
+spec fn freshens_only_drained(before: [Bottle], after: [Bottle], tanks: [Run]) -> Bool {
+  every was in before {
+    every bottle in after {
+      if bottle.id == was.id and bottle.treated < was.treated {
+        every tank in tanks { not was_last_filled_from(tank, was.id) }
+      }
+    }
+  }
+}
+
+// The second pour is the stop bath, for which water may have stood in.
+spec fn was_last_filled_from(tank: Run, id: BottleId) -> Bool {
+  tank.card.steps.get(tank.made - 1)?.bottle == id and not (tank.made == 2 and tank.had_water)
 }
 
 spec fn are_numbered_apart(started: [Run], waiting: [Card]) -> Bool {
