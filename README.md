@@ -59,8 +59,17 @@ next gap, and develop the film for longer than was asked?
 - The cue gives the amount to pour, if the card has one, and the bottle to drain the last bath into.
   Beside "Use water", it names water in place of the bottle.
 
+## A fresh batch
+
+- It's refused while any tank is in a bath that was poured from that bottle, whether or not the bottle
+  has a volume. The refusal names the lowest such tank.
+- A tank that has yet to reach the bottle, or is stopping in water, doesn't stand in the way.
+- A count can still be typed, and a bottle discarded, while its chemical is in a tank.
+
 ## Limits
 
+- A bath counts as drained from the press that ends it. So a fresh batch is accepted during that
+  pour, while the cue still says to drain into the bottle.
 - A late developer's end may run into another tank's job, and that tank doesn't move.
 - A minute more is given even if another started tank was counting on that bottle. That tank then
   uses water, or waits for its fixer.
@@ -147,6 +156,9 @@ a pour or a shake, and a pour is "in hand" while it's being made. Three gaps are
 - A pour adds exactly its tank's rolls to that bath's bottle. A count changes in no other way, except
   by a fresh batch, or by typing another in the bottle's form. A typed count is refused if the
   bottle's has changed since the form opened.
+- A fresh batch is refused just when a tank is in a bath from that bottle, and nothing else but a
+  typed count or Undo lowers its count then. That rests on which tanks had water, as below. Which
+  tank the refusal names is only tested.
 - No two tanks have one number. Each bottle that a tank has yet to use is on the shelf, and holds
   that bath's chemical. A card is accepted if it keeps all the rules here.
 - A card's form is refused if that card has changed since it opened, or its tank has started.

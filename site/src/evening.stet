@@ -44,11 +44,9 @@ pub fn bottle_for(job: Job) -> Bottle? {
   @board.bottle(card.step(try job.chore.bath()).bottle)
 }
 
-// Water that stood in for a stop bath would only dilute that bottle.
 pub fn bottle_to_drain_into(job: Job) -> Bottle? {
   (drained, bath) = (try tank(job.number), try agenda.ended_by(job.chore))
-  if bath == :stop and drained.had_water { return none }
-  @board.bottle(drained.card.step(bath).bottle)
+  @board.bottle(drained.bottle_for(bath))
 }
 
 // The bottle that this job would be poured from, if water has to stand in for it.

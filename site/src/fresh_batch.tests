@@ -1,6 +1,6 @@
 // What the page does when the volunteer chooses "Mix a fresh batch".
 import test_tabs { BrowserTab, css, wait }
-import ./bench { cue, mix_fresh, open_board, pour_after, states }
+import ./bench { cue, mix_fresh, open_board, pour_after, start_tank_unheard, states }
 import ./rules/bottle { Bottle }
 import ./rules/fixtures { sharing }
 
@@ -50,4 +50,11 @@ test "a tank that's stopping in water doesn't hold up a fresh stop bath" {
   mix_fresh(tab, "Citric stop")
   expect counts(tab) == ["0 of 20 rolls treated"]
   expect states(tab) == ["Fixing 2:55", "Stopping 0:35"]
+}
+
+test "a fresh batch is refused for a start that this tab hadn't heard of" {
+  tab = open_board(sharing([:develop], [600]))
+  start_tank_unheard(tab)
+  mix_fresh(tab, "ID-11")
+  expect counts(tab) == ["1 of 20 rolls treated"] and tab.is_visible(developer_is_out)
 }

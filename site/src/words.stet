@@ -29,6 +29,8 @@ pub fn explain(refusal: Refusal) -> Text {
     :over_volume(name, takes, holds) =>
       "A {takes} ml tank can't be filled from {holds} ml of {name}."
     :bottle_in_use(name) => "A tank on the board still needs {name}."
+    :not_drained(number, name) =>
+      "Tank {number} still has {name} in it. Drain it before you mix a fresh batch."
     :not_on_shelf(bath) =>
       "That {bath.chemical} is no longer on the shelf. Choose another, or one-shot."
     :number_taken(number) => "There's already a tank {number}."

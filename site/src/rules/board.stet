@@ -17,6 +17,7 @@ pub type Refusal =
   | over_capacity(name: Text, assigned: Int, capacity: Int)
   | over_volume(name: Text, takes: Int, holds: Int)
   | bottle_in_use(name: Text)
+  | not_drained(number: Int, name: Text)
   | not_on_shelf(Bath)
   | number_taken(number: Int)
   | too_brief(number: Int)
@@ -436,14 +437,24 @@ pub fn Board.revise_bottle(edit self, seen: Bottle, typed: Bottle) {
   @bottles[index] = revised
 }
 
-// Records that a bottle holds a fresh batch.
+// Records that a bottle holds a fresh batch, unless some of the old one is still in a tank.
 pub fn Board.refill(edit self, id: BottleId) {
-  claim @bottles.size == old @bottles.size
-  claim every index, was in old @bottles {
-    @bottles[index] == if was.id == id { Bottle { ..was, treated: 0 } } else { was }
+  spec is_on_shelf = any it in old @bottles { it.id == id }
+  claim fails == (is_on_shelf and any tank in @started.runs { was_last_filled_from(tank, id) })
+  claim if fails { identical(self, old self) } else { @bottles.size == old @bottles.size }
+  claim if succeeds {
+    every index, was in old @bottles {
+      @bottles[index] == if was.id == id { Bottle { ..was, treated: 0 } } else { was }
+    }
   }
 
-  if @place_on_shelf(id) is some(index) { @bottles[index].treated = 0 }
+  index = @place_on_shelf(id) else return
+  holders = @started.runs.filter(tank => tank.bath() is some(bath) and tank.bottle_for(bath) == id)
+  if holders.map(tank => tank.card.number).min() is some(number) {
+    fail Refusal.not_drained(number, @bottles[index].name)
+  }
+
+  @bottles[index].treated = 0
 }
 
 pub fn Board.remove_bottle(edit self, id: BottleId) {

@@ -134,8 +134,32 @@ test "a bottle has to hold the largest tank that's yet to be filled from it, sta
   )
   board.remove_tank(1)
   board.revise_bottle(seen, Bottle { ..seen, volume: 400 })
+  board.pour(2, 480)
   board.refill(seen.id)
   expect board.bottles[0].volume == 400
+}
+
+test "a fresh batch is refused for the lowest number that has it, until each is moved on or off" {
+  var board = sharing([:fix], [500, 500])
+  for (number, now) in [(2, 0), (1, 25), (2, 240), (1, 265), (2, 300), (1, 325)] {
+    board.pour(number, now)
+  }
+
+  id = board.bottles[0].id
+  expect board.refill(id) fails Refusal.not_drained(1, "Rapid")
+  board.pour(1, 505)
+  expect board.refill(id) fails Refusal.not_drained(2, "Rapid")
+  board.remove_tank(2)
+  board.refill(id)
+  expect treated(board) == [0]
+}
+
+test "a bottle's count can be typed, and it can be discarded, while its chemical is in a tank" {
+  var board = sharing([:develop], [600])
+  board.pour(1, 0)
+  seen = copy board.bottles[0]
+  board.revise_bottle(seen, Bottle { ..seen, treated: 0 })
+  expect treated(board) == [0] and board.remove_bottle(seen.id) succeeds
 }
 
 test "a start isn't due while its developer is in another tank, even within a long leeway" {

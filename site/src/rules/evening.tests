@@ -213,7 +213,9 @@ test "in an unruly evening, a ledger agrees with the counts and every developer 
       :pause(seconds) => now += seconds
       :add_minute(number) => board.add_minute(number, now) catch _ {}
       :take_off(number) => board.remove_tank(number)
-      :refill => {
+      :refill => if lowest_developing(board, presses) is some(number) {
+        expect board.refill(first_seen.id) fails Refusal.not_drained(number, _)
+      } else {
         board.refill(first_seen.id)
         ledger[0] = 0
       }
@@ -239,6 +241,15 @@ test "in an unruly evening, a ledger agrees with the counts and every developer 
   }
 
   expect not needs_two_people(board.plan(now))
+}
+
+// A tank that's still on the board is in its developer if it has been pressed just once.
+fn lowest_developing(board: Board, presses: [Int]) -> Int? {
+  for number, count in presses {
+    if count == 1 and board.started.position(number) is not none { return number }
+  }
+
+  none
 }
 
 fn is_poured(edit board: Board, number: Int, now: Int) -> Bool {

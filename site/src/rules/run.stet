@@ -174,6 +174,12 @@ pub fn Run.takes_from(self, bottle: Bottle) -> Int {
   if @had_water and bottle.id.bath == :stop { 0 } else { @card.takes_from(bottle) }
 }
 
+// The bottle that a bath is poured from, and drained back into. Water that stood in for a stop bath
+// came from none, and would only dilute it.
+pub fn Run.bottle_for(self, bath: Bath) -> BottleId? {
+  if bath == :stop and @had_water { none } else { @card.step(bath).bottle }
+}
+
 pub fn Run.limited_to(self, shelf: [Bottle]) -> Run {
   Run { ..self, card: @card.limited_to(shelf) }
 }

@@ -1,5 +1,5 @@
 import test_tabs { BrowserTab, css, open_tab, wait }
-import ../bench { open_board, open_tanks, pour_after, set_bottle_volume, states }
+import ../bench { mix_fresh, open_board, open_tanks, pour_after, set_bottle_volume, states }
 import ../rules/card { Card, TankVolume }
 import ../rules/fixtures { bottled_card, sharing, stocked_board }
 
@@ -19,9 +19,8 @@ test "a pour turns a bottle's reserved rolls into treated ones" {
 
 test "a fresh batch shortens only the tanks that haven't started" {
   tab = open_tab("/")
-  tab.press("space")
-  tab.click("More for ID-11 stock")
-  tab.click("Mix a fresh batch")
+  pour_after(tab, [0s, 479s])
+  mix_fresh(tab, "ID-11 stock")
   expect tab.texts(css("article li[data-bath=develop] time")) == ["7:59", "8:20", "7:42", "20:00"]
 }
 
@@ -110,8 +109,7 @@ test "a new bottle's chemical, count and adjustment all reach the card that uses
 
 test "a fresh batch clears one bottle's count" {
   tab = open_tab("/")
-  tab.click("More for Citric stop")
-  tab.click("Mix a fresh batch")
+  mix_fresh(tab, "Citric stop")
   expect tab.texts(css(".count"))
     == ["2 of 10 rolls treated", "0 of 15 rolls treated", "9 of 24 rolls treated"]
 }

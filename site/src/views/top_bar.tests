@@ -1,6 +1,7 @@
-import test_tabs { BrowserTab, css, open_tab, wait }
+import test_tabs { css, open_tab, wait }
 import ../bench {
-  open_board, open_saved, open_tanks, pour_after, second_board, start_tank_unheard, states,
+  mix_fresh, open_board, open_saved, open_tanks, pour_after, second_board, start_tank_unheard,
+  states,
 }
 import ../rules/sample
 
@@ -81,14 +82,9 @@ test "the board is emptied only after a yes" {
   }
 }
 
-fn refill_fixer(tab: BrowserTab) {
-  tab.click("More for Rapid fixer")
-  tab.click("Mix a fresh batch")
-}
-
 test "Undo and Redo keep a pour that this tab hadn't heard of" {
   (tab, is_redo) = (open_board(sample.evening()), each(false, true))
-  refill_fixer(tab)
+  mix_fresh(tab, "Rapid fixer")
   if is_redo { tab.click("Undo") }
   start_tank_unheard(tab)
   tab.click(if is_redo { "Redo" } else { "Undo" })
@@ -99,7 +95,7 @@ test "Undo and Redo keep a pour that this tab hadn't heard of" {
 test "undoing a change that was made on top of such a pour takes back only that change" {
   tab = open_board(sample.evening())
   start_tank_unheard(tab)
-  refill_fixer(tab)
+  mix_fresh(tab, "Rapid fixer")
   tab.click("Undo")
   expect tab.texts(css(".count"))
     == ["4 of 10 rolls treated", "8 of 15 rolls treated", "9 of 24 rolls treated"]
