@@ -3,6 +3,7 @@ import ../evening
 import ../pouring
 import ../rules/agenda { Job }
 import ../rules/bottle { Bottle }
+import ../rules/card { Card }
 import ../rules/minutes
 import ../words
 
@@ -39,7 +40,7 @@ pub view FormCue(caution: Text?) {
     <div class="job">
       <p role="timer"><span>"{caption} "</span><strong>{figure}</strong></p>
       <h3 aria-live="polite">{words.instruction(job.chore)}</h3>
-      <p aria-live="polite">{subject(job)}</p>
+      <p aria-live="polite"><Subject job={job}/></p>
       <BottleNotes job={job}/>
     </div>
     if evening.pour_due is some(pour) {
@@ -61,7 +62,7 @@ view Instruction(job: Job) {
   <p class="countdown" role="timer"><span>"{caption} "</span><strong>{figure}</strong></p>
   <div class="instruction" aria-live="polite">
     <h2>{words.instruction(job.chore)}</h2>
-    <p>{subject(job)}</p>
+    <p><Subject job={job}/></p>
     <BottleNotes job={job}/>
     if job.awaits_press() {
       <button class="primary" on.click={pouring.press(job.number)}>
@@ -69,6 +70,18 @@ view Instruction(job: Job) {
       </button>
     }
   </div>
+}
+
+view Subject(job: Job) {
+  card = evening.tank(job.number)?.card else return
+
+  <span class="tank">"Tank {job.number}"</span>
+  " · "
+  <span class="members">{card.owners()}</span>
+  if filling(job, card) is some(text) {
+    " · "
+    <span class="filling">{text}</span>
+  }
 }
 
 view BottleNotes(job: Job) {
@@ -124,23 +137,17 @@ fn when(job: Job, now: Int) -> Text {
   if job.at <= now { "now" } else { "in {minutes.show(job.at - now)}" }
 }
 
-// Names the tank, the amount to pour and the bottle to reach for.
-fn subject(job: Job) -> Text {
-  card = evening.tank(job.number)?.card else return ""
-  name = "Tank {job.number} · {card.owners()}"
-  if job.chore.bath() is none | some(:wash) { return name }
+// The amount to pour and the bottle to reach for, as far as the card gives them.
+fn filling(job: Job, card: Card) -> Text? {
+  if job.chore.bath() is none | some(:wash) { return none }
   if evening.short_stop_for(job) is not none {
-    return if card.volume is some(volume) {
-      "{name} · {volume} ml of water"
-    } else {
-      "{name} · water"
-    }
+    return if card.volume is some(volume) { "{volume} ml of water" } else { "water" }
   }
 
   match (card.volume, evening.bottle_for(job)) {
-    (some(volume), some(bottle)) => "{name} · {volume} ml from {bottle.name}"
-    (some(volume), none) => "{name} · {volume} ml"
-    (none, some(bottle)) => "{name} · from {bottle.name}"
-    (none, none) => name
+    (some(volume), some(bottle)) => "{volume} ml from {bottle.name}"
+    (some(volume), none) => "{volume} ml"
+    (none, some(bottle)) => "from {bottle.name}"
+    (none, none) => none
   }
 }

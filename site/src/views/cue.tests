@@ -1,5 +1,6 @@
-import test_tabs { css, open_tab, wait }
+import test_tabs { BoundingBox, BrowserTab, css, open_tab, wait }
 import ../bench { cue, open_board, pour_after }
+import ../rules/board { Board }
 import ../rules/card { Card, Roll }
 import ../rules/fixtures { sharing }
 
@@ -58,4 +59,40 @@ test "on a phone, a form's fields stay put when a drain is cued, and many owners
   } else {
     expect tab.bounding_box("Develop time").y == field.y
   }
+}
+
+const five_members: List<Text> = [
+  "Margaret Hughes", "Kenji Watanabe", "Noor Rahman", "Ben Okafor", "Ines Carvalho",
+]
+
+fn share_first_tank(edit board: Board, members: [Text]) {
+  rolls = members.map(member => Roll { member })
+  board.replace_card(copy board.waiting[0], Card { ..board.waiting[0], rolls })
+}
+
+// Expects each match to be wholly inside the window, and inside each of the frames.
+fn expect_in_sight(tab: BrowserTab, parts: Str, frames: [Text], width: Int, height: Int) {
+  window = BoundingBox { x: 0.0, y: 0.0, width: F64(width), height: F64(height) }
+  for frame in frames.map(it => tab.bounding_box(css(it))) + [window] {
+    for part in tab.bounding_boxes(css(parts)) {
+      expect frame.x <= part.x and part.x + part.width <= frame.x + frame.width
+      expect frame.y <= part.y and part.y + part.height <= frame.y + frame.height
+    }
+  }
+}
+
+test "on a phone, five members' names leave a form's cue its amount, its bottles and its button" {
+  var board = sharing([:develop, :stop], [1500], holds: 2000)
+  share_first_tank(edit board, five_members)
+  (tab, width) = (open_board(board), each(360, 320))
+  tab.resize(width, 800)
+  tab.press("space")
+  wait(235s)
+  tab.click("Add a tank")
+  wait(5s)
+  parts = ".form-cue :is(.tank, .filling, .drain, button)"
+  expect tab.texts(css(parts))
+    == ["Tank 1", "1500 ml from Citric stop", "Drain into ID-11", "Tank 1: Pour the stop bath"]
+  expect_in_sight(tab, parts, [".form-cue", "dialog"], width, 800)
+  expect_in_sight(tab, ".form-cue :is(.tank, .filling)", [".job h3 + p"], width, 800)
 }
