@@ -1,6 +1,7 @@
 import test_tabs { BoundingBox, BrowserTab, css, open_tab, wait }
 import ../bench { cue, open_board, pour_after }
 import ../rules/board { Board }
+import ../rules/bottle { Bottle }
 import ../rules/card { Card, Roll }
 import ../rules/fixtures { sharing }
 
@@ -95,4 +96,46 @@ test "on a phone, five members' names leave a form's cue its amount, its bottles
     == ["Tank 1", "1500 ml from Citric stop", "Drain into ID-11", "Tank 1: Pour the stop bath"]
   expect_in_sight(tab, parts, [".form-cue", "dialog"], width, 800)
   expect_in_sight(tab, ".form-cue :is(.tank, .filling)", [".job h3 + p"], width, 800)
+}
+
+// The last would turn the rest of its line right to left.
+fn awkward_members() -> List<Text> {
+  each<List<Text>>(
+    List.filled_by(15, index => "Maria-Theresa Featherstonehaugh of Kirkcudbright {index}"),
+    five_members,
+    ["W".repeat(2000)],
+    ["שרה", "فاطمة"],
+    ["Ada\u{202e}"],
+  )
+}
+
+test "in any window, no names hide or split a cue's tank, amount, bottle, water or button" {
+  set_time_limit(120s)
+  var board = sharing([:develop, :stop], [600, 300])
+  share_first_tank(edit board, awkward_members())
+
+  // Tank 1's stop bath is due. If tank 2 has been left in that bottle, it's short.
+  (start, is_short) = (Clock.now().ms() / 1000 - 240, each(false, true))
+  if is_short {
+    for offset in [-270, -30] { board.pour(2, start + offset) }
+    board.revise_bottle(copy board.bottles[1], Bottle { ..board.bottles[1], volume: 600 })
+  }
+
+  board.pour(1, start)
+  tab = open_board(board)
+  for (cue_class, line) in [(".cue", ".instruction h2 + p"), (".form-cue", ".job h3 + p")] {
+    if cue_class == ".form-cue" { tab.click("Add a bottle") }
+    (members, filling) = (css("{cue_class} .members"), css("{cue_class} .filling"))
+    expect tab.texts(filling)
+      == [if is_short { "600 ml of water" } else { "600 ml from Citric stop" }]
+    for (width, height) in [(320, 568), (360, 800), (800, 420), (1000, 600), (1920, 1080)] {
+      tab.resize(width, height)
+      parts = "{cue_class} :is(.tank, .filling, .drain, .use-water, button)"
+      expect_in_sight(tab, parts, [cue_class], width, height)
+      expect_in_sight(tab, "{line} :is(.tank, .members, .filling)", [line], width, height)
+      expect not tab.overflows_horizontally(css("html"))
+    }
+
+    expect not tab.bounding_box(members).overlaps(tab.bounding_box(filling))
+  }
 }
