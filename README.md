@@ -58,6 +58,8 @@ next gap, and develop the film for longer than was asked?
   refused if it's less than one tank takes that has yet to be filled from it. A fresh batch keeps it.
 - The cue gives the amount to pour, if the card has one, and the bottle to drain the last bath into.
   Beside "Use water", it names water in place of the bottle.
+- In either cue, members' names get only the rest of the tank's line, and end in "…" if they need
+  more. So they hide nothing in a window from 320 wide. The tank's card has them in full.
 
 ## A fresh batch
 
@@ -198,6 +200,8 @@ such a board, a bath whose bottle had been discarded is read as one-shot.
 - Which tank a key means, and the questions before an early pour and a short fixer.
 - A pour or a minute more is timed from its press, even if the browser has held its timers back.
 - Reading what's typed in a form, and the cue and the button at its top.
+- That no names hide a cue's tank, amount, bottle or water, in five sizes of window. The "…" has only
+  been looked at.
 - Each rhythm's label matches its seconds.
 - Which bottles a card or a refusal names, and all that's drawn.
 - Saving, Undo, and two tabs at once.

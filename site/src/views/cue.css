@@ -25,6 +25,17 @@ p { margin: 0 }
 .instruction button { margin-top: 0.5rem }
 .use-water { color: var(--alarm); font-weight: 700 }
 
+/* The names get just what's left of the tank's line, so that they can't push out what's to be poured. */
+.members {
+  display: inline-block;
+  max-width: calc(100% - 5.5em);
+  overflow: hidden;
+  text-overflow: ellipsis;
+  vertical-align: bottom;
+  white-space: nowrap;
+}
+.filling { display: inline-block }
+
 .preview { --bath: var(--foreground); display: grid; flex: 0 0 17rem; gap: 0.5rem; margin: 0; padding: 0; list-style: none }
 .preview li { display: flex; gap: 0.6rem; align-items: center; margin: 0; font-size: 0.92rem }
 .preview b { flex: 1; color: var(--bath); font-weight: 500 }
@@ -36,11 +47,11 @@ p { margin: 0 }
 .form-cue button { height: 100% }
 .job { display: grid; grid-template-columns: auto minmax(0, 1fr); grid-template-rows: auto auto minmax(1.25em, auto); column-gap: 1rem }
 .job [role="timer"] { grid-row: span 2; min-width: 6.5rem }
-.job span { color: var(--muted-foreground); font-size: 0.8rem }
+.job [role="timer"] span { color: var(--muted-foreground); font-size: 0.8rem }
 .job strong { display: block; color: var(--accent); font-size: 2.4rem; line-height: 1 }
 .job h3 { margin: 0; font-size: 1.3rem }
 .job :is(.drain, .use-water) { grid-column: 2; line-height: 1.25; overflow-wrap: anywhere }
-.job h3 + p { min-height: 2.5em; max-height: 5em; overflow: hidden; line-height: 1.25; overflow-wrap: anywhere }
+.job h3 + p { min-height: 2.5em; line-height: 1.25; overflow-wrap: anywhere }
 
 @media (max-width: 60rem) {
   .cue { flex-wrap: wrap; padding-inline: 1rem }

@@ -77,7 +77,7 @@ view Subject(job: Job) {
 
   <span class="tank">"Tank {job.number}"</span>
   " · "
-  <span class="members">{card.owners()}</span>
+  <bdi class="members">{card.owners()}</bdi>
   if filling(job, card) is some(text) {
     " · "
     <span class="filling">{text}</span>

@@ -39,12 +39,10 @@ test "the sample's first cue gives its amount" {
   expect cue(open_tab("/"))[2..] == ["Tank 1 · Ada · 500 ml from ID-11 stock"]
 }
 
-test "on a phone, a form's fields stay put when a drain is cued, and many owners hide no amount" {
+test "on a phone, a form's fields stay put when a drain is cued, however many owners there are" {
   var board = sharing([:develop, :stop], [600])
-  is_shared = each(false, true)
-  if is_shared {
-    rolls = ["Benedict", "Marguerite", "Bartholomew", "Kenji"].map(member => Roll { member })
-    board.replace_card(copy board.waiting[0], Card { ..board.waiting[0], rolls })
+  if each(false, true) {
+    share_first_tank(edit board, ["Benedict", "Marguerite", "Bartholomew", "Kenji"])
   }
 
   tab = open_board(board)
@@ -52,14 +50,10 @@ test "on a phone, a form's fields stay put when a drain is cued, and many owners
   tab.press("space")
   wait(1m)
   tab.click("Add a tank")
-  (field, subject) = (tab.bounding_box("Develop time"), tab.bounding_box(css(".job h3 + p")))
+  field = tab.bounding_box("Develop time")
   wait(3m)
   expect tab.texts(css(".form-cue .drain")) == ["Drain into ID-11"]
-  if is_shared {
-    expect tab.bounding_box(css(".job h3 + p")).height > subject.height
-  } else {
-    expect tab.bounding_box("Develop time").y == field.y
-  }
+  expect tab.bounding_box("Develop time").y == field.y
 }
 
 const five_members: List<Text> = [
