@@ -115,3 +115,18 @@ test "a key that's held down in a menu records one pour" {
   tab.key_repeat(key)
   expect states(tab) == ["Developing 3:35", "Can start now Ready"] and tab.count(css("dialog")) == 0
 }
+
+test "a number or Space closes the list of keys and pours, and Escape or Enter only closes it" {
+  (key, state) = each(
+    ("1", "Stopping 1:00"),
+    ("space", "Stopping 1:00"),
+    ("escape", "Developing 0:00"),
+    ("enter", "Developing 0:00"),
+  )
+
+  tab = stop_is_due_after(["Settings", "Keys"])
+  expect tab.is_visible("The keys")
+  tab.press(key)
+  expect states(tab) == [state] and tab.count(css("dialog")) == 0
+  expect not tab.is_visible(role(:menu))
+}
