@@ -40,7 +40,12 @@ fn expect_same_keys_after(prepare: fn(BrowserTab)) {
   (tab, twin) = (open_saved(json.encode(board)), open_saved(json.encode(board), browser: "twin"))
 
   // Space is told to wait and 1 asks first. Later 1 pours, 2 is refused and Space starts tank 2.
-  for (pause, key) in [(0s, "space"), (0s, "1"), (10s, "1"), (2s, "2"), (0s, "0"), (23s, "space")] {
+  presses = [
+    (0s, "space"), (0s, "1"), (10s, "1"), (2s, "2"), (0s, "0"), (23s, "space"),
+    (0s, "ctrl+z"), (0s, "ctrl+shift+z"),
+  ]
+
+  for (pause, key) in presses {
     wait(pause)
     prepare(tab)
     for either in [tab, twin] { either.press(key) }
@@ -129,4 +134,35 @@ test "a number or Space closes the list of keys and pours, and Escape or Enter o
   tab.press(key)
   expect states(tab) == [state] and tab.count(css("dialog")) == 0
   expect not tab.is_visible(role(:menu))
+}
+
+fn open_key_list(tab: BrowserTab) {
+  if tab.is_visible("The keys") { return }
+  for label in ["Settings", "Keys"] { tab.click(label) }
+}
+
+test "wherever the focus is in the list of keys, each key does just what it does with that closed" {
+  focused = each<Text?>(none, css("dialog h2"), css("dialog dl"))
+  expect_same_keys_after(tab => {
+    open_key_list(tab)
+    if focused is some(target) { tab.click(target) }
+  })
+}
+
+test "a button that has the focus takes none of the board's keys" {
+  button = each<Text>("Settings", "Add a tank", "Tank 2: Pour the developer")
+  expect_same_keys_after(tab => if tab.is_visible(button) { tab.focus(button) })
+}
+
+test "nor does a tooltip, or a message that has the focus" {
+  tab = open_tanks(2)
+  tab.press("space")
+  wait(2s)
+  tab.press("2")
+  wait(1s)
+  if each(true, false) { tab.focus("Dismiss") } else { tab.hover("Undo") }
+  wait(22s)
+  expect tab.is_visible(role(:tooltip)) or tab.is_focused("Dismiss")
+  tab.press(each("space", "2"))
+  expect states(tab) == ["Developing 3:35", "Developing 4:00"]
 }
