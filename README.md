@@ -7,8 +7,9 @@ written in Stet, whose pages are experimental. Serve it with `stet run`.
 Add your bottles, and then a card for each tank. Follow the large cue: press **Space** as you begin
 the pour that's due, or a tank's **number** to move that tank on. **Ctrl+Z** undoes a slip. Space
 means a pour even on a button or in a menu, so use **Enter** for those. The keys work as ever in a
-menu, which stays open. No key pours while a form or a question is open. The page makes no sound, so
-keep it in sight, and away from film that isn't yet in a closed tank.
+menu, which stays open, and in the list of keys, which they close. **Enter** and **Escape** only close
+that list. No key pours while a form or a question is open. The page makes no sound, so keep it in
+sight, and away from film that isn't yet in a closed tank.
 
 While any film is in a bath, each form has the cue's job at its top, however it's scrolled, and a
 button for the pour that Space would record. The form stays open, and keeps what you've typed.

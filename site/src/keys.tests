@@ -149,6 +149,29 @@ test "wherever the focus is in the list of keys, each key does just what it does
   })
 }
 
+test "each key on the list closes it, even if it pours nothing, and so does Enter from anywhere" {
+  tab = open_tanks(1)
+  tab.press("space")
+  for key in ["space", "ctrl+z", "ctrl+shift+z", "enter", "1"] {
+    wait(2s)
+    open_key_list(tab)
+    tab.click(css("dialog h2"))
+    tab.press(key)
+    expect not tab.is_visible("The keys") and not tab.is_visible(role(:menu))
+  }
+
+  expect tab.is_visible("Move tank 1 on early?") and tab.count(css("dialog.confirm :focus")) == 1
+}
+
+test "an Enter that's held down opens the list of keys, and leaves it open" {
+  tab = open_tanks(1)
+  tab.click("Settings")
+  tab.focus("Keys")
+  tab.key_down("enter")
+  tab.key_repeat("enter")
+  expect tab.is_visible("The keys")
+}
+
 test "a button that has the focus takes none of the board's keys" {
   button = each<Text>("Settings", "Add a tank", "Tank 2: Pour the developer")
   expect_same_keys_after(tab => if tab.is_visible(button) { tab.focus(button) })

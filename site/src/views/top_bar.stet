@@ -2,11 +2,10 @@
 import icons { Icon }
 import widgets/dialog
 import widgets/menus
-import widgets/shortcuts
 import ../evening
-import ../keys
 import ../words
 import ./board_menu { BoardMenu }
+import ./key_list { KeyList }
 import ./pace_form { PaceForm }
 
 pub view TopBar() {
@@ -43,13 +42,7 @@ pub view TopBar() {
     </div>
   </header>
   if @shows_pace { <PaceForm on.close={@shows_pace = false}/> }
-  if @shows_keys {
-    <dialog.Dialog aria-label="The keys" on.close={@shows_keys = false}>
-      <h2>"The keys"</h2>
-      <shortcuts.Sheet commands={keys.commands}/>
-      <button on.click={@shows_keys = false}>"Close"</button>
-    </dialog.Dialog>
-  }
+  if @shows_keys { <KeyList on.close={@shows_keys = false}/> }
 }
 
 pub view SampleNotice() {
