@@ -2,7 +2,8 @@
 import json
 import test_tabs { BrowserTab, css, role, wait }
 import ./bench { open_board, open_saved, open_tanks, states }
-import ./rules/fixtures { plain_bottle, sharing }
+import ./rules/board { Board }
+import ./rules/fixtures { plain_bottle, plain_card, sharing }
 
 with test_tabs
 
@@ -188,4 +189,39 @@ test "nor does a tooltip, or a message that has the focus" {
   expect tab.is_visible(role(:tooltip)) or tab.is_focused("Dismiss")
   tab.press(each("space", "2"))
   expect states(tab) == ["Developing 3:35", "Developing 4:00"]
+}
+
+const no_key = "No key. Use Space or this button."
+
+fn no_tank(digit: Int) -> Text {
+  "{digit} moves no tank. Only unfinished tanks from 1 to 9 have keys."
+}
+
+// Adds a plain tank with this number, and carries it through its baths some hours ago.
+fn add_finished(edit board: Board, number: Int) {
+  board.set_waiting([plain_card(number)])
+  start = Clock.now().ms() / 1000 - (20 - number) * 1000
+  for offset in [0, 240, 300, 480, 780] { board.pour(number, start + offset) }
+}
+
+test "tank 10's card says that it has no key, and so does a finished tank's number" {
+  var board = Board()
+  for number in 1..=9 { add_finished(edit board, number) }
+  board.add_card(plain_card(0))
+  tab = open_board(board)
+  expect tab.has_text(css("article[aria-label='Tank 10']"), no_key)
+  tab.press("space")
+  wait(4m)
+  tab.press("1")
+  expect tab.is_visible(no_tank(1)) and states(tab)[9] == "Developing 0:00"
+  tab.press("space")
+  expect states(tab)[9] == "Stopping 1:00"
+}
+
+test "typing 10 starts tank 1 at once, and the 0 says that it moves no tank" {
+  tab = open_tanks(10)
+  for key in ["1", "0"] { tab.press(key) }
+  expect states(tab)[0] == "Developing 4:00" and tab.count(css("article.wet")) == 1
+  expect tab.is_visible(no_tank(0))
+  expect tab.is_visible("Only tanks 1 to 9 have keys. Press a tank's number first, and then pour.")
 }
