@@ -225,3 +225,36 @@ test "typing 10 starts tank 1 at once, and the 0 says that it moves no tank" {
   expect tab.is_visible(no_tank(0))
   expect tab.is_visible("Only tanks 1 to 9 have keys. Press a tank's number first, and then pour.")
 }
+
+test "every digit moves its own tank or says that it moves none, and every card shows which" {
+  set_time_limit(120s)
+  (finished, waiting) = each<(List<Int>, List<Int>)>(
+    ([], []),
+    ([2, 9, 11], [10, 1, 5, 12]),
+    ([1], [2, 3, 4, 5, 6, 7, 8, 9, 19]),
+  )
+
+  var board = Board()
+  for number in finished { add_finished(edit board, number) }
+  board.set_waiting(waiting.map(number => plain_card(number)))
+  tab = open_board(board)
+  for number in finished + waiting {
+    card = "article[aria-label='Tank {number}']"
+    expect tab.has_text(css(card), no_key) == (waiting.has(number) and number >= 10)
+    expect tab.texts(css("{card} kbd")).has("{number}") == (waiting.has(number) and number < 10)
+  }
+
+  before = tab.stored(:unsent, "board")
+  for digit in 0..=9 {
+    // Two pours have to be apart, but a digit that moves no tank may come straight after one.
+    if waiting.has(digit) { wait(2s) }
+    tab.press("{digit}")
+    expect tab.is_visible(no_tank(digit)) == not waiting.has(digit)
+    if waiting.has(digit) {
+      expect tab.texts(css("article.wet .tank-number")) == ["{digit}"]
+      tab.press("ctrl+z")
+    }
+
+    expect tab.stored(:unsent, "board") == before
+  }
+}
