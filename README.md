@@ -14,6 +14,11 @@ sight, and away from film that isn't yet in a closed tank.
 While any film is in a bath, each form has the cue's job at its top, however it's scrolled, and a
 button for the pour that Space would record. The form stays open, and keeps what you've typed.
 
+Only tanks 1 to 9 have keys, and a digit always means that one tank, at once. So typing 10 moves
+tank 1. From tank 10 on, use Space or the card's button, as the card says. A digit that's no
+unfinished tank's number changes nothing, and says so. A finished tank keeps its number until it's
+cleared.
+
 A first visit shows a sample evening. Its warning stays, through presses, edits and reloads, until
 you empty the board or choose **Keep this board**, and Undo brings it back. Once the sample has been
 changed, **Start my own** asks first. A board that an earlier version saved is your own.

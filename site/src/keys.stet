@@ -1,9 +1,10 @@
 // The keyboard, which is how someone with wet hands works the board.
 import widgets/shortcuts { Command }
+import widgets/toasts
 import ./evening
 import ./pouring
 
-pub type Key = pour_due | pour_tank(Int) | undo | redo
+pub type Key = pour_due | pour_tank(Int) | no_tank(Int) | undo | redo
 
 var listener = shortcuts.Listener()
 
@@ -23,19 +24,26 @@ fn tank_command(number: Int) -> Command<Key> {
   Command { id: :pour_tank(number), label: "Move tank {number} to its next bath", keys: "{number}" }
 }
 
-// Returns whether the key is one of the board's.
-pub fn hear(event: KeyEvent) -> Bool {
-  key = @listener.press(event, @commands) else return false
+// These aren't listed, and come after the tanks' commands, so they get just the digits that are
+// left.
+const spare_digits: List<Command<Key>> =
+  List.filled_by(10, digit => Command { id: Key.no_tank(digit), label: "", keys: "{digit}" })
+
+// Returns none if the key isn't one of the board's.
+pub fn hear(event: KeyEvent) -> Key? {
+  key = try @listener.press(event, @commands + spare_digits)
 
   // A key that's leaned on mustn't record each pour as it comes due.
   if not event.repeat { obey(key) }
-  true
+  key
 }
 
 fn obey(key: Key) {
   match key {
     :pour_due => pouring.press_most_urgent()
     :pour_tank(number) => pouring.press(number)
+    :no_tank(digit) =>
+      toasts.show("{digit} moves no tank. Only unfinished tanks from 1 to 9 have keys.")
     :undo => evening.step_back()
     :redo => evening.step_forward()
   }

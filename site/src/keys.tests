@@ -258,3 +258,10 @@ test "every digit moves its own tank or says that it moves none, and every card 
     expect tab.stored(:unsent, "board") == before
   }
 }
+
+test "a digit that moves no tank isn't on the list of keys, and leaves that open" {
+  tab = open_tanks(10)
+  open_key_list(tab)
+  tab.press("0")
+  expect tab.is_visible(no_tank(0)) and tab.count(css("dialog dl kbd.shortcut")) == 3 + 9
+}

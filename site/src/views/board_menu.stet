@@ -11,7 +11,7 @@ pub view BoardMenu(label: view(), children: view(), ...button) {
         class="items"
         role="group"
         tabindex="-1"
-        on.keydown={if keys.hear(event) { event.stop_propagation() }}
+        on.keydown={if keys.hear(event) is not none { event.stop_propagation() }}
       >
         children()
       </div>

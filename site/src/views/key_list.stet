@@ -9,7 +9,7 @@ pub view KeyList(on.close) {
       // Otherwise it would go on to press the button that gets the focus back.
       event.prevent_default()
       if not event.repeat { on.close() }
-    } else if keys.hear(event) {
+    } else if keys.hear(event) is some(key) and key is not :no_tank(_) {
       on.close()
     }
   }

@@ -56,6 +56,7 @@ pub view TankCard(tank: Run, on.revise) {
       for bath in Bath.all { <BathRow tank={tank} bath={bath}/> }
     </ol>
     if not tank.is_done() {
+      if not pouring.has_key(tank.card.number) { <p>"No key. Use Space or this button."</p> }
       label = words.instruction(agenda.chore_of_pour(tank.made))
       <button
         aria-label="Tank {tank.card.number}: {label}"

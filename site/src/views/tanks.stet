@@ -16,7 +16,7 @@ pub view Tanks() {
   <section aria-label="Tanks">
     <header class="section-head">
       <h2>"Tanks"</h2>
-      <p>"A tank's number is its key. Press it first, and then pour."</p>
+      <p>"Only tanks 1 to 9 have keys. Press a tank's number first, and then pour."</p>
       if evening.plan.runs.any(tank => tank.is_done()) {
         <button class="small" on.click={evening.change_or_warn(board => board.clear_finished())}>
           "Clear finished tanks"
