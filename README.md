@@ -23,13 +23,6 @@ A first visit shows a sample evening. Its warning stays, through presses, edits 
 you empty the board or choose **Keep this board**, and Undo brings it back. Once the sample has been
 changed, **Start my own** asks first. A board that an earlier version saved is your own.
 
-## Open question
-
-A minute more can put a developer's new end, or a new shake, on top of another started tank's job.
-That tank may not move, no two jobs may be planned at once, and a developer is timed and shaken
-exactly. So the board refuses that minute, and says why. Should it instead put the job off to the
-next gap, and develop the film for longer than was asked?
-
 ## One more minute
 
 - While a film is in any bath, its tank's menu has **One more minute**. The bath then ends 1:00 later
@@ -38,7 +31,8 @@ next gap, and develop the film for longer than was asked?
 - Shaking carries on at the bath's rhythm, counted from its pour. A beat that has passed isn't made
   up.
 - No other started tank moves. If one is in the way, a stop, fix or wash ends at the next gap, and a
-  fixer's shake is put off or dropped, as after a late press. A developer's minute is refused.
+  fixer's shake is put off or dropped, as after a late press. A developer's minute is refused, and is
+  never put off.
 - The bath's row shows its new length, and its tip gives the minutes that were added. Any time that
   it was already overdue is given apart, as waiting for your hands.
 - It can be chosen again. Undo takes back one choice, and a reload keeps them.
@@ -79,6 +73,8 @@ next gap, and develop the film for longer than was asked?
 - A bath counts as drained from the press that ends it. So a fresh batch is accepted during that
   pour, while the cue still says to drain into the bottle.
 - A late developer's end may run into another tank's job, and that tank doesn't move.
+- A developer's minute is refused by the other tank's timetable, even when that tank is overdue and
+  can't do the job then. Moving the overdue tank on may make room.
 - A minute more is given even if another started tank was counting on that bottle. That tank then
   uses water, or waits for its fixer.
 - A wait in the stop, fixer or wash has no limit, and a waiting fixer can miss shakes.

@@ -148,6 +148,23 @@ test "a developer's minute that would end during another tank's pour is refused"
   expect tab.stored(:unsent, "board") == before
 }
 
+test "an overdue tank's timetable refuses a developer's minute, until that tank is moved on" {
+  var board = Board(), slow = plain_card(2, develop: 695)
+  slow.steps[1].seconds = 30
+  board.set_waiting([plain_card(1), slow])
+  tab = open_board(board)
+  pour_after(tab, [0s, 25s, 215s, 1m])
+  wait(220s)
+
+  // Tank 1 was to be hung up at 13:00, which is when tank 2's developer would end.
+  add_minute(tab, 2)
+  expect tab.has_text(css(".toasts"), "No minute was added to tank 2.")
+  expect states(tab) == ["Fixing, over by 0:40", "Developing 3:20"]
+  tab.press("1")
+  add_minute(tab, 2)
+  expect states(tab)[1] == "Developing 4:20"
+}
+
 test "the tip tells a minute from a used bottle's time, and from a pour that cut it short" {
   var board = stocked_board()
   board.add_card(bottled_card(1))
