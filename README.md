@@ -7,17 +7,17 @@ written in Stet, whose pages are experimental. Serve it with `stet run`.
 Add your bottles, and then a card for each tank. Follow the large cue: press **Space** as you begin
 the pour that's due, or a tank's **number** to move that tank on. **Ctrl+Z** undoes a slip. Space
 means a pour even on a button or in a menu, so use **Enter** for those. The keys work as ever in a
-menu, which stays open, and in the list of keys, which they close. **Enter** and **Escape** only close
+menu, which stays open, and in the list of keys, which they close. Enter and **Escape** only close
 that list. No key pours while a form or a question is open. The page makes no sound, so keep it in
 sight, and away from film that isn't yet in a closed tank.
-
-While any film is in a bath, each form has the cue's job at its top, however it's scrolled, and a
-button for the pour that Space would record. The form stays open, and keeps what you've typed.
 
 Only tanks 1 to 9 have keys, and a digit always means that one tank, at once. So typing 10 moves
 tank 1. From tank 10 on, use Space or the card's button, as the card says. A digit that's no
 unfinished tank's number changes nothing, and says so. A finished tank keeps its number until it's
 cleared.
+
+While any film is in a bath, each form has the cue's job at its top, however it's scrolled, and a
+button for the pour that Space would record. The form stays open, and keeps what you've typed.
 
 A first visit shows a sample evening. Its warning stays, through presses, edits and reloads, until
 you empty the board or choose **Keep this board**, and Undo brings it back. Once the sample has been
@@ -31,8 +31,8 @@ changed, **Start my own** asks first. A board that an earlier version saved is y
 - Shaking carries on at the bath's rhythm, counted from its pour. A beat that has passed isn't made
   up.
 - No other started tank moves. If one is in the way, a stop, fix or wash ends at the next gap, and a
-  fixer's shake is put off or dropped, as after a late press. A developer's minute is refused, and is
-  never put off.
+  fixer's shake is put off or dropped, as after a late press. A developer's minute is refused, and
+  is never put off.
 - The bath's row shows its new length, and its tip gives the minutes that were added. Any time that
   it was already overdue is given apart, as waiting for your hands.
 - It can be chosen again. Undo takes back one choice, and a reload keeps them.
@@ -63,8 +63,8 @@ changed, **Start my own** asks first. A board that an earlier version saved is y
 
 ## A fresh batch
 
-- It's refused while any tank is in a bath that was poured from that bottle, whether or not the bottle
-  has a volume. The refusal names the lowest such tank.
+- It's refused while any tank is in a bath that was poured from that bottle, whether or not the
+  bottle has a volume. The refusal names the lowest such tank.
 - A tank that has yet to reach the bottle, or is stopping in water, doesn't stand in the way.
 - A count can still be typed, and a bottle discarded, while its chemical is in a tank.
 
@@ -160,9 +160,9 @@ a pour or a shake, and a pour is "in hand" while it's being made. Three gaps are
 - A pour adds exactly its tank's rolls to that bath's bottle. A count changes in no other way, except
   by a fresh batch, or by typing another in the bottle's form. A typed count is refused if the
   bottle's has changed since the form opened.
-- A fresh batch is refused just when a tank is in a bath from that bottle, and nothing else but a
-  typed count or Undo lowers its count then. That rests on which tanks had water, as below. Which
-  tank the refusal names is only tested.
+- A fresh batch is refused just when a tank is in a bath from that bottle. While one is, only a
+  typed count or Undo can lower the bottle's count. That only a tank that was told to use water is
+  counted as having it is only tested, and so is which tank the refusal names.
 - No two tanks have one number. Each bottle that a tank has yet to use is on the shelf, and holds
   that bath's chemical. A card is accepted if it keeps all the rules here.
 - A card's form is refused if that card has changed since it opened, or its tank has started.
@@ -200,10 +200,11 @@ such a board, a bath whose bottle had been discarded is read as one-shot.
   has to be lengthened.
 - The rest of the cue's order, its amounts and drains, and that it shows both jobs in a clash.
 - Which tank a key means, and the questions before an early pour and a short fixer.
+- That the keys do the same in each menu, and in the list of keys, as with nothing open.
 - A pour or a minute more is timed from its press, even if the browser has held its timers back.
 - Reading what's typed in a form, and the cue and the button at its top.
-- That no names hide a cue's tank, amount, bottle or water, in five sizes of window. The "…" has only
-  been looked at.
+- That no names hide a cue's tank, amount, bottle or water, in five sizes of window. The "…" has
+  only been looked at.
 - Each rhythm's label matches its seconds.
 - Which bottles a card or a refusal names, and all that's drawn.
 - Saving, Undo, and two tabs at once.
@@ -236,4 +237,5 @@ Where the brief is silent:
 
 It uses the look, icons, dialog, toasts, menus, tooltips, shortcuts and undo. It leaves data_table,
 as there's no table, and MultiSelect, as a roll has two fields. It leaves sortable, as the queue
-can't yet be reordered, though a tank's key starts it out of turn if there's room.
+can't yet be reordered, though a tank's key starts it out of turn if there's room. Each menu is
+wrapped in BoardMenu, since Stet's would take a tank's number for the start of an item's name.

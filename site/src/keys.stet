@@ -24,8 +24,7 @@ fn tank_command(number: Int) -> Command<Key> {
   Command { id: :pour_tank(number), label: "Move tank {number} to its next bath", keys: "{number}" }
 }
 
-// These aren't listed, and come after the tanks' commands, so they get just the digits that are
-// left.
+// These aren't listed. They come last, so each gets its digit only if no tank has.
 const spare_digits: List<Command<Key>> =
   List.filled_by(10, digit => Command { id: Key.no_tank(digit), label: "", keys: "{digit}" })
 
