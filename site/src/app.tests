@@ -1,6 +1,6 @@
 import json
 import test_tabs { css, open_tab, role, wait }
-import ./bench { first_board, open_board, open_tanks }
+import ./bench { first_board, open_board, open_tanks, out_of_date }
 import ./rules/baths { Pace }
 import ./rules/board { Board }
 import ./rules/bottle { Bottle }
@@ -71,7 +71,7 @@ test "no form or question changes something that another tab has replaced since 
   tab.store(:unsent, "board", theirs, is_heard: each(true, false))
   tab.click(answer)
   expect tab.stored(:unsent, "board") == theirs
-  expect tab.is_visible("The board has changed since then, so nothing was done.")
+  expect tab.is_visible(out_of_date)
 }
 
 test "whatever a tab showed, a second after a save that it didn't hear of it's like a new one" {

@@ -1,5 +1,5 @@
 import test_tabs { BrowserTab, css, wait }
-import ./bench { add_minute, open_tanks, states }
+import ./bench { add_minute, open_tanks, row, states }
 
 shared type HeldTicker { is_held: Bool = false }
 
@@ -21,17 +21,13 @@ fn develop_until_held(last_tick: Duration) -> BrowserTab {
   tab
 }
 
-fn developer_row(tab: BrowserTab) -> List<Text> {
-  tab.texts(css("article li[data-bath=develop] :is(em, time)"))
-}
-
 test "a key records its pour as of the press, though the page's timers were held back" {
   tab = develop_until_held(3m)
   wait(80s)
   expect states(tab) == ["Developing 1:00"]
   tab.press(each("space", "1"))
   expect tab.count(css("dialog")) == 0
-  expect developer_row(tab) == ["4:00 →", "4:20"] and states(tab) == ["Stopping 1:00"]
+  expect row(tab, :develop) == ["4:00 →", "4:20"] and states(tab) == ["Stopping 1:00"]
 }
 
 test "so does a button on the card, on the cue or in a form" {
@@ -46,7 +42,7 @@ test "so does a button on the card, on the cue or in a form" {
     tab.click(target)
   }
 
-  expect developer_row(tab) == ["4:00 →", "4:20"] and states(tab) == ["Stopping 1:00"]
+  expect row(tab, :develop) == ["4:00 →", "4:20"] and states(tab) == ["Stopping 1:00"]
 }
 
 test "an early pour is recorded as of the answer to its question" {
@@ -56,12 +52,12 @@ test "an early pour is recorded as of the answer to its question" {
   expect tab.is_visible("It has 1 min 30 s left in the developer.")
   wait(40s)
   tab.click("Move it on")
-  expect developer_row(tab) == ["4:00 →", "3:10"] and states(tab) == ["Stopping 1:00"]
+  expect row(tab, :develop) == ["4:00 →", "3:10"] and states(tab) == ["Stopping 1:00"]
 }
 
 test "a minute more for an overdue bath runs from the choice" {
   tab = develop_until_held(3m)
   wait(80s)
   add_minute(tab, 1)
-  expect developer_row(tab) == ["4:00 →", "5:20"] and states(tab) == ["Developing 1:00"]
+  expect row(tab, :develop) == ["4:00 →", "5:20"] and states(tab) == ["Developing 1:00"]
 }

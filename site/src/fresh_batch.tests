@@ -1,12 +1,10 @@
 // What the page does when the volunteer chooses "Mix a fresh batch".
 import test_tabs { BrowserTab, css, wait }
-import ./bench { cue, mix_fresh, open_board, pour_after, start_tank_unheard, states }
+import ./bench { counts, cue, mix_fresh, open_board, pour_after, start_tank_unheard, states }
 import ./rules/bottle { Bottle }
 import ./rules/fixtures { sharing }
 
 with test_tabs
-
-fn counts(tab: BrowserTab) -> List<Text> { tab.texts(css(".count")) }
 
 const developer_is_out = "Tank 1 still has ID-11 in it. Drain it before you mix a fresh batch."
 

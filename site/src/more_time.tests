@@ -2,20 +2,18 @@
 import json
 import test_tabs { BrowserTab, css, open_tab, wait }
 import ./bench {
-  add_minute, cue, open_board, open_saved, open_tanks, pour_after, states, third_board,
+  add_minute, change_unheard, counts, cue, open_board, open_saved, open_tanks, out_of_date,
+  pour_after, row, states, third_board,
 }
+import ./rules/baths { Bath }
 import ./rules/board { Board }
 import ./rules/fixtures { bottled_card, plain_card, sharing, stocked_board }
 import ./rules/minutes
 
 with test_tabs
 
-fn row(tab: BrowserTab, bath: Str) -> Text {
-  tab.texts(css("article li[data-bath={bath}] :is(em, time)")).join(" ")
-}
-
-fn tip(tab: BrowserTab, bath: Str) -> Text? {
-  tab.attribute(css("article li[data-bath={bath}] em"), "data-tip")
+fn tip(tab: BrowserTab, bath: Bath) -> Text? {
+  tab.attribute(css("article li[data-bath={bath.name}] em"), "data-tip")
 }
 
 // Follows the cue until every film is hung up, and lists when it called for each of one tank's
@@ -50,11 +48,11 @@ fn developing_for_longer() -> BrowserTab {
 
 test "a developer's minute is counted down and shaken, and the later baths follow on" {
   tab = developing_for_longer()
-  expect states(tab) == ["Developing 2:30"] and row(tab, "develop") == "4:00 → 5:00"
-  expect tip(tab, "develop") == "4:00 supplied, plus 1:00 that you added"
+  expect states(tab) == ["Developing 2:30"] and row(tab, :develop) == ["4:00 →", "5:00"]
+  expect tip(tab, :develop) == "4:00 supplied, plus 1:00 that you added"
   expect follow_cue(tab, 150)
     == "shake 3:00, shake 4:00, pour 5:00, pour 6:00, shake 7:00, shake 8:00, pour 9:00, pour 14:00"
-  expect tip(tab, "develop") == "4:00 supplied, plus 1:00 that you added"
+  expect tip(tab, :develop) == "4:00 supplied, plus 1:00 that you added"
 }
 
 test "Undo takes back one choice" {
@@ -63,7 +61,7 @@ test "Undo takes back one choice" {
   tab.press("ctrl+z")
   expect states(tab) == ["Developing 2:30"]
   tab.press("ctrl+z")
-  expect states(tab) == ["Developing 1:30"] and row(tab, "develop") == "4:00"
+  expect states(tab) == ["Developing 1:30"] and row(tab, :develop) == ["4:00"]
   expect follow_cue(tab, 150).starts_with("shake 3:00, pour 4:00, pour 5:00")
 }
 
@@ -72,7 +70,7 @@ test "it can be chosen again, and a reload keeps both" {
   wait(10s)
   add_minute(tab, 1)
   if each(false, true) { tab.reload() }
-  expect tip(tab, "develop") == "4:00 supplied, plus 2:00 that you added"
+  expect tip(tab, :develop) == "4:00 supplied, plus 2:00 that you added"
   expect follow_cue(tab, 160).starts_with("shake 3:00, shake 4:00, shake 5:00, pour 6:00")
 }
 
@@ -82,7 +80,7 @@ test "a fixer's minute has its shake, and counts no more rolls" {
   wait(150s)
   add_minute(tab, 1)
   expect follow_cue(tab, 450) == "shake 8:00, pour 9:00, pour 14:00"
-  expect tab.texts(css(".count")) == ["1 of 20 rolls treated"]
+  expect counts(tab) == ["1 of 20 rolls treated"]
 }
 
 test "an overdue bath ends a minute from now" {
@@ -91,8 +89,8 @@ test "an overdue bath ends a minute from now" {
   wait(80s)
   expect states(tab) == ["Stopping, over by 0:20"]
   add_minute(tab, 1)
-  expect states(tab) == ["Stopping 1:00"] and row(tab, "stop") == "1:00 → 2:20"
-  expect tip(tab, "stop")
+  expect states(tab) == ["Stopping 1:00"] and row(tab, :stop) == ["1:00 →", "2:20"]
+  expect tip(tab, :stop)
     == "1:00 supplied, plus 1:00 that you added, plus 0:20 waiting for your hands"
   expect follow_cue(tab, 320) == "pour 6:20, shake 7:20, shake 8:20, pour 9:20, pour 14:20"
 }
@@ -174,7 +172,7 @@ test "the tip tells a minute from a used bottle's time, and from a pour that cut
   wait(294s)
   tab.press("1")
   tab.click("Move it on")
-  expect tip(tab, "develop")
+  expect tip(tab, :develop)
     == "4:00 supplied, plus 0:24 for a used bottle, plus 1:00 that you added, cut short by 0:30"
 }
 
@@ -184,8 +182,6 @@ test "a tank that an earlier version started can have a minute more" {
   tab.reload()
   expect states(tab)[0] == "Developing 5:24"
 }
-
-const out_of_date = "The board has changed since then, so nothing was done."
 
 test "a question about an early pour is refused once another tab has added a minute" {
   (one, other) = (developing_for_longer(), open_tab("/"))
@@ -199,11 +195,14 @@ test "a tab that hasn't heard of a minute doesn't cut it short, or add one to th
   (tab, was_poured) = (open_tanks(1), each(false, true))
   tab.press("space")
   wait(4m)
-  var board = json.decode_saved<Board>(tab.stored(:unsent, "board") else panic("nothing is saved"))
   now = Clock.now().ms() / 1000
-  if was_poured { board.pour(1, now) } else { board.add_minute(1, now) }
-  theirs = json.encode(board)
-  tab.store(:unsent, "board", theirs, is_heard: false)
+  change_unheard(tab, board => if was_poured {
+    board.pour(1, now)
+  } else {
+    board.add_minute(1, now)
+  })
+
+  theirs = tab.stored(:unsent, "board")
   if was_poured { add_minute(tab, 1) } else { tab.press("space") }
   expect tab.is_visible(out_of_date) and tab.stored(:unsent, "board") == theirs
 }

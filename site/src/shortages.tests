@@ -1,7 +1,9 @@
 // What the page does when a bottle can't fill every tank at once.
 import json
 import test_tabs { BrowserTab, css, open_tab, wait }
-import ./bench { cue, open_board, pour_after, set_bottle_volume, set_tank_volume, states }
+import ./bench {
+  change_unheard, cue, open_board, pour_after, set_bottle_volume, set_tank_volume, states,
+}
 import ./rules/board { Board }
 import ./rules/bottle { Bottle }
 import ./rules/fixtures { sharing }
@@ -235,9 +237,10 @@ test "Space asks first if a change that this tab hadn't heard of has left the fi
   tab = open_board(sharing([:fix], [500, 500]))
   pour_after(tab, [0s, 25s, 215s, 25s, 35s])
   wait(25s)
-  var board = json.decode_saved<Board>(tab.stored(:unsent, "board") else panic("nothing is saved"))
-  board.revise_bottle(copy board.bottles[0], Bottle { ..board.bottles[0], volume: 900 })
-  tab.store(:unsent, "board", json.encode(board), is_heard: false)
+  change_unheard(tab, board => {
+    board.revise_bottle(copy board.bottles[0], Bottle { ..board.bottles[0], volume: 900 })
+  })
+
   tab.press("space")
   expect tab.is_visible(question)
 }

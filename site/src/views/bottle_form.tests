@@ -1,12 +1,12 @@
 import test_tabs { BrowserTab, css }
-import ../bench { open_board, open_saved, set_bottle_volume, states, third_board }
+import ../bench { open_board, open_bottle_form, open_saved, set_bottle_volume, states, third_board }
 import ../rules/fixtures { sharing }
 
 with test_tabs
 
 fn saved_volume(tab: BrowserTab) -> Text {
   tab.reload()
-  for label in ["More for ID-11", "Edit the bottle"] { tab.click(label) }
+  open_bottle_form(tab, "ID-11")
   tab.value("Volume in ml")
 }
 

@@ -1,5 +1,5 @@
 import test_tabs { BoundingBox, BrowserTab, css, open_tab, wait }
-import ../bench { cue, open_board, pour_after }
+import ../bench { cue, expect_in_sight, open_board, pour_after }
 import ../rules/board { Board }
 import ../rules/bottle { Bottle }
 import ../rules/card { Card, Roll }
@@ -63,17 +63,6 @@ const five_members: List<Text> = [
 fn share_first_tank(edit board: Board, members: [Text]) {
   rolls = members.map(member => Roll { member })
   board.replace_card(copy board.waiting[0], Card { ..board.waiting[0], rolls })
-}
-
-// Expects each match to be wholly inside the window, and inside each of the frames.
-fn expect_in_sight(tab: BrowserTab, parts: Str, frames: [Text], width: Int, height: Int) {
-  window = BoundingBox { x: 0.0, y: 0.0, width: F64(width), height: F64(height) }
-  for frame in frames.map(it => tab.bounding_box(css(it))) + [window] {
-    for part in tab.bounding_boxes(css(parts)) {
-      expect frame.x <= part.x and part.x + part.width <= frame.x + frame.width
-      expect frame.y <= part.y and part.y + part.height <= frame.y + frame.height
-    }
-  }
 }
 
 test "on a phone, five members' names leave a form's cue its amount, its bottles and its button" {

@@ -1,5 +1,8 @@
 import test_tabs { BrowserTab, css, open_tab, wait }
-import ../bench { cue, open_board, open_tanks, states }
+import ../bench {
+  counts, cue, expect_in_sight, open_board, open_bottle_form, open_card_form, open_tanks,
+  out_of_date, states,
+}
 import ../rules/fixtures { bottled_card, plain_card, stocked_board }
 
 with test_tabs
@@ -96,13 +99,7 @@ test "on a phone, every form keeps the job and its button in sight however it's 
     tab.resize(390, height)
     for distance in [2000.0, -2000.0] {
       tab.scroll_by(css("dialog form"), 0.0, distance)
-      frame = tab.bounding_box(css("dialog"))
-      for part in tab.bounding_boxes(css(".form-cue .job > *, .form-cue button")) {
-        expect max(frame.y, 0.0) <= part.y
-        expect part.y + part.height <= min(frame.y + frame.height, F64(height))
-        expect 0.0 <= part.x and part.x + part.width <= 390.0
-      }
-
+      expect_in_sight(tab, ".form-cue .job > *, .form-cue button", ["dialog"], 390, height)
       expect not tab.bounding_box(css(".form-cue")).overlaps(tab.bounding_box(css("dialog form")))
     }
   }
@@ -145,20 +142,21 @@ const caution = css(".form-cue [role=status]")
 
 test "a card's form says to save before its own tank is started, and is refused afterwards" {
   tab = open_evening([(1, 0)], 25)
-  for label in ["More for tank 3", "Edit the card"] { tab.click(label) }
+  open_card_form(tab, 3)
   expect tab.count(caution) == 0
-  for label in ["Cancel", "More for tank 2", "Edit the card"] { tab.click(label) }
+  tab.click("Cancel")
+  open_card_form(tab, 2)
   tab.type("Develop time", "6:00")
   expect tab.texts(caution) == ["Save first. A card can't be changed once its tank has started."]
   for target in [pour_button, "Save"] { tab.click(target) }
-  expect tab.is_visible("The board has changed since then, so nothing was done.")
+  expect tab.is_visible(out_of_date)
   expect states(tab)[1] == "Developing 4:00" and tab.value("Develop time") == "6:00"
 }
 
 test "a bottle's form says to save a typed count before a pour from it, and the rest outlasts one" {
   // Tank 3's fixer is due.
   tab = open_evening([(3, 0), (3, 264)], 324)
-  for label in ["More for Rapid", "Edit the bottle"] { tab.click(label) }
+  open_bottle_form(tab, "Rapid")
   tab.type("Rolls treated so far", "5")
   expect tab.texts(caution)
     == ["Save first. This pour will change the count that you're correcting."]
@@ -166,7 +164,7 @@ test "a bottle's form says to save a typed count before a pour from it, and the 
   tab.type("Capacity in rolls", "30")
   expect tab.count(caution) == 0
   for target in [pour_button, "Save"] { tab.click(target) }
-  expect tab.texts(css(".count"))[1] == "4 of 30 rolls treated"
+  expect counts(tab)[1] == "4 of 30 rolls treated"
 }
 
 test "a pour from a bottle's form keeps a number that's half typed" {

@@ -1,6 +1,6 @@
 import json
 import test_tabs { BrowserTab, css, open_tab }
-import ../bench { first_board, open_saved, second_board, states }
+import ../bench { counts, first_board, open_saved, second_board, states }
 import ../rules/sample
 
 with test_tabs
@@ -28,7 +28,7 @@ test "a sample that's kept loses its warning for good, and nothing else" {
   tab.click("Keep this board")
   tab.reload()
   expect not is_warned(tab) and states(tab)[0] == "Developing 7:59"
-  expect tab.texts(css(".count"))[0] == "4 of 10 rolls treated"
+  expect counts(tab)[0] == "4 of 10 rolls treated"
 }
 
 test "a board that an earlier version saved is the volunteer's own" {

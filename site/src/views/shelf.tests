@@ -1,5 +1,8 @@
 import test_tabs { BrowserTab, css, open_tab, wait }
-import ../bench { mix_fresh, open_board, open_tanks, pour_after, set_bottle_volume, states }
+import ../bench {
+  choose, counts, mix_fresh, open_board, open_bottle_form, open_card_form, open_tanks, out_of_date,
+  pour_after, set_bottle_volume, states,
+}
 import ../rules/card { Card, TankVolume }
 import ../rules/fixtures { bottled_card, sharing, stocked_board }
 
@@ -10,8 +13,7 @@ test "a pour turns a bottle's reserved rolls into treated ones" {
   expect tab.texts(css(".promised"))
     == ["5 reserved, 3 free", "6 reserved, 1 free", "6 reserved, 9 free"]
   tab.press("space")
-  expect tab.texts(css(".count"))
-    == ["4 of 10 rolls treated", "8 of 15 rolls treated", "9 of 24 rolls treated"]
+  expect counts(tab) == ["4 of 10 rolls treated", "8 of 15 rolls treated", "9 of 24 rolls treated"]
   expect tab.texts(css(".promised"))[0] == "3 reserved, 3 free"
   expect tab.texts(css(".rule"))[0] == "+10% per 2 rolls, now +20%"
   expect tab.attribute(css("[data-bath=develop] .free"), "height") == "16"
@@ -26,14 +28,12 @@ test "a fresh batch shortens only the tanks that haven't started" {
 
 test "a bottle that's promised to tanks can't shrink or be discarded" {
   tab = open_tab("/")
-  tab.click("More for Citric stop")
-  tab.click("Edit the bottle")
+  open_bottle_form(tab, "Citric stop")
   tab.type("Capacity in rolls", "13")
   tab.click("Save")
   expect tab.is_visible("Citric stop is good for 13 rolls, and that would give it 14.")
   tab.click("Cancel")
-  tab.click("More for Citric stop")
-  tab.click("Discard")
+  choose(tab, "Citric stop", "Discard")
   expect tab.is_visible("A tank on the board still needs Citric stop.")
 }
 
@@ -46,16 +46,14 @@ test "a new bottle needs a capacity, and can be discarded while it's unused" {
   tab.type("Capacity in rolls", "15")
   tab.click("Save")
   expect tab.texts(css(".promised"))[3] == "0 reserved, 15 free"
-  tab.click("More for Xtol")
-  tab.click("Discard")
+  choose(tab, "Xtol", "Discard")
   expect tab.count(css(".promised")) == 3
 }
 
 // Opens the form for the developer, which has had 2 rolls, and then pours 2 more in another tab.
 fn edit_during_a_pour() -> BrowserTab {
   (editor, other) = (open_tab("/"), open_tab("/"))
-  editor.click("More for ID-11 stock")
-  editor.click("Edit the bottle")
+  open_bottle_form(editor, "ID-11 stock")
   other.press("1")
   editor
 }
@@ -66,21 +64,20 @@ test "renaming a bottle keeps the rolls that another tab has poured meanwhile" {
   tab.click("Save")
   expect tab.is_visible("ID-11, March")
   expect tab.texts(css(".rule"))[0] == "+10% per 2 rolls, now +20%"
-  expect tab.texts(css(".count"))[0] == "4 of 10 rolls treated"
+  expect counts(tab)[0] == "4 of 10 rolls treated"
 }
 
 test "a corrected count is refused if a pour has overtaken it, and taken on a second look" {
   tab = edit_during_a_pour()
   tab.type("Rolls treated so far", "3")
   tab.click("Save")
-  expect tab.is_visible("The board has changed since then, so nothing was done.")
+  expect tab.is_visible(out_of_date)
   tab.click("Cancel")
-  expect tab.texts(css(".count"))[0] == "4 of 10 rolls treated"
-  tab.click("More for ID-11 stock")
-  tab.click("Edit the bottle")
+  expect counts(tab)[0] == "4 of 10 rolls treated"
+  open_bottle_form(tab, "ID-11 stock")
   tab.type("Rolls treated so far", "5")
   tab.click("Save")
-  expect tab.texts(css(".count"))[0] == "5 of 10 rolls treated"
+  expect counts(tab)[0] == "5 of 10 rolls treated"
 }
 
 test "a new bottle's chemical, count and adjustment all reach the card that uses it" {
@@ -98,8 +95,7 @@ test "a new bottle's chemical, count and adjustment all reach the card that uses
   }
 
   tab.click("Save")
-  tab.click("More for tank 1")
-  tab.click("Edit the card")
+  open_card_form(tab, 1)
   tab.type("Fix bottle", "Hypam (13 free)")
   tab.click("Save")
   expect tab.texts(css("article time")) == ["4:00", "1:00", "4:30", "5:00"]
@@ -110,8 +106,7 @@ test "a new bottle's chemical, count and adjustment all reach the card that uses
 test "a fresh batch clears one bottle's count" {
   tab = open_tab("/")
   mix_fresh(tab, "Citric stop")
-  expect tab.texts(css(".count"))
-    == ["2 of 10 rolls treated", "0 of 15 rolls treated", "9 of 24 rolls treated"]
+  expect counts(tab) == ["2 of 10 rolls treated", "0 of 15 rolls treated", "9 of 24 rolls treated"]
 }
 
 test "a tank that's overtaken gets the time for the fixer as it finds it" {
@@ -128,7 +123,7 @@ test "a tank that's overtaken gets the time for the fixer as it finds it" {
 
 test "a bottle's form says what's wrong with a number" {
   tab = open_board(stocked_board())
-  for label in ["More for Rapid", "Edit the bottle"] { tab.click(label) }
+  open_bottle_form(tab, "Rapid")
   (field, text, message) = each(
     ("Capacity in rolls", "0", "A capacity is 1 to 999 rolls."),
     ("Rolls treated so far", "-1", "A count is 0 to 999 rolls."),

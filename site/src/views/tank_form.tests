@@ -1,5 +1,8 @@
 import test_tabs { css, open_tab }
-import ../bench { open_board, open_tanks, set_tank_volume, states }
+import ../bench {
+  choose, open_board, open_card_form, open_pace_form, open_tanks, out_of_date, set_tank_volume,
+  states,
+}
 import ../rules/fixtures { bottled_card, developer, sharing, stocked_board }
 
 with test_tabs
@@ -23,8 +26,7 @@ test "a card is saved only once it has an owner and a readable time" {
 
 test "a card that would overfill a bottle is refused, until it's made one-shot" {
   tab = open_tab("/")
-  tab.click("More for tank 3")
-  tab.click("Edit the card")
+  open_card_form(tab, 3)
   for _ in 0..4 { tab.click("Add a roll") }
   tab.click("Save")
   expect tab.is_visible("ID-11 stock is good for 10 rolls, and that would give it 11.")
@@ -47,11 +49,9 @@ test "a key that's pressed in a form starts no tank" {
 test "a wet tank is taken off the board only after a question" {
   tab = open_tanks(1)
   tab.press("1")
-  tab.click("More for tank 1")
-  tab.click("Take off the board")
+  choose(tab, "tank 1", "Take off the board")
   tab.click("Cancel")
-  tab.click("More for tank 1")
-  tab.click("Take off the board")
+  choose(tab, "tank 1", "Take off the board")
   expect states(tab) == ["Developing 4:00"]
   tab.click("Stop timing it")
   expect tab.is_visible("No tanks are loaded.")
@@ -63,8 +63,7 @@ test "a card can't be saved with a bottle that another tab has discarded" {
   tab.type("Member for roll 1", "Ines")
   tab.type("Develop time", "7:30")
   tab.type("Fix bottle", "Rapid (17 free)")
-  other.click("More for Rapid")
-  other.click("Discard")
+  choose(other, "Rapid", "Discard")
   tab.click("Save")
   expect tab.is_visible("That fixer is no longer on the shelf. Choose another, or one-shot.")
   tab.type("Fix bottle", "One-shot")
@@ -92,8 +91,7 @@ test "the shaking that's chosen on a card is planned, and outlasts an edit" {
     ("Shaking in the developer", "10 s every 3 minutes"),
     ("Stop time", "0:45"),
   ] {
-    tab.click("More for tank 1")
-    tab.click("Edit the card")
+    open_card_form(tab, 1)
     tab.type(field, text)
     tab.click("Save")
     expect tab.texts(css(".preview li"))[0] == "1 Shake in 3:00"
@@ -109,15 +107,13 @@ test "a new card has no developing time, and each bath offers only its own bottl
 
 test "a developer that would be over before it has been poured is refused" {
   tab = open_tanks(1)
-  tab.click("More for tank 1")
-  tab.click("Edit the card")
+  open_card_form(tab, 1)
   tab.type("Develop time", "0:24")
   tab.click("Save")
   expect tab.is_visible("Tank 1's developing time is shorter than a pour and its leeway.")
   tab.type("Develop time", "0:25")
   tab.click("Save")
-  tab.click("Settings")
-  tab.click("Your pace")
+  open_pace_form(tab)
   tab.type(css("#leeway"), "6")
   tab.click("Save")
   expect tab.is_visible("Tank 1's developing time is shorter than a pour and its leeway.")
@@ -125,24 +121,22 @@ test "a developer that would be over before it has been poured is refused" {
 
 test "a card's form doesn't replace another member's tank that has since taken its number" {
   (tab, other) = (open_tanks(1), open_tab("/"))
-  tab.click("More for tank 1")
-  tab.click("Edit the card")
-  other.click("More for tank 1")
-  other.click("Take off the board")
+  open_card_form(tab, 1)
+  choose(other, "tank 1", "Take off the board")
   other.click("Add a tank")
   other.type("Member for roll 1", "Ines")
   other.type("Develop time", "7:30")
   other.click("Save")
   tab.click("Save")
   expect tab.texts(css("article h3")) == ["Ines"]
-  expect tab.is_visible("The board has changed since then, so nothing was done.")
+  expect tab.is_visible(out_of_date)
 }
 
 test "a card shows its tank's volume, which is 100 to 5000 ml or blank, and isn't borrowed" {
   tab = open_board(sharing([], [500]))
   (text, shown) =
     each<(Text, List<Text>)>(("100", ["100 ml tank"]), ("5000", ["5000 ml tank"]), ("", []))
-  for label in ["More for tank 1", "Edit the card"] { tab.click(label) }
+  open_card_form(tab, 1)
   expect tab.value("Tank volume in ml") == "500"
   tab.click("Cancel")
   set_tank_volume(tab, 1, text)

@@ -1,7 +1,7 @@
 import test_tabs { css, open_tab, wait }
 import ../bench {
-  mix_fresh, open_board, open_saved, open_tanks, pour_after, second_board, start_tank_unheard,
-  states,
+  counts, mix_fresh, open_board, open_pace_form, open_saved, open_tanks, pour_after, row,
+  second_board, start_tank_unheard, states,
 }
 import ../rules/sample
 
@@ -12,7 +12,7 @@ test "Undo takes back a pour and its count, and Redo brings back its real time" 
   tab.press("space")
   tab.click("Undo")
   expect states(tab)[0] == "Can start now Ready"
-  expect tab.texts(css(".count"))[0] == "2 of 10 rolls treated"
+  expect counts(tab)[0] == "2 of 10 rolls treated"
   wait(9s)
   tab.click("Redo")
   expect states(tab)[0] == "Developing 7:50"
@@ -27,8 +27,7 @@ test "the sample gives way to an empty board, for good" {
 
 test "a slower pour spaces the starts further apart" {
   tab = open_tanks(2)
-  tab.click("Settings")
-  tab.click("Your pace")
+  open_pace_form(tab)
   tab.type(css("#pour-seconds"), "24")
   tab.click("Save")
   expect states(tab)[1] == "Starts at 9:00 AM, in 0:29"
@@ -48,14 +47,13 @@ test "Undo can't take back a pour that another tab has made since" {
   pour_after(other, [25s])
   tab.press("ctrl+z")
   expect tab.is_disabled("Undo")
-  expect tab.texts(css(".count"))[0] == "6 of 10 rolls treated"
+  expect counts(tab)[0] == "6 of 10 rolls treated"
 }
 
 test "the keys undo and redo, and a save that changed nothing isn't a step" {
   tab = open_tanks(1)
   tab.press("space")
-  tab.click("Settings")
-  tab.click("Your pace")
+  open_pace_form(tab)
   tab.click("Save")
   tab.press("ctrl+z")
   expect states(tab) == ["Can start now Ready"]
@@ -65,8 +63,7 @@ test "the keys undo and redo, and a save that changed nothing isn't a step" {
 
 test "a longer leeway spaces the starts further apart" {
   tab = open_tanks(2)
-  tab.click("Settings")
-  tab.click("Your pace")
+  open_pace_form(tab)
   tab.type(css("#leeway"), "8")
   tab.click("Save")
   expect states(tab)[1] == "Starts at 9:00 AM, in 0:28"
@@ -88,7 +85,7 @@ test "Undo and Redo keep a pour that this tab hadn't heard of" {
   if is_redo { tab.click("Undo") }
   start_tank_unheard(tab)
   tab.click(if is_redo { "Redo" } else { "Undo" })
-  expect tab.texts(css(".count"))[0] == "4 of 10 rolls treated"
+  expect counts(tab)[0] == "4 of 10 rolls treated"
   expect tab.is_disabled("Undo") and tab.is_disabled("Redo")
 }
 
@@ -97,24 +94,21 @@ test "undoing a change that was made on top of such a pour takes back only that 
   start_tank_unheard(tab)
   mix_fresh(tab, "Rapid fixer")
   tab.click("Undo")
-  expect tab.texts(css(".count"))
-    == ["4 of 10 rolls treated", "8 of 15 rolls treated", "9 of 24 rolls treated"]
+  expect counts(tab) == ["4 of 10 rolls treated", "8 of 15 rolls treated", "9 of 24 rolls treated"]
 }
 
 test "emptying the board keeps the volunteer's pace" {
   tab = open_tanks(1)
-  for label in ["Settings", "Your pace"] { tab.click(label) }
+  open_pace_form(tab)
   tab.type(css("#pour-seconds"), "40")
-  for label in ["Save", "Settings", "Empty the board", "Remove them", "Settings", "Your pace"] {
-    tab.click(label)
-  }
-
+  for label in ["Save", "Settings", "Empty the board", "Remove them"] { tab.click(label) }
+  open_pace_form(tab)
   expect tab.value(css("#pour-seconds")) == "40"
 }
 
 test "the leeway is 10 seconds at most, so a developer that's 29 seconds over says so" {
   tab = open_tanks(1)
-  for label in ["Settings", "Your pace"] { tab.click(label) }
+  open_pace_form(tab)
   before = tab.stored(:unsent, "board")
   for refused in ["1", "11"] {
     tab.type(css("#leeway"), refused)
@@ -126,12 +120,12 @@ test "the leeway is 10 seconds at most, so a developer that's 29 seconds over sa
   tab.type(css("#leeway"), "10")
   tab.click("Save")
   pour_after(tab, [0s, 269s])
-  expect tab.texts(css("article li[data-bath=develop] :is(em, time)")) == ["4:00 →", "4:29"]
+  expect row(tab, :develop) == ["4:00 →", "4:29"]
   expect states(tab) == ["Stopping 1:00"]
 }
 
 test "a board that was saved with a leeway of 30 opens with 10, and its tank keeps its times" {
   tab = open_saved(second_board)
-  for label in ["Settings", "Your pace"] { tab.click(label) }
+  open_pace_form(tab)
   expect tab.value(css("#leeway")) == "10" and states(tab) == ["Developing 4:00"]
 }
