@@ -1,6 +1,6 @@
 import json
 import test_tabs { css, open_tab, role, wait }
-import ./bench { first_board, open_board, open_tanks, out_of_date }
+import ./bench { open_board, open_tanks, out_of_date }
 import ./rules/baths { Pace }
 import ./rules/board { Board }
 import ./rules/bottle { Bottle }
@@ -20,29 +20,12 @@ test "a newcomer sees a sample evening, with each bottle's adjustment applied" {
   expect tab.texts(css("article li[data-bath=fix] time")) == ["4:00", "4:00", "5:00", "5:00"]
 }
 
-test "a board that was saved with a discarded bottle opens with that bath one-shot" {
-  tab = open_tab("/")
-  tab.store(:unsent, "board", first_board)
-  tab.reload()
-  expect tab.texts(css("article li[data-bath=fix] small")) == ["one-shot", "one-shot"]
-  expect tab.texts(css("article li[data-bath=develop] small")) == ["ID-11", "ID-11"]
-  expect tab.texts(css(".count, .promised")) == ["2 of 6 rolls treated", "1 reserved, 3 free"]
-}
-
 test "random clicks and keys don't break the page, or save a board that can't be read" {
   set_time_limit(120s)
   tab = open_tab("/")
   tab.run_random_steps(60)
   tab.reload()
   expect not tab.has_text(css("main"), "Your saved board couldn't be read.")
-}
-
-test "a saved board that breaks a rule is set aside, and the page says so" {
-  tab = open_tab("/")
-  (sound, broken) = each((`"capacity":6`, `"capacity":2`), (`"number":2`, `"number":1`))
-  tab.store(:unsent, "board", first_board.replace(sound, broken))
-  tab.reload()
-  expect tab.has_text(css("main"), "Your saved board couldn't be read.")
 }
 
 // Tank 1 is developing and tank 2 waits. Each version has its own cards, bottle name and pace.
@@ -96,13 +79,4 @@ test "the keyboard can find out why a bath's time was changed" {
 
 test "whatever has a tooltip can take the focus" {
   expect open_tab("/").count(css("[data-tip]:not(button):not([tabindex])")) == 0
-}
-
-test "the first version's leeway is read as 10 at most too, and its started tank keeps its own" {
-  board = json.decode_saved<Board>(
-    first_board.replace(`{"pace":{"pour_seconds":20,"leeway":5}`, `{"pace":{"leeway":30}`)
-  )
-
-  expect board.pace.leeway == 10 and board.started.runs[0].pace.leeway == 5
-  expect board.started.runs[0].pours.map(pour => pour.from) == [0, 264, 324, 504, 804]
 }

@@ -5,16 +5,6 @@ import ./rules/baths { Bath }
 import ./rules/board { Board, Refusal }
 import ./rules/fixtures { plain_card }
 
-// The first version saved this. Both tanks name a discarded fixer, and tank 1 is developing.
-pub const first_board: Str = embed "first_board.json"
-
-// The second saved this, with a leeway of 30. Its one plain tank starts as a test's clock does.
-pub const second_board: Str = embed "second_board.json"
-
-// The third saved this, before there were volumes. Its two tanks share both bottles, and tank 1
-// starts as a test's clock does.
-pub const third_board: Str = embed "third_board.json"
-
 pub fn open_saved(text: Str, browser: Str = "tab") -> BrowserTab {
   tab = open_tab("/", browser: browser)
   tab.store(:unsent, "board", text)
@@ -50,6 +40,10 @@ pub fn counts(tab: BrowserTab) -> List<Text> { tab.texts(css(".count")) }
 // A bath's supplied time, if that has been changed, and the time that it has now.
 pub fn row(tab: BrowserTab, bath: Bath) -> List<Text> {
   tab.texts(css("article li[data-bath={bath.name}] :is(em, time)"))
+}
+
+pub fn is_warned(tab: BrowserTab) -> Bool {
+  tab.has_text(css("main"), "Try it out, but don't develop real film by its times.")
 }
 
 pub const out_of_date = "The board has changed since then, so nothing was done."

@@ -1,10 +1,23 @@
 // What the page does when the volunteer chooses "Mix a fresh batch".
-import test_tabs { BrowserTab, css, wait }
+import test_tabs { css, open_tab, wait }
 import ./bench { counts, cue, mix_fresh, open_board, pour_after, start_tank_unheard, states }
 import ./rules/bottle { Bottle }
 import ./rules/fixtures { sharing }
 
 with test_tabs
+
+test "a fresh batch clears one bottle's count" {
+  tab = open_tab("/")
+  mix_fresh(tab, "Citric stop")
+  expect counts(tab) == ["2 of 10 rolls treated", "0 of 15 rolls treated", "9 of 24 rolls treated"]
+}
+
+test "a fresh batch shortens only the tanks that haven't started" {
+  tab = open_tab("/")
+  pour_after(tab, [0s, 479s])
+  mix_fresh(tab, "ID-11 stock")
+  expect tab.texts(css("article li[data-bath=develop] time")) == ["7:59", "8:20", "7:42", "20:00"]
+}
 
 const developer_is_out = "Tank 1 still has ID-11 in it. Drain it before you mix a fresh batch."
 

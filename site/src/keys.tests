@@ -113,6 +113,14 @@ test "a menu still has its arrows, letters, Enter and Escape, and Space picks no
   expect not tab.is_visible(role(:menu)) and tab.is_focused("More for tank 1")
 }
 
+test "a key that's held down records one pour" {
+  tab = open_tanks(1)
+  tab.key_down("space")
+  wait(4m)
+  tab.key_repeat("space")
+  expect states(tab) == ["Developing 0:00"]
+}
+
 test "a key that's held down in a menu records one pour" {
   (tab, key) = (open_tanks(2), each("space", "1"))
   tab.click("Settings")
@@ -173,6 +181,14 @@ test "an Enter that's held down opens the list of keys, and leaves it open" {
   expect tab.is_visible("The keys")
 }
 
+test "a key that's pressed in a form starts no tank" {
+  tab = open_tanks(1)
+  tab.click("Add a tank")
+  tab.press_in("Develop time", "1")
+  tab.click("Cancel")
+  expect states(tab) == ["Can start now Ready"]
+}
+
 test "a button that has the focus takes none of the board's keys" {
   button = each<Text>("Settings", "Add a tank", "Tank 2: Pour the developer")
   expect_same_keys_after(tab => if tab.is_visible(button) { tab.focus(button) })
@@ -189,6 +205,12 @@ test "nor does a tooltip, or a message that has the focus" {
   expect tab.is_visible(role(:tooltip)) or tab.is_focused("Dismiss")
   tab.press(each("space", "2"))
   expect states(tab) == ["Developing 3:35", "Developing 4:00"]
+}
+
+test "the ninth tank has a key" {
+  tab = open_tanks(9)
+  tab.press("9")
+  expect tab.texts(css("article.wet .tank-number")) == ["9"]
 }
 
 const no_key = "No key. Use Space or this button."

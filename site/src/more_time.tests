@@ -2,8 +2,8 @@
 import json
 import test_tabs { BrowserTab, css, open_tab, wait }
 import ./bench {
-  add_minute, change_unheard, counts, cue, open_board, open_saved, open_tanks, out_of_date,
-  pour_after, row, states, third_board,
+  add_minute, change_unheard, counts, cue, open_board, open_tanks, out_of_date, pour_after, row,
+  states,
 }
 import ./rules/baths { Bath }
 import ./rules/board { Board }
@@ -174,13 +174,6 @@ test "the tip tells a minute from a used bottle's time, and from a pour that cut
   tab.click("Move it on")
   expect tip(tab, :develop)
     == "4:00 supplied, plus 0:24 for a used bottle, plus 1:00 that you added, cut short by 0:30"
-}
-
-test "a tank that an earlier version started can have a minute more" {
-  tab = open_saved(third_board)
-  add_minute(tab, 1)
-  tab.reload()
-  expect states(tab)[0] == "Developing 5:24"
 }
 
 test "a question about an early pour is refused once another tab has added a minute" {

@@ -116,20 +116,6 @@ test "the cue names the bottle to reach for, and its button pours the tank that'
     == ["Pour the fixer", "Tank 2 · Ben & Noor · 500 ml from Rapid fixer", "Drain into Citric stop"]
 }
 
-test "a key that's held down records one pour" {
-  tab = open_tanks(1)
-  tab.key_down("space")
-  wait(4m)
-  tab.key_repeat("space")
-  expect states(tab) == ["Developing 0:00"]
-}
-
-test "the ninth tank has a key" {
-  tab = open_tanks(9)
-  tab.press("9")
-  expect tab.texts(css("article.wet .tank-number")) == ["9"]
-}
-
 test "a start that this tab hadn't heard of isn't taken for the end of the developer" {
   tab = open_tanks(1)
   start_tank_unheard(tab)

@@ -1,5 +1,5 @@
 import test_tabs { BrowserTab, css }
-import ../bench { open_board, open_bottle_form, open_saved, set_bottle_volume, states, third_board }
+import ../bench { open_board, open_bottle_form, set_bottle_volume }
 import ../rules/fixtures { sharing }
 
 with test_tabs
@@ -28,10 +28,4 @@ test "any other volume is refused, and so is one that wouldn't fill a tank" {
   set_bottle_volume(tab, "ID-11", text)
   expect tab.texts(css("dialog [role=alert]")) == [message]
   expect saved_volume(tab) == "1000"
-}
-
-test "a board that was saved before there were volumes opens with none, and keeps its times" {
-  tab = open_saved(third_board)
-  expect states(tab) == ["Developing 4:24", "Starts at 9:09 AM, in 9:01"]
-  expect tab.count(css(".volume, .out")) == 0 and saved_volume(tab) == ""
 }

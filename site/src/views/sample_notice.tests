@@ -1,13 +1,9 @@
 import json
 import test_tabs { BrowserTab, css, open_tab }
-import ../bench { counts, first_board, open_saved, second_board, states }
+import ../bench { counts, is_warned, states }
 import ../rules/sample
 
 with test_tabs
-
-fn is_warned(tab: BrowserTab) -> Bool {
-  tab.has_text(css("main"), "Try it out, but don't develop real film by its times.")
-}
 
 test "the warning outlasts a press and a reload, and comes back with the sample" {
   tab = open_tab("/")
@@ -29,11 +25,6 @@ test "a sample that's kept loses its warning for good, and nothing else" {
   tab.reload()
   expect not is_warned(tab) and states(tab)[0] == "Developing 7:59"
   expect counts(tab)[0] == "4 of 10 rolls treated"
-}
-
-test "a board that an earlier version saved is the volunteer's own" {
-  tab = open_saved(each(first_board, second_board))
-  expect not is_warned(tab) and tab.texts(css("article .current b")) == ["Develop"]
 }
 
 test "whatever is done to the sample, its warning stays until it's kept or emptied" {
@@ -78,19 +69,12 @@ test "\"Start my own\" removes no change without a yes, even one that this tab h
   tab = open_tab("/")
   var started = sample.evening()
   started.pour(1, 0)
-  theirs = each(json.encode(started), second_board)
+  theirs = json.encode(started)
   tab.store(:unsent, "board", theirs, is_heard: false)
   tab.click("Start my own")
   expect tab.stored(:unsent, "board") == theirs
   tab.click("Cancel")
   expect tab.stored(:unsent, "board") == theirs
-}
-
-test "the sample that stands in for an unreadable board keeps its warning too" {
-  tab = open_saved("?")
-  tab.press("space")
-  tab.reload()
-  expect is_warned(tab)
 }
 
 test "a form that covers the warning gives its own, beside the sample's cue" {

@@ -1,7 +1,7 @@
 import test_tabs { BrowserTab, css, open_tab, wait }
 import ../bench {
-  choose, counts, mix_fresh, open_board, open_bottle_form, open_card_form, open_tanks, out_of_date,
-  pour_after, set_bottle_volume, states,
+  choose, counts, open_board, open_bottle_form, open_card_form, open_tanks, out_of_date, pour_after,
+  set_bottle_volume, states,
 }
 import ../rules/card { Card, TankVolume }
 import ../rules/fixtures { bottled_card, sharing, stocked_board }
@@ -17,13 +17,6 @@ test "a pour turns a bottle's reserved rolls into treated ones" {
   expect tab.texts(css(".promised"))[0] == "3 reserved, 3 free"
   expect tab.texts(css(".rule"))[0] == "+10% per 2 rolls, now +20%"
   expect tab.attribute(css("[data-bath=develop] .free"), "height") == "16"
-}
-
-test "a fresh batch shortens only the tanks that haven't started" {
-  tab = open_tab("/")
-  pour_after(tab, [0s, 479s])
-  mix_fresh(tab, "ID-11 stock")
-  expect tab.texts(css("article li[data-bath=develop] time")) == ["7:59", "8:20", "7:42", "20:00"]
 }
 
 test "a bottle that's promised to tanks can't shrink or be discarded" {
@@ -101,12 +94,6 @@ test "a new bottle's chemical, count and adjustment all reach the card that uses
   expect tab.texts(css("article time")) == ["4:00", "1:00", "4:30", "5:00"]
   expect tab.attribute(css("article em"), "data-tip")
     == "3:00 supplied, plus 1:30 for a used bottle"
-}
-
-test "a fresh batch clears one bottle's count" {
-  tab = open_tab("/")
-  mix_fresh(tab, "Citric stop")
-  expect counts(tab) == ["2 of 10 rolls treated", "0 of 15 rolls treated", "9 of 24 rolls treated"]
 }
 
 test "a tank that's overtaken gets the time for the fixer as it finds it" {

@@ -38,14 +38,6 @@ test "a card that would overfill a bottle is refused, until it's made one-shot" 
   expect tab.texts(css("article li[data-bath=develop] time"))[2] == "7:00"
 }
 
-test "a key that's pressed in a form starts no tank" {
-  tab = open_tanks(1)
-  tab.click("Add a tank")
-  tab.press_in("Develop time", "1")
-  tab.click("Cancel")
-  expect states(tab) == ["Can start now Ready"]
-}
-
 test "a wet tank is taken off the board only after a question" {
   tab = open_tanks(1)
   tab.press("1")

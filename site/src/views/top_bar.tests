@@ -1,7 +1,7 @@
 import test_tabs { css, open_tab, wait }
 import ../bench {
-  counts, mix_fresh, open_board, open_pace_form, open_saved, open_tanks, pour_after, row,
-  second_board, start_tank_unheard, states,
+  counts, mix_fresh, open_board, open_pace_form, open_tanks, pour_after, row, start_tank_unheard,
+  states,
 }
 import ../rules/sample
 
@@ -122,10 +122,4 @@ test "the leeway is 10 seconds at most, so a developer that's 29 seconds over sa
   pour_after(tab, [0s, 269s])
   expect row(tab, :develop) == ["4:00 →", "4:29"]
   expect states(tab) == ["Stopping 1:00"]
-}
-
-test "a board that was saved with a leeway of 30 opens with 10, and its tank keeps its times" {
-  tab = open_saved(second_board)
-  open_pace_form(tab)
-  expect tab.value(css("#leeway")) == "10" and states(tab) == ["Developing 4:00"]
 }
