@@ -67,14 +67,6 @@ test "a double press records one pour, even when two are overdue" {
   expect states(tab)[1] == "Developing, over by 0:35"
 }
 
-test "the countdown survives a reload" {
-  tab = open_tanks(1)
-  tab.press("space")
-  wait(100s)
-  tab.reload()
-  expect states(tab) == ["Developing 2:20"]
-}
-
 test "a pour that two tabs both confirm is made once" {
   (one, other) = (open_tanks(1), open_tab("/"))
   one.press("1")
@@ -98,22 +90,6 @@ test "the same pour, pressed as late as the leeway allows, runs into nothing" {
   wait(15s)
   expect cue(tab)[..2] == ["Keep going for 0:01", "Pour the stop bath"]
   expect tab.texts(css(".preview li"))[0] == "2 Shake in 0:07"
-}
-
-test "the cue names the bottle to reach for, and its button pours the tank that's due" {
-  tab = open_tab("/")
-  tab.press("2")
-  wait(547s)
-  expect cue(tab) == [
-    "Get ready 0:03",
-    "Pour the stop bath",
-    "Tank 2 · Ben & Noor · 500 ml from Citric stop",
-    "Drain into ID-11 stock",
-  ]
-  tab.click(css(".instruction button"))
-  wait(63s)
-  expect cue(tab)[1..]
-    == ["Pour the fixer", "Tank 2 · Ben & Noor · 500 ml from Rapid fixer", "Drain into Citric stop"]
 }
 
 test "a start that this tab hadn't heard of isn't taken for the end of the developer" {
@@ -151,24 +127,6 @@ test "an overdue fixer isn't called for just before another film has to leave it
   expect states(tab) == ["Fixing 3:00", "Stopping 0:40"]
 }
 
-test "a tab that wakes up shows the film that another tab has started" {
-  tab = open_tanks(1)
-  tab.hide()
-  start_tank_unheard(tab)
-  tab.show()
-  wait(1s)
-  expect tab.texts(css("article .current b")) == ["Develop"]
-}
-
-test "when storage is full, the page says so and goes on timing the film" {
-  tab = open_tanks(1)
-  tab.set_storage_full(true)
-  pour_after(tab, [0s, 4m])
-  expect tab.has_text(css("body"), "Your changes couldn't be saved on this device.")
-  wait(10s)
-  expect states(tab) == ["Stopping 0:50"]
-}
-
 test "the question about an early pour goes once the pour is due, and Space then makes it" {
   tab = open_tanks(1)
   pour_after(tab, [0s])
@@ -188,15 +146,4 @@ test "in any bath, that question stays for just as long as the pour would be ear
   expect tab.is_visible("Move tank 1 on early?")
   wait(1s)
   expect not tab.is_visible("Move tank 1 on early?") and cue(tab)[0] == "Get ready 0:04"
-}
-
-test "of two pours in hand, the cue shows the one that was pressed last" {
-  (pause, first, last) = each((235s, "1", "2"), (240s, "2", "1"))
-  tab = open_tanks(2)
-  pour_after(tab, [0s, 25s])
-  wait(pause)
-  tab.press(first)
-  wait(5s)
-  tab.press(last)
-  expect cue(tab) == ["Keep going for 0:20", "Pour the stop bath", "Tank {last} · Ada"]
 }

@@ -1,8 +1,10 @@
 // What the page does when a bottle can't fill every tank at once.
 import json
 import test_tabs { BrowserTab, css, open_tab, wait }
-import ./bench { change_unheard, cue, open_board, pour_after, set_bottle_volume, set_tank_volume, states }
-import ./rules/board { Board }
+import ./bench {
+  change_unheard, cue, open_board, pour_after, set_bottle_volume, set_tank_volume, states,
+}
+import ./rules/board
 import ./rules/bottle { Bottle }
 import ./rules/fixtures { sharing }
 

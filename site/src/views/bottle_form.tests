@@ -1,8 +1,93 @@
-import test_tabs { BrowserTab, css }
-import ../bench { open_board, open_bottle_form, set_bottle_volume }
-import ../rules/fixtures { sharing }
+import test_tabs { BrowserTab, css, open_tab }
+import ../bench {
+  choose, counts, open_board, open_bottle_form, open_card_form, open_tanks, out_of_date,
+  set_bottle_volume,
+}
+import ../rules/fixtures { sharing, stocked_board }
 
 with test_tabs
+
+test "a new bottle needs a capacity, and can be discarded while it's unused" {
+  tab = open_tab("/")
+  tab.click("Add a bottle")
+  tab.type("Name", "Xtol")
+  tab.click("Save")
+  expect tab.is_visible("Fill in every field.")
+  tab.type("Capacity in rolls", "15")
+  tab.click("Save")
+  expect tab.texts(css(".promised"))[3] == "0 reserved, 15 free"
+  choose(tab, "Xtol", "Discard")
+  expect tab.count(css(".promised")) == 3
+}
+
+test "a new bottle's chemical, count and adjustment all reach the card that uses it" {
+  tab = open_tanks(1)
+  tab.click("Add a bottle")
+  for (field, text) in [
+    ("Name", "Hypam"),
+    ("Holds", "fixer"),
+    ("Capacity in rolls", "20"),
+    ("Rolls treated so far", "7"),
+    ("Add this % to the time", "25"),
+    ("After every so many rolls", "3"),
+  ] {
+    tab.type(field, text)
+  }
+
+  tab.click("Save")
+  open_card_form(tab, 1)
+  tab.type("Fix bottle", "Hypam (13 free)")
+  tab.click("Save")
+  expect tab.texts(css("article time")) == ["4:00", "1:00", "4:30", "5:00"]
+  expect tab.attribute(css("article em"), "data-tip")
+    == "3:00 supplied, plus 1:30 for a used bottle"
+}
+
+test "a bottle's form says what's wrong with a number" {
+  tab = open_board(stocked_board())
+  open_bottle_form(tab, "Rapid")
+  (field, text, message) = each(
+    ("Capacity in rolls", "0", "A capacity is 1 to 999 rolls."),
+    ("Rolls treated so far", "-1", "A count is 0 to 999 rolls."),
+    ("Add this % to the time", "101", "Add 0 to 100 percent."),
+    ("Add this % to the time", "12.5", "“12.5” isn't a whole number."),
+    ("After every so many rolls", "1000", "Add it after every 1 to 999 rolls."),
+  )
+
+  tab.type(field, text)
+  tab.click("Save")
+  expect tab.texts(css("dialog [role=alert]")) == [message]
+}
+
+// Opens the form for the developer, which has had 2 rolls, and then pours 2 more in another tab.
+fn edit_during_a_pour() -> BrowserTab {
+  (editor, other) = (open_tab("/"), open_tab("/"))
+  open_bottle_form(editor, "ID-11 stock")
+  other.press("1")
+  editor
+}
+
+test "renaming a bottle keeps the rolls that another tab has poured meanwhile" {
+  tab = edit_during_a_pour()
+  tab.type("Name", "ID-11, March")
+  tab.click("Save")
+  expect tab.is_visible("ID-11, March")
+  expect tab.texts(css(".rule"))[0] == "+10% per 2 rolls, now +20%"
+  expect counts(tab)[0] == "4 of 10 rolls treated"
+}
+
+test "a corrected count is refused if a pour has overtaken it, and taken on a second look" {
+  tab = edit_during_a_pour()
+  tab.type("Rolls treated so far", "3")
+  tab.click("Save")
+  expect tab.is_visible(out_of_date)
+  tab.click("Cancel")
+  expect counts(tab)[0] == "4 of 10 rolls treated"
+  open_bottle_form(tab, "ID-11 stock")
+  tab.type("Rolls treated so far", "5")
+  tab.click("Save")
+  expect counts(tab)[0] == "5 of 10 rolls treated"
+}
 
 fn saved_volume(tab: BrowserTab) -> Text {
   tab.reload()

@@ -1,5 +1,5 @@
-import test_tabs { BoundingBox, BrowserTab, css, open_tab, wait }
-import ../bench { cue, expect_in_sight, open_board, pour_after }
+import test_tabs { css, open_tab, wait }
+import ../bench { cue, expect_in_sight, open_board, open_tanks, pour_after }
 import ../rules/board { Board }
 import ../rules/bottle { Bottle }
 import ../rules/card { Card, Roll }
@@ -37,6 +37,33 @@ test "with no volumes, the cue still names both bottles" {
 
 test "the sample's first cue gives its amount" {
   expect cue(open_tab("/"))[2..] == ["Tank 1 · Ada · 500 ml from ID-11 stock"]
+}
+
+test "the cue names the bottle to reach for, and its button pours the tank that's due" {
+  tab = open_tab("/")
+  tab.press("2")
+  wait(547s)
+  expect cue(tab) == [
+    "Get ready 0:03",
+    "Pour the stop bath",
+    "Tank 2 · Ben & Noor · 500 ml from Citric stop",
+    "Drain into ID-11 stock",
+  ]
+  tab.click(css(".instruction button"))
+  wait(63s)
+  expect cue(tab)[1..]
+    == ["Pour the fixer", "Tank 2 · Ben & Noor · 500 ml from Rapid fixer", "Drain into Citric stop"]
+}
+
+test "of two pours in hand, the cue shows the one that was pressed last" {
+  (pause, first, last) = each((235s, "1", "2"), (240s, "2", "1"))
+  tab = open_tanks(2)
+  pour_after(tab, [0s, 25s])
+  wait(pause)
+  tab.press(first)
+  wait(5s)
+  tab.press(last)
+  expect cue(tab) == ["Keep going for 0:20", "Pour the stop bath", "Tank {last} · Ada"]
 }
 
 test "on a phone, a form's fields stay put when a drain is cued, however many owners there are" {

@@ -1,5 +1,5 @@
 import json
-import test_tabs { BrowserTab, css, open_tab }
+import test_tabs { css, open_tab }
 import ../bench { counts, is_warned, states }
 import ../rules/sample
 
@@ -16,6 +16,13 @@ test "the warning outlasts a press and a reload, and comes back with the sample"
   expect tab.is_visible("The bench is clear") and not is_warned(tab)
   tab.press("ctrl+z")
   expect is_warned(tab) and states(tab)[0] == "Developing 7:59"
+}
+
+test "the sample gives way to an empty board, for good" {
+  tab = open_tab("/")
+  tab.click("Start my own")
+  tab.reload()
+  expect tab.is_visible("The bench is clear") and not tab.is_visible("Start my own")
 }
 
 test "a sample that's kept loses its warning for good, and nothing else" {

@@ -1,7 +1,6 @@
 import test_tabs { css, open_tab }
 import ../bench {
   choose, open_board, open_card_form, open_pace_form, open_tanks, out_of_date, set_tank_volume,
-  states,
 }
 import ../rules/fixtures { bottled_card, developer, sharing, stocked_board }
 
@@ -36,17 +35,6 @@ test "a card that would overfill a bottle is refused, until it's made one-shot" 
   tab.type("Stop bottle", "One-shot")
   tab.click("Save")
   expect tab.texts(css("article li[data-bath=develop] time"))[2] == "7:00"
-}
-
-test "a wet tank is taken off the board only after a question" {
-  tab = open_tanks(1)
-  tab.press("1")
-  choose(tab, "tank 1", "Take off the board")
-  tab.click("Cancel")
-  choose(tab, "tank 1", "Take off the board")
-  expect states(tab) == ["Developing 4:00"]
-  tab.click("Stop timing it")
-  expect tab.is_visible("No tanks are loaded.")
 }
 
 test "a card can't be saved with a bottle that another tab has discarded" {

@@ -1,0 +1,38 @@
+import test_tabs { css }
+import ../bench { open_pace_form, open_tanks, pour_after, row, states }
+
+with test_tabs
+
+test "a slower pour spaces the starts further apart" {
+  tab = open_tanks(2)
+  open_pace_form(tab)
+  tab.type(css("#pour-seconds"), "24")
+  tab.click("Save")
+  expect states(tab)[1] == "Starts at 9:00 AM, in 0:29"
+}
+
+test "a longer leeway spaces the starts further apart" {
+  tab = open_tanks(2)
+  open_pace_form(tab)
+  tab.type(css("#leeway"), "8")
+  tab.click("Save")
+  expect states(tab)[1] == "Starts at 9:00 AM, in 0:28"
+}
+
+test "the leeway is 10 seconds at most, so a developer that's 29 seconds over says so" {
+  tab = open_tanks(1)
+  open_pace_form(tab)
+  before = tab.stored(:unsent, "board")
+  for refused in ["1", "11"] {
+    tab.type(css("#leeway"), refused)
+    tab.click("Save")
+    expect tab.stored(:unsent, "board") == before
+    expect tab.has_text(css("dialog"), "The leeway is 2 to 10 seconds.")
+  }
+
+  tab.type(css("#leeway"), "10")
+  tab.click("Save")
+  pour_after(tab, [0s, 269s])
+  expect row(tab, :develop) == ["4:00 →", "4:29"]
+  expect states(tab) == ["Stopping 1:00"]
+}
