@@ -1,8 +1,8 @@
 // What the page does when the volunteer chooses "Mix a fresh batch".
 import test_tabs { css, open_tab, wait }
 import ./bench { counts, cue, mix_fresh, open_board, pour_after, start_tank_unheard, states }
-import ./rules/bottle { Bottle }
-import ./rules/fixtures { sharing }
+import ./rules/bottle { Bottle, BottleId }
+import ./rules/fixtures { plain_bottle, sharing }
 
 with test_tabs
 
@@ -44,6 +44,21 @@ test "a bottle with no volume is refused too, but not one that the tank has yet 
   for name in ["ID-11", "Rapid"] { mix_fresh(tab, name) }
   expect counts(tab) == ["4 of 20 rolls treated", "0 of 20 rolls treated"]
   expect tab.count(css(".toast")) == 1 and tab.is_visible(developer_is_out)
+}
+
+test "a tank that's in one developer doesn't hold up a fresh batch of another" {
+  var board = sharing([:develop], [600])
+  id = BottleId { bath: :develop, serial: 2 }
+  board.add_bottle(Bottle { ..plain_bottle(:develop), id, name: "Xtol", treated: 5 })
+  tab = open_board(board)
+  tab.press("space")
+  wait(30s)
+  mix_fresh(tab, "Xtol")
+  expect counts(tab) == ["1 of 20 rolls treated", "0 of 20 rolls treated"]
+  expect tab.texts(css(".out")) == ["600 of 1000 ml out", "0 of 1000 ml out"]
+  tab.click("Add a tank")
+  expect tab.texts(css(".step[data-bath=develop] option"))
+    == ["One-shot", "ID-11 (19 free)", "Xtol (20 free)"]
 }
 
 test "a tank that's stopping in water doesn't hold up a fresh stop bath" {

@@ -2,10 +2,12 @@
 import json
 import test_tabs { BrowserTab, css, open_tab, wait }
 import ./bench {
-  change_unheard, cue, open_board, pour_after, set_bottle_volume, set_tank_volume, states,
+  add_minute, change_unheard, counts, cue, open_board, pour_after, set_bottle_volume,
+  set_tank_volume, states,
 }
 import ./rules/board
 import ./rules/bottle { Bottle }
+import ./rules/card { TankVolume }
 import ./rules/fixtures { sharing }
 
 with test_tabs
@@ -55,6 +57,20 @@ test "a tank can't start until the one that has its developer is moved on, howev
   tab.press("1")
   expect tab.texts(css(".out")) == ["0 of 1000 ml out"]
   expect states(tab)[1] == "Starts at 9:04 AM, in 0:25"
+}
+
+test "a start for which hands are taken is refused for its bottle, if that's short too" {
+  (volume, reason) = each<(TankVolume, Text)>(
+    (600, "It would leave ID-11 short."),
+    (500, "Its developer's pours or shakes would collide with another tank."),
+  )
+
+  tab = open_board(sharing([:develop], [volume, volume]))
+  tab.press("space")
+  wait(10s)
+  tab.press("2")
+  expect tab.is_visible("Don't start tank 2 yet. {reason}")
+  expect counts(tab) == ["1 of 20 rolls treated"]
 }
 
 test "a start is refused if its fixer would be short later, and no count changes" {
@@ -141,6 +157,21 @@ test "only a real stop bath is drained into its bottle" {
   pour_after(tab, [0s, 20s])
   expect cue(tab)[1..] == ["Pour the fixer", "Tank 1 · Ada · 600 ml", "Drain into Citric stop"]
   wait(40s)
+  expect cue(tab)[1..] == ["Pour the fixer", "Tank 2 · Ada · 600 ml"]
+}
+
+test "a tank that's stopping in water still has only water after a minute more and a reload" {
+  tab = second_stop_is_due()
+  expect cue(tab).has(use_water)
+  pour_after(tab, [0s, 20s])
+  wait(25s)
+  add_minute(tab, 2)
+  tab.reload()
+
+  // Its end has to clear tank 1's shake.
+  expect states(tab)[1] == "Stopping 1:50"
+  expect tab.texts(css(".count, .out")) == ["2 of 20 rolls treated", "0 of 1000 ml out"]
+  wait(110s)
   expect cue(tab)[1..] == ["Pour the fixer", "Tank 2 · Ada · 600 ml"]
 }
 

@@ -114,3 +114,24 @@ test "any other volume is refused, and so is one that wouldn't fill a tank" {
   expect tab.texts(css("dialog [role=alert]")) == [message]
   expect saved_volume(tab) == "1000"
 }
+
+test "a bottle's form gives one problem at a time, its own before the board's, until it's saved" {
+  tab = open_board(sharing([:develop], [600, 600]))
+  open_bottle_form(tab, "ID-11")
+  for (capacity, volume, problem) in [
+    ("0", "99", "A capacity is 1 to 999 rolls."),
+    ("1", "99", "A bottle's volume is 100 to 20000 ml."),
+    ("1", "599", "ID-11 is good for 1 roll, and that would give it 2."),
+    ("2", "599", "A 600 ml tank can't be filled from 599 ml of ID-11."),
+  ] {
+    tab.type("Capacity in rolls", capacity)
+    tab.type("Volume in ml", volume)
+    tab.click("Save")
+    expect tab.texts(css("dialog [role=alert]")) == [problem]
+  }
+
+  tab.type("Volume in ml", "600")
+  tab.click("Save")
+  expect tab.count(css("dialog")) == 0
+  expect tab.texts(css(".promised, .out")) == ["2 reserved, 0 free", "0 of 600 ml out"]
+}

@@ -1,5 +1,5 @@
 import test_tabs { css, open_tab, wait }
-import ../bench { cue, expect_in_sight, open_board, open_tanks, pour_after }
+import ../bench { choose, cue, expect_in_sight, open_board, open_tanks, pour_after }
 import ../rules/board { Board }
 import ../rules/bottle { Bottle }
 import ../rules/card { Card, Roll }
@@ -33,6 +33,18 @@ test "with no volumes, the cue still names both bottles" {
   tab = open_board(sharing([:develop, :stop], [none], holds: none))
   pour_after(tab, [0s, 4m])
   expect cue(tab)[2..] == ["Tank 1 · Ada · from Citric stop", "Drain into ID-11"]
+}
+
+test "the cue names no discarded bottle to drain into, until Undo brings it back" {
+  tab = open_board(sharing([:develop], [600]))
+  tab.press("space")
+  wait(30s)
+  choose(tab, "ID-11", "Discard")
+  wait(210s)
+  expect cue(tab)[1..] == ["Pour the stop bath", "Tank 1 · Ada · 600 ml"]
+  tab.click("Undo")
+  expect cue(tab)[1..] == ["Pour the stop bath", "Tank 1 · Ada · 600 ml", "Drain into ID-11"]
+  expect tab.texts(css(".count, .out")) == ["1 of 20 rolls treated", "600 of 1000 ml out"]
 }
 
 test "the sample's first cue gives its amount" {

@@ -36,3 +36,21 @@ test "the leeway is 10 seconds at most, so a developer that's 29 seconds over sa
   expect row(tab, :develop) == ["4:00 →", "4:29"]
   expect states(tab) == ["Stopping 1:00"]
 }
+
+test "a pour takes 5 to 120 seconds, which is said before anything about the leeway" {
+  tab = open_tanks(2)
+  open_pace_form(tab)
+  tab.type(css("#leeway"), "11")
+  for refused in ["4", "121"] {
+    tab.type(css("#pour-seconds"), refused)
+    tab.click("Save")
+    expect tab.texts(css("dialog [role=alert]")) == ["A pour takes 5 to 120 seconds."]
+  }
+
+  tab.type(css("#pour-seconds"), "5")
+  tab.type(css("#leeway"), "2")
+  tab.click("Save")
+
+  // Tank 2's shakes have to clear tank 1's.
+  expect tab.count(css("dialog")) == 0 and states(tab)[1] == "Starts at 9:00 AM, in 0:12"
+}
