@@ -1,7 +1,10 @@
 // What the page does when the volunteer chooses "One more minute".
 import json
 import test_tabs { BrowserTab, css, open_tab, wait }
-import ./bench { add_minute, change_unheard, counts, cue, open_board, open_tanks, out_of_date, pour_after, row, states }
+import ./bench {
+  add_minute, change_unheard, counts, cue, open_board, open_tanks, out_of_date, pour_after, row,
+  states,
+}
 import ./rules/baths { Bath }
 import ./rules/board { Board }
 import ./rules/fixtures { bottled_card, plain_card, sharing, stocked_board }

@@ -1,6 +1,8 @@
 // Undo and Redo, alone and beside another tab.
 import test_tabs { open_tab, wait }
-import ./bench { counts, mix_fresh, open_board, open_pace_form, open_tanks, pour_after, start_tank_unheard, states }
+import ./bench {
+  counts, mix_fresh, open_board, open_pace_form, open_tanks, pour_after, start_tank_unheard, states,
+}
 import ./rules/sample
 
 with test_tabs

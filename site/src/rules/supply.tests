@@ -1,81 +1,21 @@
 // Plays generated evenings with bottles that run short, and checks them second by second.
-import ./agenda { Job, jobs_to_do }
-import ./baths { AllowedPace, Rhythm }
+import ./agenda { jobs_to_do }
+import ./baths { AllowedPace }
 import ./board { Board, Refusal }
-import ./card { TankVolume }
-import ./fixtures { plain_bottle, plain_card }
+import ./fixtures { sharing }
+import ./playing { Move, Order, board_for, next_pour, play }
 import ./schedule { Schedule }
 
-// A few round amounts make an exact fit likely.
-table Amount | ml: TankVolume? {
-  half       | 500
-  most       | 600
-  third      | 300
-  blank      | none
-}
-
-type ShortBath = Int where 5 <= it <= 200
-data Order { seconds: [ShortBath; 4], amount: Amount, one_shot: Bath, rhythm: Rhythm }
-type Orders = List<Order> where 2 <= it.size <= 4
-
-fn board_for(orders: [Order], pace: AllowedPace) -> Board {
-  var board = Board()
-  board.set_pace(pace)
-  for bath in Bath.all[..3] { board.add_bottle(plain_bottle(bath)) }
-  for order in orders {
-    var card = Card { ..plain_card(0), rhythm: order.rhythm, volume: order.amount.ml }
-    for bath, seconds in order.seconds { card.steps[bath].seconds = seconds }
-    card.steps[0].seconds = max(order.seconds[0], pace.pour_seconds + pace.leeway)
-    for bath, bottle in board.bottles {
-      if bottle.id.bath != order.one_shot { card.steps[bath].bottle = bottle.id }
-    }
-
-    board.add_card(card)
-  }
-
-  board
-}
-
-type TankNumber = Int where 1 <= it <= 4
-type ShelfPlace = Size where it <= 2
+// The model looks at every second, so these evenings are the shorter ones.
+type ShortOrder = Order where it.seconds.all(seconds => seconds <= 200)
+type Orders = List<ShortOrder> where 2 <= it.size <= 4
 type FewPours = Size where it <= 5
 
-type Move =
-  | press(TankNumber)
-  | obey_cue
-  | dawdle(u8)
-  | pause(u8)
-  | add_minute(TankNumber)
-  | take_off(TankNumber)
-  | correct(ShelfPlace, Amount)
+// The other moves only change a count or a name, or clear away a tank that has nothing out.
+type MoveForVolumes = Move where it is not :refill | :rename | :clear
+type Moves = List<MoveForVolumes> where it.size <= 16
 
-type Moves = List<Move> where it.size <= 16
-
-fn next_pour(board: Board, now: Int) -> Job? {
-  jobs_to_do(board.plan(now), board.bottles, now)
-    .first_where(job => job.chore != :shake and job.stage != :under_way)
-}
-
-fn play(edit board: Board, edit now: Int, move: Move) {
-  match move {
-    :press(number) => board.pour(number, now) catch _ {}
-    :obey_cue => if next_pour(board, now) is some(job) {
-      now = max(now, job.at)
-      board.pour(job.number, now) catch _ {}
-    }
-    :dawdle(seconds) => if next_pour(board, now) is some(job) {
-      now = max(now, job.at) + seconds
-      board.pour(job.number, now) catch _ {}
-    }
-    :pause(seconds) => now += seconds
-    :add_minute(number) => board.add_minute(number, now) catch _ {}
-    :take_off(number) => board.remove_tank(number)
-    :correct(place, amount) => {
-      seen = copy board.bottles[place]
-      board.revise_bottle(seen, Bottle { ..seen, volume: amount.ml }) catch :over_volume(..) {}
-    }
-  }
-}
+fn shelf() -> Board { sharing(Bath.all[..3], []) }
 
 // What follows is a slow model. The shelf's bottles are in the order of their baths.
 fn taken(board: Board, tank: Run, bath: Size) -> Int {
@@ -125,8 +65,8 @@ test "each waiting tank has the first start with hands and bottles, and says wha
   pours: FewPours,
 ) {
   set_time_limit(120s)
-  var board = board_for(orders, pace), now = 0
-  for _ in 0..pours { play(edit board, edit now, :obey_cue) }
+  var board = board_for(shelf(), orders, pace), now = 0
+  for _ in 0..pours { _ = play(edit board, edit now, :obey_cue) }
   plan = board.plan(now)
   for place, tank in plan.runs {
     if tank.made > 0 { continue }
@@ -151,14 +91,14 @@ test "a start out of turn is refused for just the bottles that it would leave sh
   pours: FewPours,
   pause: u8,
 ) {
-  var board = board_for(orders, pace), now = 0
-  for _ in 0..pours { play(edit board, edit now, :obey_cue) }
+  var board = board_for(shelf(), orders, pace), now = 0
+  for _ in 0..pours { _ = play(edit board, edit now, :obey_cue) }
   now += pause
   if board.started.runs.any(tank => tank.timing(now) == :late) { return }
   for card in board.waiting {
     // The same start with no volumes shows its timetable, unless one is recorded at a planned time.
     var unmeasured = copy board, tried = copy board
-    for place in 0..3 { play(edit unmeasured, edit now, :correct(place, :blank)) }
+    for place in 0..3 { _ = play(edit unmeasured, edit now, :correct(place, :blank)) }
     unmeasured.pour(card.number, now) catch _ { continue }
     tank = unmeasured.started.runs.last() else panic("it has just started")
     planned = board.started.next_run(card, tank.times, pace, board.bottles, now)
@@ -198,10 +138,10 @@ test "in an unruly evening, no start overdraws a bottle, and no short one is cue
   moves: Moves,
 ) {
   set_time_limit(120s)
-  var board = board_for(orders, pace), now = 0
+  var board = board_for(shelf(), orders, pace), now = 0
   for move in moves {
     before = copy board
-    play(edit board, edit now, move)
+    _ = play(edit board, edit now, move)
     plan = board.plan(now)
     for place, tank in plan.runs {
       if before.started.runs.get(place) is some(was) {
@@ -223,7 +163,7 @@ test "in an unruly evening, no start overdraws a bottle, and no short one is cue
   }
 
   // No two tanks wait for each other, so following the cue from here finishes every one.
-  for _ in 0..100 { play(edit board, edit now, :obey_cue) }
+  for _ in 0..100 { _ = play(edit board, edit now, :obey_cue) }
   expect board.waiting.is_empty() and board.started.runs.all(tank => tank.is_done())
 }
 
@@ -232,7 +172,7 @@ test "a volunteer who keeps within the leeway keeps the plan, and finds no bottl
   pace: AllowedPace,
   reaction: u8,
 ) {
-  var board = board_for(orders, pace), now = 0
+  var board = board_for(shelf(), orders, pace), now = 0
   promised = board.plan(0).runs.map(tank => tank.pours)
   while next_pour(board, now) is some(job) {
     if job.at > 0 { now = max(now, job.at + reaction % pace.leeway) }

@@ -1,5 +1,8 @@
 import test_tabs { BrowserTab, css, open_tab, wait }
-import ../bench { counts, cue, expect_in_sight, open_board, open_bottle_form, open_card_form, open_tanks, out_of_date, states }
+import ../bench {
+  counts, cue, expect_in_sight, open_board, open_bottle_form, open_card_form, open_tanks,
+  out_of_date, states,
+}
 import ../rules/fixtures { bottled_card, plain_card, stocked_board }
 
 with test_tabs

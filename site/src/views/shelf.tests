@@ -1,5 +1,7 @@
 import test_tabs { css, open_tab, wait }
-import ../bench { choose, counts, open_board, open_bottle_form, pour_after, set_bottle_volume, states }
+import ../bench {
+  choose, counts, open_board, open_bottle_form, pour_after, set_bottle_volume, states,
+}
 import ../rules/card { Card, TankVolume }
 import ../rules/fixtures { bottled_card, sharing, stocked_board }
 

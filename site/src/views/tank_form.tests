@@ -1,5 +1,7 @@
 import test_tabs { css, open_tab }
-import ../bench { choose, open_board, open_card_form, open_pace_form, open_tanks, out_of_date, set_tank_volume }
+import ../bench {
+  choose, open_board, open_card_form, open_pace_form, open_tanks, out_of_date, set_tank_volume,
+}
 import ../rules/fixtures { bottled_card, developer, sharing, stocked_board }
 
 with test_tabs

@@ -1,41 +1,24 @@
 // Plays whole evenings with generated tanks, and checks them as a bystander with a stopwatch would.
 import json
 import ./agenda { Job, jobs_to_do }
-import ./baths { AllowedPace, Bath, Pace, Rhythm }
+import ./baths { AllowedPace, Bath, Pace }
 import ./board { Board, Refusal }
 import ./bottle { Bottle }
-import ./card { Card }
-import ./fixtures { bottled_card, from_second_version, plain_card, stocked_board }
+import ./fixtures { from_second_version, plain_card, stocked_board }
+import ./playing { Move, Order, board_for, next_pour, play }
 import ./run { Run }
 import ./schedule { Schedule }
 
-// Short baths and few tanks keep an evening quick to play.
-type ShortBath = Int where 5 <= it <= 400
-type FewRolls = Size where 1 <= it <= 3
-data Order { seconds: [ShortBath; 4], rolls: FewRolls, rhythm: Rhythm }
-type Orders = List<Order> where it.size <= 5
+// Every tank uses both bottles. Those have no volume, so neither is ever short.
+type BottledOrder = Order where it.one_shot == :wash
+type Orders = List<BottledOrder> where it.size <= 5
 
-fn board_for(orders: [Order], pace: AllowedPace) -> Board {
-  var board = stocked_board(), cards = List<Card>()
-  board.set_pace(pace)
+// The developer has room for the most rolls that can be ordered.
+fn shelf() -> Board {
+  var board = stocked_board()
   small = copy board.bottles[0]
   board.revise_bottle(small, Bottle { ..small, capacity: 16 })
-  for index, order in orders {
-    var card = Card { ..bottled_card(index + 1, rolls: order.rolls), rhythm: order.rhythm }
-    for bath, seconds in order.seconds { card.steps[bath].seconds = seconds }
-
-    // The board refuses a developer that's shorter than its pour.
-    card.steps[0].seconds = max(order.seconds[0], pace.pour_seconds + pace.leeway)
-    cards.push(card)
-  }
-
-  board.set_waiting(cards)
   board
-}
-
-fn next_pour(board: Board, now: Int) -> Job? {
-  jobs_to_do(board.plan(now), board.bottles, now)
-    .first_where(job => job.chore != :shake and job.stage != :under_way)
 }
 
 fn needs_two_people(plan: Schedule) -> Bool {
@@ -63,7 +46,7 @@ test "a volunteer who keeps within the leeway keeps the plan, unless a fixer nee
   pace: AllowedPace,
   reaction: u8,
 ) {
-  var board = board_for(orders, pace), now = 0
+  var board = board_for(shelf(), orders, pace), now = 0
   var promised = board.plan(0).runs.map(tank => tank.pours)
   while next_pour(board, now) is some(job) {
     if job.at > 0 { now = max(now, job.at + reaction % pace.leeway) }
@@ -87,7 +70,7 @@ test "a volunteer who runs late is never wanted twice, and no film is cut short"
   pace: AllowedPace,
   delays: [u8; 7],
 ) {
-  var board = board_for(orders, pace), now = 0, presses = 0
+  var board = board_for(shelf(), orders, pace), now = 0, presses = 0
   while next_pour(board, now) is some(job) {
     // After a while they catch up, so that the evening is sure to end.
     now = max(now, job.at) + if presses < 30 { Int(delays[presses % 7]) } else { 0 }
@@ -110,7 +93,7 @@ test "a tank that was started with any leeway keeps its plan, among new ones wit
 ) {
   var started = Schedule(), now = 0
   expect started.start(plain_card(9), [240, 60, 180, 300], pace, [], 0)
-  queue = board_for(orders, Pace { ..pace, leeway: min(pace.leeway, 10) })
+  queue = board_for(shelf(), orders, Pace { ..pace, leeway: min(pace.leeway, 10) })
   var board = from_second_version(pace, started, queue.waiting.map(card => card.limited_to([])))
   promised = board.plan(0).runs.map(tank => tank.pours)
   expect board.pace == queue.pace and not needs_two_people(board.plan(0))
@@ -133,7 +116,7 @@ test "a volunteer who dawdles only over pours that can wait is never cued into a
   pace: AllowedPace,
   delays: [u8; 7],
 ) {
-  var board = board_for(orders, pace), now = 0, presses = 0, ready_at = 0
+  var board = board_for(shelf(), orders, pace), now = 0, presses = 0, ready_at = 0
   while jobs_to_do(board.plan(now), board.bottles, now).first() is some(job) {
     is_urgent = job.chore is :pour(:develop) | :pour(:stop)
     if not job.awaits_press() or now < job.at or (now < ready_at and not is_urgent) {
@@ -155,20 +138,8 @@ test "a volunteer who dawdles only over pours that can wait is never cued into a
   expect board.started.runs.count(tank => tank.is_done()) == orders.size
 }
 
-// This volunteer may press any key at any time, whatever the cue says.
-type TankNumber = Int where 1 <= it <= 5
-
-type Move =
-  | press(TankNumber)
-  | obey_cue
-  | pause(u8)
-  | add_minute(TankNumber)
-  | take_off(TankNumber)
-  | refill
-  | rename
-  | clear
-
-type Moves = List<Move> where it.size <= 30
+type MoveWithoutVolumes = Move where it is not :correct(..)
+type Moves = List<MoveWithoutVolumes> where it.size <= 30
 
 // The seconds into a developer this long at which a card asks for a shake, worked out from its
 // label.
@@ -200,33 +171,11 @@ test "in an unruly evening, a ledger agrees with the counts and every developer 
   pace: AllowedPace,
   moves: Moves,
 ) {
-  var board = board_for(orders, pace), now = 0, presses = [0; 6], ledger = [1, 3]
-  first_seen = copy board.bottles[0]
+  var board = board_for(shelf(), orders, pace), now = 0, presses = [0; 6], ledger = [1, 3]
   for move in moves {
-    var pressed: Int? = none
-    match move {
-      :press(number) => pressed = number
-      :obey_cue => if next_pour(board, now) is some(job) {
-        now = max(now, job.at)
-        pressed = job.number
-      }
-      :pause(seconds) => now += seconds
-      :add_minute(number) => board.add_minute(number, now) catch _ {}
-      :take_off(number) => board.remove_tank(number)
-      :refill => if lowest_developing(board, presses) is some(number) {
-        expect board.refill(first_seen.id) fails Refusal.not_drained(number, _)
-      } else {
-        board.refill(first_seen.id)
-        ledger[0] = 0
-      }
-      :rename => {
-        seen = Bottle { ..first_seen, name: board.bottles[0].name }
-        board.revise_bottle(seen, Bottle { ..seen, name: "Batch {now}" })
-      }
-      :clear => board.clear_finished()
-    }
-
-    if pressed is some(number) and is_poured(edit board, number, now) {
+    if move == :refill and lowest_developing(board, presses) is some(number) {
+      expect play(edit board, edit now, move) fails Refusal.not_drained(number, _)
+    } else if play(edit board, edit now, move) is some(number) {
       presses[number] += 1
       if presses[number] == 3 { ledger[1] += orders[number - 1].rolls }
       if presses[number] == 1 {
@@ -234,6 +183,8 @@ test "in an unruly evening, a ledger agrees with the counts and every developer 
         tank = board.started.runs.last() else panic("it has just started")
         expect cued(board, tank, now) == asked_for(tank, tank.times[0])
       }
+    } else if move == :refill {
+      ledger[0] = 0
     }
 
     expect board.bottles.map(bottle => Int(bottle.treated)) == ledger
@@ -250,11 +201,6 @@ fn lowest_developing(board: Board, presses: [Int]) -> Int? {
   }
 
   none
-}
-
-fn is_poured(edit board: Board, number: Int, now: Int) -> Bool {
-  board.pour(number, now) catch _ { return false }
-  true
 }
 
 // A slow model of one more minute, which looks at each second that the other tanks have taken.
@@ -322,13 +268,9 @@ test "a minute more matches a second-by-second model, and is refused only for a 
   pace: AllowedPace,
   turns: Turns,
 ) {
-  var board = board_for(orders, pace), now = 0
+  var board = board_for(shelf(), orders, pace), now = 0
   for turn in turns {
-    if (turn.pours or board.started.runs.size < 2) and next_pour(board, now) is some(job) {
-      now = max(now, job.at)
-      _ = is_poured(edit board, job.number, now)
-    }
-
+    if turn.pours or board.started.runs.size < 2 { _ = play(edit board, edit now, :obey_cue) }
     if board.started.runs.size < min(orders.size, 2) or orders.is_empty() { continue }
     now += turn.pause
     check_minute(edit board, turn.tank % board.started.runs.size, now)
