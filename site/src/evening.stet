@@ -39,21 +39,22 @@ pub live can_redo = @history.can_redo()
 
 pub fn tank(number: Int) -> Run? { @plan.runs.first_where(it => it.card.number == number) }
 
-pub fn bottle_for(job: Job) -> Bottle? {
+// The bottle that the card names for this job's pour, even if water is to stand in for it.
+pub fn bottle_on_card(job: Job) -> Bottle? {
   card = try tank(job.number)?.card
   @board.bottle(card.step(try job.chore.bath()).bottle)
 }
 
 pub fn bottle_to_drain_into(job: Job) -> Bottle? {
   (drained, bath) = (try tank(job.number), try agenda.ended_by(job.chore))
-  @board.bottle(drained.bottle_for(bath))
+  @board.bottle(drained.poured_from(bath))
 }
 
 // The bottle that this job would be poured from, if water has to stand in for it.
 pub fn short_stop_for(job: Job) -> Bottle? {
   if job.chore != :pour(:stop) { return none }
   is_short = supply.stops_in_water(try tank(job.number), @plan.runs, @board.bottles)
-  if is_short { bottle_for(job) } else { none }
+  if is_short { bottle_on_card(job) } else { none }
 }
 
 // The bottle for this tank's next pour, if that's a fixer with too little in it now.

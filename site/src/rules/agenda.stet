@@ -3,7 +3,7 @@ import ./baths { Bath }
 import ./bottle { Bottle }
 import ./run { Run, pour_count }
 import ./schedule { Schedule }
-import ./supply { awaited_fixer, can_be_poured_now }
+import ./supply { awaited_fixer, has_enough_for_next_pour }
 
 pub type Chore = pour(Bath) | shake | hang_up
 
@@ -155,7 +155,7 @@ spec fn lists_jobs_of(jobs: [Job], tank: Run, now: Int) -> Bool {
 }
 
 spec fn lacks_fixer(tank: Run, plan: Schedule, shelf: [Bottle]) -> Bool {
-  tank.made == Int(Bath.fix) and not can_be_poured_now(tank, plan.runs, shelf)
+  tank.made == Int(Bath.fix) and not has_enough_for_next_pour(tank, plan.runs, shelf)
 }
 
 spec fn is_next_pour(job: Job, tank: Run, now: Int) -> Bool {

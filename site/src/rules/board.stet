@@ -7,7 +7,8 @@ import ./card { Card }
 import ./run { Run, Times, pour_count }
 import ./schedule { Schedule }
 import ./supply {
-  can_be_poured_now, drawn_at, has_enough, only_started_tanks_count, out_now, stops_in_water,
+  has_enough, has_enough_for_next_pour, ml_timetabled_at, only_started_tanks_count, spec_ml_out,
+  stops_in_water,
 }
 
 part board_shelf

@@ -26,9 +26,9 @@ pub fn Board.plan(self, now: Int) -> Schedule {
   // So a bottle is overdrawn only in a second when the started tanks do that by themselves.
   claim every bottle in @bottles {
     every time: Int {
-      drawn = drawn_at(result.runs, bottle, time)
+      drawn = ml_timetabled_at(result.runs, bottle, time)
       if bottle.volume is some(volume) and drawn > volume {
-        drawn == drawn_at(@started.runs, bottle, time)
+        drawn == ml_timetabled_at(@started.runs, bottle, time)
       }
     }
   }
@@ -36,7 +36,7 @@ pub fn Board.plan(self, now: Int) -> Schedule {
   // No start is due, and so none is cued, while its developer is short.
   claim every index in begun..result.runs.size {
     result.runs[index].start() >= now + @pace.leeway
-      or can_be_poured_now(result.runs[index], @started.runs, @bottles)
+      or has_enough_for_next_pour(result.runs[index], @started.runs, @bottles)
   }
 
   claim if @waiting.first() is some(card) {
@@ -52,7 +52,7 @@ pub fn Board.plan(self, now: Int) -> Schedule {
   // The waiting tanks that are ahead of one have nothing out yet.
   prove every index in begun..plan.runs.size {
     every bottle in @bottles {
-      out_now(bottle, plan.runs[..index]) == out_now(bottle, @started.runs)
+      spec_ml_out(bottle, plan.runs[..index]) == spec_ml_out(bottle, @started.runs)
     }
   } by {
     only_started_tanks_count(plan.runs[..index], begun)

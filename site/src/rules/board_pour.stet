@@ -40,7 +40,8 @@ pub fn Board.pour(edit self, number: Int, now: Int) {
   // Water is recorded for just the stop baths that are short, so no press overdraws a stop bottle.
   claim every index, tank in old @started.runs {
     if tank.card.number == number and tank.made == 1 and not tank.had_water {
-      @started.runs[index].had_water == not can_be_poured_now(tank, old @started.runs, old @bottles)
+      @started.runs[index].had_water
+        == not has_enough_for_next_pour(tank, old @started.runs, old @bottles)
     }
   }
 
@@ -107,7 +108,7 @@ spec fn are_counted(before: [Bottle], after: [Bottle], tank: Run) -> Bool {
 spec fn spares_stop_bottles(shelf: [Bottle], before: [Run], after: [Run]) -> Bool {
   every bottle in shelf {
     if bottle.id.bath == :stop and bottle.volume is some(volume) {
-      out_now(bottle, after) <= max(volume, out_now(bottle, before))
+      spec_ml_out(bottle, after) <= max(volume, spec_ml_out(bottle, before))
     }
   }
 }

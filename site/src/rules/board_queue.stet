@@ -46,7 +46,7 @@ spec fn Board.has_room_for(self, queue: [Card]) -> Bool {
   are_numbered_apart(@started.runs, queue)
     and are_stocked(@bottles, @started.runs, queue)
     and can_be_filled(@bottles, @started.runs, queue)
-    and can_be_poured(@pace, queue)
+    and developers_outlast_a_pour(@pace, queue)
     and every it in @bottles {
       it.treated + rolls_to_come(@started.runs, queue, it.id) <= it.capacity
     }
@@ -74,7 +74,7 @@ pub fn Board.replace_card(edit self, seen: Card, card: Card) {
 }
 
 pub fn Board.set_pace(edit self, pace: AllowedPace) {
-  claim succeeds == can_be_poured(pace, @waiting)
+  claim succeeds == developers_outlast_a_pour(pace, @waiting)
   claim if fails { identical(self, old self) } else { @pace == pace and @waiting == old @waiting }
 
   check_pace(pace, @waiting)
@@ -82,7 +82,7 @@ pub fn Board.set_pace(edit self, pace: AllowedPace) {
 }
 
 // A developer can't be made to last, as the other baths are, until its own pour is over.
-spec fn can_be_poured(pace: Pace, queue: [Card]) -> Bool {
+spec fn developers_outlast_a_pour(pace: Pace, queue: [Card]) -> Bool {
   every card in queue { card.steps[0].seconds >= pace.pour_seconds + pace.leeway }
 }
 

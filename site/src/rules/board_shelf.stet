@@ -95,7 +95,7 @@ pub fn Board.refill(edit self, id: BottleId) {
   }
 
   index = @place_on_shelf(id) else return
-  holders = @started.runs.filter(tank => tank.bath() is some(bath) and tank.bottle_for(bath) == id)
+  holders = @started.runs.filter(tank => tank.bath() is some(bath) and tank.poured_from(bath) == id)
   if holders.map(tank => tank.card.number).min() is some(number) {
     fail Refusal.not_drained(number, @bottles[index].name)
   }

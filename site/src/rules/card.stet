@@ -36,7 +36,7 @@ pub fn Card.rolls_for(self, id: BottleId) -> Size {
 pub fn Card.uses(self, bottle: Bottle) -> Bool { @step(bottle.id.bath).bottle == bottle.id }
 
 // How much this tank takes from a bottle. Nothing is measured out of one that has no volume.
-pub fn Card.takes_from(self, bottle: Bottle) -> Int {
+pub fn Card.ml_from(self, bottle: Bottle) -> Int {
   claim if @step(bottle.id.bath).bottle == bottle.id and bottle.volume is some(whole) {
     result == (@volume else whole)
   } else {

@@ -121,7 +121,7 @@ pub fn Run.planned_pours(self) -> [Span] {
 }
 
 // Whether this is one of its jobs, or its latest pour.
-pub spec fn Run.takes(self, span: Span) -> Bool {
+pub spec fn Run.needs_hands_for(self, span: Span) -> Bool {
   @pours[max(@made - 1, 0)..].has(span) or @shakes.has(span)
 }
 
@@ -167,16 +167,15 @@ pub fn Run.rolls_to_come(self, id: BottleId) -> Int {
 }
 
 // How much this tank takes from a bottle. Water that stood in for its stop bath draws nothing.
-pub fn Run.takes_from(self, bottle: Bottle) -> Int {
-  claim result == @card.takes_from(bottle)
-    or (result == 0 and @had_water and bottle.id.bath == :stop)
+pub fn Run.ml_from(self, bottle: Bottle) -> Int {
+  claim result == @card.ml_from(bottle) or (result == 0 and @had_water and bottle.id.bath == :stop)
 
-  if @had_water and bottle.id.bath == :stop { 0 } else { @card.takes_from(bottle) }
+  if @had_water and bottle.id.bath == :stop { 0 } else { @card.ml_from(bottle) }
 }
 
 // The bottle that a bath is poured from, and drained back into. Water that stood in for a stop bath
 // came from none, and would only dilute it.
-pub fn Run.bottle_for(self, bath: Bath) -> BottleId? {
+pub fn Run.poured_from(self, bath: Bath) -> BottleId? {
   if bath == :stop and @had_water { none } else { @card.step(bath).bottle }
 }
 

@@ -67,7 +67,7 @@ pub fn Schedule.busy(self, shelf: [Bottle], now: Int) -> List<Span> {
   claim every tank in @runs { tank.has_jobs_in(result) }
   claim every span in result {
     any tank in @runs {
-      tank.takes(span)
+      tank.needs_hands_for(span)
         or (tank.timing(now) == :late
           and awaited_fixer(tank, @runs, shelf, now) is none
           and span == pour_at(now, tank.pace))
@@ -91,7 +91,7 @@ pub fn Schedule.busy(self, shelf: [Bottle], now: Int) -> List<Span> {
 pub fn Schedule.jobs_of_others(self, index: Size) -> List<Span> {
   claim every other, tank in @runs { other == index or tank.has_jobs_in(result) }
   claim every span in result {
-    any other, tank in @runs { other != index and tank.takes(span) }
+    any other, tank in @runs { other != index and tank.needs_hands_for(span) }
   }
 
   var jobs = List<Span>()

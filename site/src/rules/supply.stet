@@ -1,4 +1,9 @@
 // How much of each bottle is out in the tanks, and whether that leaves enough for another.
+// What's out is measured in three ways:
+// - `ml_out` is what's in the tanks now, by the pours that have been made.
+// - `ml_timetabled_at` is what will be out in a given second, if every tank keeps to its timetable.
+// - `ml_expected_at` also allows for the tanks that are running behind. Planning goes by this one.
+// A function that begins with `spec_` says the same for the claims, apart from the code they judge.
 import ./baths { Bath, Pace }
 import ./bottle { Bottle }
 import ./card { Card }
@@ -6,29 +11,29 @@ import ./run { Run }
 import ./spans { Span }
 
 // A tank has its volume out from the pour that begins that bath until the pour that ends it.
-fn in_tank(bottle: Bottle, tank: Run) -> Int {
-  if tank.made == Int(bottle.id.bath) + 1 { tank.takes_from(bottle) } else { 0 }
+fn ml_in_tank(bottle: Bottle, tank: Run) -> Int {
+  if tank.made == Int(bottle.id.bath) + 1 { tank.ml_from(bottle) } else { 0 }
 }
 
-pub spec fn out_now(bottle: Bottle, tanks: [Run]) -> Int {
-  tanks.sum(tank => if tank.bath() == bottle.id.bath { tank.takes_from(bottle) } else { 0 })
+pub spec fn spec_ml_out(bottle: Bottle, tanks: [Run]) -> Int {
+  tanks.sum(tank => if tank.bath() == bottle.id.bath { tank.ml_from(bottle) } else { 0 })
 }
 
-pub fn out_of(bottle: Bottle, tanks: [Run]) -> Int {
-  claim result == out_now(bottle, tanks)
+pub fn ml_out(bottle: Bottle, tanks: [Run]) -> Int {
+  claim result == spec_ml_out(bottle, tanks)
 
-  tanks.sum(tank => in_tank(bottle, tank))
+  tanks.sum(tank => ml_in_tank(bottle, tank))
 }
 
 // The bottle for this tank's next pour, if it has too little in it now.
 pub fn lacking(tank: Run, tanks: [Run], shelf: [Bottle]) -> Bottle? {
-  claim (result is none) == can_be_poured_now(tank, tanks, shelf)
+  claim (result is none) == has_enough_for_next_pour(tank, tanks, shelf)
 
-  shelf.first_where(bottle => is_too_low(bottle, tank, out_of(bottle, tanks)))
+  shelf.first_where(bottle => is_too_low(bottle, tank, ml_out(bottle, tanks)))
 }
 
 // The next pour would leave no more out of its bottle than that holds.
-pub spec fn can_be_poured_now(tank: Run, tanks: [Run], shelf: [Bottle]) -> Bool {
+pub spec fn has_enough_for_next_pour(tank: Run, tanks: [Run], shelf: [Bottle]) -> Bool {
   every bottle in shelf {
     if tank.made == Int(bottle.id.bath) { has_enough_now(bottle, tank.card, tanks) }
   }
@@ -36,14 +41,14 @@ pub spec fn can_be_poured_now(tank: Run, tanks: [Run], shelf: [Bottle]) -> Bool 
 
 pub spec fn has_enough_now(bottle: Bottle, card: Card, tanks: [Run]) -> Bool {
   if card.uses(bottle) and bottle.volume is some(volume) {
-    out_now(bottle, tanks) + card.takes_from(bottle) <= volume
+    spec_ml_out(bottle, tanks) + card.ml_from(bottle) <= volume
   }
 }
 
 fn is_too_low(bottle: Bottle, tank: Run, out: Int) -> Bool {
   volume = bottle.volume else return false
   is_next = tank.made == Int(bottle.id.bath) and tank.card.uses(bottle)
-  is_next and out + tank.card.takes_from(bottle) > volume
+  is_next and out + tank.card.ml_from(bottle) > volume
 }
 
 // A developer can't wait for its stop bath, so water stands in for one that's short.
@@ -57,19 +62,19 @@ pub proof fn water_draws_nothing(bottle: Bottle, tanks: [Run], time: Int) {
   require bottle.id.bath == :stop
 
   spec others = tanks.filter(tank => not tank.had_water)
-  claim out_now(bottle, tanks) == out_now(bottle, others)
-  claim drawn_at(tanks, bottle, time) == drawn_at(others, bottle, time)
+  claim spec_ml_out(bottle, tanks) == spec_ml_out(bottle, others)
+  claim ml_timetabled_at(tanks, bottle, time) == ml_timetabled_at(others, bottle, time)
 }
 
 // The fixer that keeps this film in its stop bath. Until that pour is due, it counts on getting
 // back whatever is due back first, unless that's overdue.
 pub fn awaited_fixer(tank: Run, tanks: [Run], shelf: [Bottle], now: Int) -> Bottle? {
   claim if result is not none {
-    tank.made == Int(Bath.fix) and not can_be_poured_now(tank, tanks, shelf)
+    tank.made == Int(Bath.fix) and not has_enough_for_next_pour(tank, tanks, shelf)
   }
 
   claim if tank.made == Int(Bath.fix) and tank.timing(now) != :early {
-    (result is none) == can_be_poured_now(tank, tanks, shelf)
+    (result is none) == has_enough_for_next_pour(tank, tanks, shelf)
   }
 
   if tank.bath() != :stop { return none }
@@ -103,7 +108,7 @@ pub fn supplies_for(
     volume = bottle.volume else continue
     if not card.uses(bottle) { continue }
     draws = draws_on(bottle, pace, others, shelf, now)
-    supplies.push(Supply { bottle, spare: volume - card.takes_from(bottle), draws })
+    supplies.push(Supply { bottle, spare: volume - card.ml_from(bottle), draws })
   }
 
   supplies
@@ -121,7 +126,7 @@ pub spec fn are_supplies_for(
     if card.uses(bottle) and bottle.volume is some(volume) {
       any it in supplies {
         it.bottle == bottle
-          and it.spare == volume - card.takes_from(bottle)
+          and it.spare == volume - card.ml_from(bottle)
           and are_allowed_for(it.draws, bottle, others, pace, now)
       }
     }
@@ -137,8 +142,10 @@ spec fn are_allowed_for(
   now: Int,
 ) -> Bool {
   every time: Int {
-    total_at(draws, time) >= drawn_at(others, bottle, time)
-      and if (time - now).abs() < pace.leeway { total_at(draws, time) >= out_now(bottle, others) }
+    spec_ml_expected_at(draws, time) >= ml_timetabled_at(others, bottle, time)
+      and if (time - now).abs() < pace.leeway {
+        spec_ml_expected_at(draws, time) >= spec_ml_out(bottle, others)
+      }
   }
 }
 
@@ -164,7 +171,7 @@ fn expected_delay(tank: Run, tanks: [Run], shelf: [Bottle], now: Int) -> Int {
   var moved_at = if tank.timing(now) == :late { now } else { due }
   if awaited_fixer(tank, tanks, shelf, now) is some(fixer) {
     for other in tanks {
-      if in_tank(fixer, other) > 0 { moved_at = max(moved_at, other.pours[Int(Bath.wash)].to) }
+      if ml_in_tank(fixer, other) > 0 { moved_at = max(moved_at, other.pours[Int(Bath.wash)].to) }
     }
   }
 
@@ -175,7 +182,7 @@ fn draw_on(bottle: Bottle, tank: Run, delay: Int, now: Int, pace: Pace) -> Draw 
   claim if tank.had_water and bottle.id.bath == :stop { result.amount == 0 }
 
   bath = bottle.id.bath
-  amount = if tank.made <= Int(bath) + 1 { tank.takes_from(bottle) } else { 0 }
+  amount = if tank.made <= Int(bath) + 1 { tank.ml_from(bottle) } else { 0 }
   Span { from, to } = tank.span_in(bath)
   if tank.bath() != bath { return Draw { amount, span: Span { from, to: to + delay } } }
 
@@ -184,12 +191,12 @@ fn draw_on(bottle: Bottle, tank: Run, delay: Int, now: Int, pace: Pace) -> Draw 
   Draw { amount, span }
 }
 
-spec fn total_at(draws: [Draw], time: Int) -> Int {
+spec fn spec_ml_expected_at(draws: [Draw], time: Int) -> Int {
   draws.sum(draw => if draw.span.from <= time < draw.span.to { draw.amount } else { 0 })
 }
 
-fn out_at(draws: [Draw], time: Int) -> Int {
-  claim result == total_at(draws, time)
+fn ml_expected_at(draws: [Draw], time: Int) -> Int {
+  claim result == spec_ml_expected_at(draws, time)
 
   draws.sum(draw => if draw.span.covers(time) { draw.amount } else { 0 })
 }
@@ -210,7 +217,7 @@ fn next_change(draws: [Draw], time: Int) -> Int? {
 }
 
 spec fn Supply.is_enough_for(self, bath: Span) -> Bool {
-  every time in bath.from..bath.to { total_at(@draws, time) <= @spare }
+  every time in bath.from..bath.to { spec_ml_expected_at(@draws, time) <= @spare }
 }
 
 pub spec fn is_supplied(tank: Run, supplies: [Supply]) -> Bool {
@@ -226,7 +233,7 @@ fn Supply.delay_for(self, bath: Span) -> Int? {
   while time < bath.to {
     // What's out stays the same until the next change, so one second stands for all of those.
     next = next_change(@draws, time)
-    if out_at(@draws, time) > @spare {
+    if ml_expected_at(@draws, time) > @spare {
       return (next else panic("a tank that its bottle can't fill is refused")) - bath.from
     }
 
@@ -255,11 +262,11 @@ pub fn short_for(tank: Run, supplies: [Supply]) -> List<Bottle> {
 }
 
 // What these tanks' timetables have out of a bottle in one second, for the baths that aren't over.
-pub spec fn drawn_at(tanks: [Run], bottle: Bottle, time: Int) -> Int {
+pub spec fn ml_timetabled_at(tanks: [Run], bottle: Bottle, time: Int) -> Int {
   bath = Int(bottle.id.bath)
   tanks.sum(
     tank => if tank.made <= bath + 1 and tank.pours[bath].from <= time < tank.pours[bath + 1].from {
-      tank.takes_from(bottle)
+      tank.ml_from(bottle)
     } else {
       0
     }
@@ -273,7 +280,7 @@ pub spec fn has_enough(tank: Run, others: [Run], shelf: [Bottle], now: Int) -> B
     bath = Int(bottle.id.bath)
     is_never_short = if tank.card.uses(bottle) and bottle.volume is some(volume) {
       every time in tank.pours[bath].from..tank.pours[bath + 1].from {
-        drawn_at(others, bottle, time) + tank.card.takes_from(bottle) <= volume
+        ml_timetabled_at(others, bottle, time) + tank.card.ml_from(bottle) <= volume
       }
     }
 
@@ -295,7 +302,9 @@ pub proof fn supplied_has_enough(
 
 pub proof fn only_started_tanks_count(tanks: [Run], begun: Size) {
   require begun <= tanks.size and every tank in tanks[begun..] { tank.made == 0 }
-  claim every bottle: Bottle { out_now(bottle, tanks) == out_now(bottle, tanks[..begun]) }
+  claim every bottle: Bottle {
+    spec_ml_out(bottle, tanks) == spec_ml_out(bottle, tanks[..begun])
+  }
 
   if tanks.size > begun { only_started_tanks_count(tanks[..tanks.size - 1], begun) }
 }

@@ -158,7 +158,7 @@ test "in an unruly evening, no start overdraws a bottle, and no short one is cue
       }
     }
 
-    for bath, bottle in board.bottles { expect out_of(bottle, plan.runs) == out_now(board, bath) }
+    for bath, bottle in board.bottles { expect ml_out(bottle, plan.runs) == out_now(board, bath) }
     for time in now..now + 60 by 4 { check_cue(board, board.plan(time), time) }
   }
 

@@ -17,7 +17,7 @@ pub view BottleForm(first: Bottle?, on.close) {
   var problem: Text? = none
   live caution: Text? = if (first, evening.pour_due) is (some(seen), some(pour))
       and @treated.trim().to_int() != Int(seen.treated)
-      and evening.bottle_for(pour)?.id == seen.id {
+      and evening.bottle_on_card(pour)?.id == seen.id {
     "Save first. This pour will change the count that you're correcting."
   } else {
     none

@@ -144,7 +144,7 @@ fn filling(job: Job, card: Card) -> Text? {
     return if card.volume is some(volume) { "{volume} ml of water" } else { "water" }
   }
 
-  match (card.volume, evening.bottle_for(job)) {
+  match (card.volume, evening.bottle_on_card(job)) {
     (some(volume), some(bottle)) => "{volume} ml from {bottle.name}"
     (some(volume), none) => "{volume} ml"
     (none, some(bottle)) => "from {bottle.name}"

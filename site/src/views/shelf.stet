@@ -65,7 +65,7 @@ view BottleCard(bottle: Bottle, on.revise) {
       <p class="count">"{bottle.treated} of {words.rolls(bottle.capacity)} treated"</p>
       <p class="promised">"{@reserved} reserved, {@free} free"</p>
       if bottle.volume is some(volume) {
-        out = supply.out_of(bottle, evening.board.started.runs)
+        out = supply.ml_out(bottle, evening.board.started.runs)
         <p class="out" class.short={out > volume}>"{out} of {volume} ml out"</p>
       }
       <p class="rule">{describe_adjustment(bottle)}</p>
