@@ -59,7 +59,7 @@ pub fn short_stop_for(job: Job) -> Bottle? {
 
 // The bottle for this tank's next pour, if that's a fixer with too little in it now.
 pub fn short_fixer_for(next: Run) -> Bottle? {
-  if next.bath() == :stop { supply.lacking(next, @plan.runs, @board.bottles) } else { none }
+  if next.is_in(:stop) { supply.lacking(next, @plan.runs, @board.bottles) } else { none }
 }
 
 // Another tab may have poured a tank, added a minute to it or given its number to another, while a

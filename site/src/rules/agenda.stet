@@ -155,7 +155,7 @@ spec fn lists_jobs_of(jobs: [Job], tank: Run, now: Int) -> Bool {
 }
 
 spec fn lacks_fixer(tank: Run, plan: Schedule, shelf: [Bottle]) -> Bool {
-  tank.made == Int(Bath.fix) and not has_enough_for_next_pour(tank, plan.runs, shelf)
+  tank.bath() == :stop and not has_enough_for_next_pour(tank, plan.runs, shelf)
 }
 
 spec fn is_next_pour(job: Job, tank: Run, now: Int) -> Bool {

@@ -124,9 +124,9 @@ spec fn freshens_only_drained(before: [Bottle], after: [Bottle], tanks: [Run]) -
   }
 }
 
-// The second pour is the stop bath, for which water may have stood in.
+// Water that stood in for a stop bath came from no bottle.
 spec fn was_last_filled_from(tank: Run, id: BottleId) -> Bool {
-  tank.card.steps.get(tank.made - 1)?.bottle == id and not (tank.made == 2 and tank.had_water)
+  tank.card.steps.get(tank.made - 1)?.bottle == id and not (tank.bath() == :stop and tank.had_water)
 }
 
 spec fn are_numbered_apart(started: [Run], waiting: [Card]) -> Bool {

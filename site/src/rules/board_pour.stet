@@ -39,7 +39,7 @@ pub fn Board.pour(edit self, number: Int, now: Int) {
 
   // Water is recorded for just the stop baths that are short, so no press overdraws a stop bottle.
   claim every index, tank in old @started.runs {
-    if tank.card.number == number and tank.made == 1 and not tank.had_water {
+    if tank.card.number == number and tank.bath() == :develop and not tank.had_water {
       @started.runs[index].had_water
         == not has_enough_for_next_pour(tank, old @started.runs, old @bottles)
     }

@@ -30,7 +30,7 @@ fn check_volume(bottle: Bottle, started: [Run], waiting: [Card]) {
   claim succeeds == fills_each(bottle, started, waiting)
 
   holds = bottle.volume else return
-  unfilled = started.filter(tank => tank.made <= Int(bottle.id.bath)).map(tank => tank.card)
+  unfilled = started.filter(tank => tank.has_yet_to_reach(bottle.id.bath)).map(tank => tank.card)
   cards = (unfilled + waiting).filter(card => card.uses(bottle))
   takes = cards.filter_map(card => card.volume).max() else return
   if takes > holds { fail Refusal.over_volume(bottle.name, takes, holds) }
@@ -114,7 +114,9 @@ pub fn Board.remove_bottle(edit self, id: BottleId) {
 
   index = @place_on_shelf(id) else return
   is_needed = @waiting.any(card => card.step(id.bath).bottle == id)
-    or @started.runs.any(tank => tank.made <= Int(id.bath) and tank.card.step(id.bath).bottle == id)
+    or @started.runs.any(
+      tank => tank.has_yet_to_reach(id.bath) and tank.card.step(id.bath).bottle == id
+    )
   if is_needed { fail Refusal.bottle_in_use(@bottles[index].name) }
   @bottles.retain(it => it.id != id)
 }

@@ -148,6 +148,17 @@ pub fn Run.bath(self) -> Bath? {
   if @is_wet() { Bath.all[@made - 1] } else { none }
 }
 
+// Where the film is, as seen from one bath. The claims ask `bath` or count the pours instead.
+pub fn Run.is_in(self, bath: Bath) -> Bool {
+  claim result == (@bath() == bath)
+
+  @made == Int(bath) + 1
+}
+
+pub fn Run.has_yet_to_reach(self, bath: Bath) -> Bool { @made <= Int(bath) }
+pub fn Run.goes_next_into(self, bath: Bath) -> Bool { @made == Int(bath) }
+pub fn Run.has_left(self, bath: Bath) -> Bool { @made > Int(bath) + 1 }
+
 // When the next pour is due.
 pub fn Run.due(self) -> Int? { @pours.get(@made)?.from }
 
@@ -163,7 +174,7 @@ pub fn Run.span_in(self, bath: Bath) -> Span {
 
 // The rolls that this tank has yet to put through a bottle.
 pub fn Run.rolls_to_come(self, id: BottleId) -> Int {
-  if @made <= Int(id.bath) { @card.rolls_for(id) } else { 0 }
+  if @has_yet_to_reach(id.bath) { @card.rolls_for(id) } else { 0 }
 }
 
 // How much this tank takes from a bottle. Water that stood in for its stop bath draws nothing.

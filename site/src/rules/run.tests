@@ -96,6 +96,14 @@ fn in_bath(bath: Bath) -> Run {
   run
 }
 
+test "a film has yet to reach a bath, is in it or has left it, and never two of those" {
+  run = in_bath(:stop)
+  expect Bath.all.filter(bath => run.has_left(bath)) == [:develop]
+  expect Bath.all.filter(bath => run.is_in(bath)) == [:stop]
+  expect Bath.all.filter(bath => run.has_yet_to_reach(bath)) == [:fix, :wash]
+  expect Bath.all.filter(bath => run.goes_next_into(bath)) == [:fix]
+}
+
 test "a minute more puts off the end of any bath, and those after it keep their own times" {
   (bath, pours, shakes) = each<(Bath, List<Int>, List<Int>)>(
     (:develop, [0, 300, 360, 540, 840], [60, 120, 180, 240, 420, 480]),

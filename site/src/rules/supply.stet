@@ -12,7 +12,7 @@ import ./spans { Span }
 
 // A tank has its volume out from the pour that begins that bath until the pour that ends it.
 fn ml_in_tank(bottle: Bottle, tank: Run) -> Int {
-  if tank.made == Int(bottle.id.bath) + 1 { tank.ml_from(bottle) } else { 0 }
+  if tank.is_in(bottle.id.bath) { tank.ml_from(bottle) } else { 0 }
 }
 
 pub spec fn spec_ml_out(bottle: Bottle, tanks: [Run]) -> Int {
@@ -47,13 +47,13 @@ pub spec fn has_enough_now(bottle: Bottle, card: Card, tanks: [Run]) -> Bool {
 
 fn is_too_low(bottle: Bottle, tank: Run, out: Int) -> Bool {
   volume = bottle.volume else return false
-  is_next = tank.made == Int(bottle.id.bath) and tank.card.uses(bottle)
+  is_next = tank.goes_next_into(bottle.id.bath) and tank.card.uses(bottle)
   is_next and out + tank.card.ml_from(bottle) > volume
 }
 
 // A developer can't wait for its stop bath, so water stands in for one that's short.
 pub fn stops_in_water(tank: Run, tanks: [Run], shelf: [Bottle]) -> Bool {
-  if tank.bath() == :develop { lacking(tank, tanks, shelf) is not none } else { tank.had_water }
+  if tank.is_in(:develop) { lacking(tank, tanks, shelf) is not none } else { tank.had_water }
 }
 
 // A stop bottle has just as much out, now and by the timetables, as if the tanks that were stopped
@@ -70,17 +70,17 @@ pub proof fn water_draws_nothing(bottle: Bottle, tanks: [Run], time: Int) {
 // back whatever is due back first, unless that's overdue.
 pub fn awaited_fixer(tank: Run, tanks: [Run], shelf: [Bottle], now: Int) -> Bottle? {
   claim if result is not none {
-    tank.made == Int(Bath.fix) and not has_enough_for_next_pour(tank, tanks, shelf)
+    tank.bath() == :stop and not has_enough_for_next_pour(tank, tanks, shelf)
   }
 
-  claim if tank.made == Int(Bath.fix) and tank.timing(now) != :early {
+  claim if tank.bath() == :stop and tank.timing(now) != :early {
     (result is none) == has_enough_for_next_pour(tank, tanks, shelf)
   }
 
-  if tank.bath() != :stop { return none }
+  if not tank.is_in(:stop) { return none }
   if tank.timing(now) != :early { return lacking(tank, tanks, shelf) }
   due = try tank.due()
-  keepers = tanks.filter(other => other.bath() == :fix and not is_moved_by(other, due, now))
+  keepers = tanks.filter(other => other.is_in(:fix) and not is_moved_by(other, due, now))
   lacking(tank, keepers, shelf)
 }
 
@@ -182,9 +182,9 @@ fn draw_on(bottle: Bottle, tank: Run, delay: Int, now: Int, pace: Pace) -> Draw 
   claim if tank.had_water and bottle.id.bath == :stop { result.amount == 0 }
 
   bath = bottle.id.bath
-  amount = if tank.made <= Int(bath) + 1 { tank.ml_from(bottle) } else { 0 }
+  amount = if tank.has_left(bath) { 0 } else { tank.ml_from(bottle) }
   Span { from, to } = tank.span_in(bath)
-  if tank.bath() != bath { return Draw { amount, span: Span { from, to: to + delay } } }
+  if not tank.is_in(bath) { return Draw { amount, span: Span { from, to: to + delay } } }
 
   // A start can be pressed a leeway off its time, and mustn't count on what's still in a tank.
   span = Span { from: min(from, now - pace.leeway), to: max(to + delay, now + pace.leeway) }

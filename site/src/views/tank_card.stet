@@ -89,7 +89,7 @@ action take_off(tank: Run) {
 view BathRow(tank: Run, bath: Bath) {
   <li
     data-bath={bath}
-    class.current={tank.bath() == bath}
+    class.current={tank.is_in(bath)}
     style.background-size="{percent_done(tank, bath, evening.now)}% 100%"
   >
     <b>{bath.label}</b>
@@ -147,9 +147,7 @@ fn explain_time(tank: Run, bath: Bath) -> Text {
 }
 
 fn percent_done(tank: Run, bath: Bath, now: Int) -> Int {
-  if tank.bath() != bath {
-    return if tank.made > Int(bath) { 100 } else { 0 }
-  }
-
+  if tank.has_yet_to_reach(bath) { return 0 }
+  if tank.has_left(bath) { return 100 }
   ((now - tank.pours[Int(bath)].from) * 100 / tank.seconds_in(bath)).clamp(0, 100)
 }
