@@ -8,7 +8,6 @@ import ./run { Run, Times, pour_count }
 import ./schedule { Schedule }
 import ./supply {
   has_enough, has_enough_for_next_pour, ml_timetabled_at, only_started_tanks_count, spec_ml_out,
-  stops_in_water,
 }
 
 part board_shelf

@@ -142,8 +142,7 @@ fn Board.move_on(edit self, index: Size, now: Int) {
 
   tank = copy @started.runs[index]
   if not tank.is_wet() { fail Refusal.out_of_date }
-  with_water = stops_in_water(tank, @started.runs, @bottles)
-  @started.pour(index, now, needed: @next_bath_needs(tank), with_water: with_water)
+  @started.pour(index, @bottles, now, needed: @next_bath_needs(tank))
   @bottles = @bottles.map(bottle => after_pour(bottle, tank.card, tank.made))
 }
 

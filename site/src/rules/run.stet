@@ -177,24 +177,22 @@ pub fn Run.rolls_to_come(self, id: BottleId) -> Int {
   if @has_yet_to_reach(id.bath) { @card.rolls_for(id) } else { 0 }
 }
 
-// How much this tank takes from a bottle. Water that stood in for its stop bath draws nothing.
-pub fn Run.ml_from(self, bottle: Bottle) -> Int {
-  claim result == @card.ml_from(bottle) or (result == 0 and @had_water and bottle.id.bath == :stop)
-
-  if @had_water and bottle.id.bath == :stop { 0 } else { @card.ml_from(bottle) }
-}
-
 // The bottle that a bath is poured from, and drained back into. Water that stood in for a stop bath
 // came from none, and would only dilute it.
 pub fn Run.poured_from(self, bath: Bath) -> BottleId? {
   if bath == :stop and @had_water { none } else { @card.step(bath).bottle }
 }
 
+// How much this tank takes from a bottle.
+pub fn Run.ml_from(self, bottle: Bottle) -> Int {
+  claim result == @card.ml_from(bottle) or (result == 0 and @had_water and bottle.id.bath == :stop)
+
+  if @poured_from(bottle.id.bath) == bottle.id { @card.ml_from(bottle) } else { 0 }
+}
+
 pub fn Run.limited_to(self, shelf: [Bottle]) -> Run {
   Run { ..self, card: @card.limited_to(shelf) }
 }
-
-pub fn Run.note_water(edit self) { @had_water = true }
 
 // How the next pour would count, if it were made now.
 pub fn Run.timing(self, now: Int) -> Timing? {
@@ -269,12 +267,13 @@ spec fn keeps_shaking(pours: [Span], shakes: [Span], first: Int, pace: Pace, bus
   }
 }
 
-// Records the next pour, and gives the bath that it begins at least `needed` seconds.
-pub fn Run.pour(edit self, now: Int, busy: [Span], needed: Int = 0) {
+// Records the next pour, and gives the bath that it begins at least `needed` seconds. `of_water`
+// says that water stands in for the stop bath.
+pub fn Run.pour(edit self, now: Int, busy: [Span], needed: Int = 0, of_water: Bool = false) {
   proved require not @is_done()
   proved require @made > 0
     or (needed == 0 and @can_start(now, busy) and @is_clear_of(busy) and @is_shaken_throughout())
-  claim @follows(old self, now, needed, busy) and @had_water == old @had_water
+  claim @follows(old self, now, needed, busy) and @had_water == (of_water or old @had_water)
   claim if old @made == 0 {
     are_clear(@pours, busy) and @is_clear_of(busy) and @is_shaken(:develop, @card.rhythm)
   }
@@ -285,6 +284,7 @@ pub fn Run.pour(edit self, now: Int, busy: [Span], needed: Int = 0) {
   }
 
   @pressed_at = now
+  if of_water { @had_water = true }
   @was_on_time = @timing(now) == :on_time
   is_too_short = @made < bath_count and @times[@made] < needed
   if is_too_short { @times[@made] = needed }

@@ -7,8 +7,8 @@ import ./run { Run, Times, pour_at }
 import ./shaking { beats }
 import ./spans { Span, are_clear }
 import ./supply {
-  Supply, awaited_fixer, delay_for, has_enough, is_supplied, short_for, supplied_has_enough,
-  supplies_for,
+  Supply, awaited_fixer, delay_for, has_enough, is_supplied, short_for, stops_in_water,
+  supplied_has_enough, supplies_for,
 }
 
 pub type Schedule { pub readonly runs: List<Run> }
@@ -300,18 +300,20 @@ pub fn Schedule.start(
   true
 }
 
-// Records a started tank's next pour. However late that is, no other tank moves.
-pub fn Schedule.pour(edit self, index: Size, now: Int, needed: Int = 0, with_water: Bool = false) {
+// Records a started tank's next pour, just as the cue gave it. However late that is, no other tank
+// moves.
+pub fn Schedule.pour(edit self, index: Size, shelf: [Bottle], now: Int, needed: Int = 0) {
   proved require index < @runs.size and @runs[index].is_wet()
   claim @runs.size == old @runs.size
   claim every other, tank in old @runs { other == index or identical(@runs[other], tank) }
   claim @runs[index].follows(old @runs[index], now, needed, old @jobs_of_others(index))
-  claim @runs[index].had_water == (with_water or old @runs[index].had_water)
+  claim @runs[index].had_water
+    == (old @runs[index].had_water or stops_in_water(old @runs[index], old @runs, shelf))
 
   busy = @jobs_of_others(index)
+  of_water = stops_in_water(@runs[index], @runs, shelf)
   spec before = @runs[index]
-  @runs[index].pour(now, busy, needed: needed)
-  if with_water { @runs[index].note_water() }
+  @runs[index].pour(now, busy, needed: needed, of_water: of_water)
   prove every other, tank in @runs {
     if other != index { @runs[index].avoids(tank) and tank.avoids(@runs[index]) }
   } by {

@@ -36,7 +36,7 @@ test "a tank can't start during another's pour or shake" {
 test "a late tank gives way to one that's on time" {
   var schedule = one_developing()
   expect schedule.start(plain_card(2), times, Pace {}, [], 27)
-  schedule.pour(0, 250)
+  schedule.pour(0, [], 250)
   expect schedule.runs[0].pours.map(pour => pour.from) == [0, 250, 350, 530, 830]
   expect schedule.runs[1].pours.map(pour => pour.from) == [25, 265, 325, 505, 805]
 }
@@ -56,8 +56,8 @@ test "a start out of turn is refused if it would cost the developer a shake" {
 test "a late tank's next pour waits for the pour that another tank has in hand" {
   var schedule = one_developing()
   expect schedule.start(plain_card(2), [240, 10, 180, 300], Pace { pour_seconds: 5 }, [], 85)
-  schedule.pour(0, 400)
-  schedule.pour(1, 402)
+  schedule.pour(0, [], 400)
+  schedule.pour(1, [], 402)
 
   // Tank 1's stop bath is being poured until 425.
   expect schedule.runs[1].due() == 425
