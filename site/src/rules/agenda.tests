@@ -2,6 +2,7 @@ import ./baths { Pace }
 import ./board { Board, Refusal }
 import ./card { Card }
 import ./fixtures { from_second_version, plain_card, sharing }
+import ./run { Recipe }
 
 // Tank 1's pours are due at 240, 300, 480 and 780, and tank 2's are each 25 seconds later.
 fn two_developing() -> Board {
@@ -49,8 +50,8 @@ test "when an earlier version's long leeway makes two pours due, the earlier com
   cards[0].steps[2].seconds = 62
   cards[1].rhythm = :still
   var started = Schedule()
-  expect started.start(cards[0], [62, 60, 62, 300], pace, [], 0)
-  expect started.start(cards[1], [122, 60, 180, 300], pace, [], 31)
+  expect started.start(Recipe(cards[0], [62, 60, 62, 300], pace), [], 0)
+  expect started.start(Recipe(cards[1], [122, 60, 180, 300], pace), [], 31)
   var board = from_second_version(pace, started, [])
   board.pour(1, 62)
 

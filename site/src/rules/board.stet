@@ -4,7 +4,7 @@ import json { Json }
 import ./baths { AllowedPace, Bath, Pace, bath_count, longest_leeway }
 import ./bottle { Bottle, BottleId, lengthened }
 import ./card { Card }
-import ./run { Run, Times, pour_count }
+import ./run { Recipe, Run, Times, pour_count }
 import ./schedule { Schedule }
 import ./supply {
   has_enough, has_enough_for_next_pour, ml_timetabled_at, only_started_tanks_count, spec_ml_out,

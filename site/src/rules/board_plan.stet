@@ -40,12 +40,12 @@ pub fn Board.plan(self, now: Int) -> Schedule {
   }
 
   claim if @waiting.first() is some(card) {
-    result.runs[begun] == @started.next_run(card, @times_for(card, []), @pace, @bottles, now)
+    result.runs[begun] == @started.next_run(@recipe_for(card, []), @bottles, now)
   }
 
   var plan = @started
   for place, card in @waiting {
-    plan.add(card, @times_for(card, @waiting[..place]), @pace, @bottles, now)
+    plan.add(@recipe_for(card, @waiting[..place]), @bottles, now)
     prove has_enough(plan.runs[begun + place], plan.runs[..begun + place], @bottles, now)
   }
 
@@ -59,6 +59,12 @@ pub fn Board.plan(self, now: Int) -> Schedule {
   }
 
   plan
+}
+
+fn Board.recipe_for(self, card: Card, ahead: [Card]) -> Recipe {
+  claim result.card == card and result.times == @times_for(card, ahead) and result.pace == @pace
+
+  Recipe(card, @times_for(card, ahead), @pace)
 }
 
 // A card's times, adjusted for all the rolls that its bottles have had or will have had first.

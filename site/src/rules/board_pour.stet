@@ -56,12 +56,12 @@ pub fn Board.pour(edit self, number: Int, now: Int) {
   // keeps its order.
   claim every place, card in old @waiting {
     if card.number == number {
-      times = old @times_for(card, [])
+      recipe = old @recipe_for(card, [])
       succeeds
-          == (old @started.has_room_to_start(card, times, @pace, @bottles, now)
-            and old @started.short_for_start(card, times, @pace, @bottles, now).is_empty())
+          == (old @started.has_room_to_start(recipe, @bottles, now)
+            and old @started.short_for_start(recipe, @bottles, now).is_empty())
         and if succeeds {
-          @started.has_started(old @started, card, times, @pace, old @bottles, now)
+          @started.has_started(old @started, recipe, old @bottles, now)
             and @waiting == old @waiting.without(place)
         }
     }
@@ -126,9 +126,9 @@ spec fn has_its_time(tank: Run, shelf: [Bottle]) -> Bool {
 
 fn Board.start(edit self, place: Size, now: Int) {
   card = copy @waiting[place]
-  times = @times_for(card, [])
-  if not @started.start(card, times, @pace, @bottles, now) {
-    short = @started.short_for_start(card, times, @pace, @bottles, now)
+  recipe = @recipe_for(card, [])
+  if not @started.start(recipe, @bottles, now) {
+    short = @started.short_for_start(recipe, @bottles, now)
     if short.is_empty() { fail Refusal.no_room_to_start(card.number) }
     fail Refusal.too_little_to_start(card.number, short.map(bottle => bottle.name))
   }

@@ -53,13 +53,28 @@ pub type Run {
 
 pub Run is Json
 
-// Plans a tank whose baths wait for no other, at the first start that keeps it clear of `busy`.
-pub fn Run.new(card: Card, times: Times, pace: Pace, earliest: Int, busy: [Span]) -> Run {
+// All that a tank's own timetable is planned from, wherever it goes in the evening.
+pub type Recipe { pub readonly card: Card, pub readonly times: Times, pub readonly pace: Pace }
+  claim every time in @times { time > 0 }
+
+pub fn Recipe.new(card: Card, times: Times, pace: Pace) -> Recipe {
   proved require every time in times { time > 0 }
-  claim result.card == card and result.times == times and result.pace == pace and result.made == 0
+
+  Recipe { card, times, pace }
+}
+
+// This is a timetable for that recipe, of which no pour has been made.
+pub spec fn Run.is_plan_for(self, recipe: Recipe) -> Bool {
+  @card == recipe.card and @times == recipe.times and @pace == recipe.pace and @made == 0
+}
+
+// Plans a tank whose baths wait for no other, at the first start that keeps it clear of `busy`.
+pub fn Run.new(recipe: Recipe, earliest: Int, busy: [Span]) -> Run {
+  claim result.is_plan_for(recipe)
   claim result.pours[0].from >= earliest and result.is_clear_of(busy)
   claim every bath in 1..bath_count {
-    result.pours[bath + 1].from == max(result.pours[bath].from + times[bath], result.pours[bath].to)
+    result.pours[bath + 1].from
+      == max(result.pours[bath].from + recipe.times[bath], result.pours[bath].to)
   }
 
   claim result.is_shaken_throughout() and result.has_time_to_pour(0)
@@ -69,6 +84,7 @@ pub fn Run.new(card: Card, times: Times, pace: Pace, earliest: Int, busy: [Span]
       or any shake in result.shakes { is_taken(shake.from - gain, shake.to - gain, busy) }
   }
 
+  Recipe { card, times, pace } = recipe
   var pours = [pour_at(0, pace); pour_count], shakes = List<Span>()
   for index, bath in Bath.all {
     pours[index + 1] = pour_at(soonest_end(bath, pours[index], times[index]), pace)

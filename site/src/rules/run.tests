@@ -2,7 +2,7 @@ import ./fixtures { plain_card }
 
 const times = [240, 60, 180, 300]
 
-fn planned(start: Int) -> Run { Run(plain_card(1), times, Pace {}, start, []) }
+fn planned(start: Int) -> Run { Run(Recipe(plain_card(1), times, Pace {}), start, []) }
 fn starts(spans: [Span]) -> List<Int> { spans.map(span => span.from) }
 
 fn developing() -> Run {
@@ -19,13 +19,13 @@ test "a tank is shaken each minute in the developer and the fixer" {
 }
 
 test "the card's rhythm is for the developer alone" {
-  stand = Run(Card { ..plain_card(1), rhythm: :still }, times, Pace {}, 0, [])
+  stand = Run(Recipe(Card { ..plain_card(1), rhythm: :still }, times, Pace {}), 0, [])
   expect starts(stand.shakes) == [360, 420]
 }
 
 test "each rhythm's shakes are as long and as frequent as its label says" {
   rhythm = each(Rhythm.each_minute, :each_half_minute, :sparing)
-  run = Run(Card { ..plain_card(1), rhythm }, [400, 60, 60, 300], Pace {}, 0, [])
+  run = Run(Recipe(Card { ..plain_card(1), rhythm }, [400, 60, 60, 300], Pace {}), 0, [])
   (first, second) = (run.shakes[0], run.shakes[1])
   period = match second.from - first.from {
     30 => "30 s"
@@ -39,13 +39,13 @@ test "each rhythm's shakes are as long and as frequent as its label says" {
 
 test "a shake that would run into one of the tank's own pours is left out" {
   brisk = Card { ..plain_card(1), rhythm: :each_half_minute }
-  run = Run(brisk, [129, 60, 74, 300], Pace { pour_seconds: 40 }, 0, [])
+  run = Run(Recipe(brisk, [129, 60, 74, 300], Pace { pour_seconds: 40 }), 0, [])
   expect starts(run.shakes) == [60, 90]
 }
 
 test "a leeway that reaches the next shake doesn't crowd it out" {
   brisk = Card { ..plain_card(1), rhythm: :each_half_minute }
-  run = Run(brisk, [200, 60, 60, 300], Pace { pour_seconds: 20, leeway: 26 }, 0, [])
+  run = Run(Recipe(brisk, [200, 60, 60, 300], Pace { pour_seconds: 20, leeway: 26 }), 0, [])
   expect starts(run.shakes) == [60, 90, 120, 150]
 }
 

@@ -1,9 +1,7 @@
 // Several tanks' timetables, which share one pair of hands.
 import json { Json }
-import ./baths { Pace }
 import ./bottle { Bottle }
-import ./card { Card }
-import ./run { Run, Times, pour_at }
+import ./run { Recipe, Run, pour_at }
 import ./shaking { beats }
 import ./spans { Span, are_clear }
 import ./supply {
@@ -105,67 +103,39 @@ pub fn Schedule.jobs_of_others(self, index: Size) -> List<Span> {
 }
 
 // The timetable that one more tank would get, if it started after all those here.
-pub fn Schedule.next_run(
-  self,
-  card: Card,
-  times: Times,
-  pace: Pace,
-  shelf: [Bottle],
-  now: Int,
-) -> Run {
-  proved require every time in times { time > 0 }
-  claim result.card == card and result.times == times and result.pace == pace and result.made == 0
-  claim result.start() > now - pace.leeway
+pub fn Schedule.next_run(self, recipe: Recipe, shelf: [Bottle], now: Int) -> Run {
+  claim result.is_plan_for(recipe)
+  claim result.start() > now - recipe.pace.leeway
   claim result.is_clear_of(@busy(shelf, now)) and result.is_shaken_throughout()
   claim result.has_time_to_pour(0)
-  claim is_supplied(result, supplies_for(card, pace, @runs, shelf, now))
+  claim is_supplied(result, supplies_for(recipe.card, recipe.pace, @runs, shelf, now))
   claim has_enough(result, @runs, shelf, now)
 
-  supplies = supplies_for(card, pace, @runs, shelf, now)
-  tank = @next_in_turn(card, times, pace, @busy(shelf, now), supplies, now)
+  supplies = supplies_for(recipe.card, recipe.pace, @runs, shelf, now)
+  tank = @next_in_turn(recipe, @busy(shelf, now), supplies, now)
   proof supplied_has_enough(tank, supplies, @runs, shelf, now)
   tank
 }
 
-fn Schedule.next_in_turn(
-  self,
-  card: Card,
-  times: Times,
-  pace: Pace,
-  busy: [Span],
-  supplies: [Supply],
-  now: Int,
-) -> Run {
-  proved require every time in times { time > 0 }
-
+fn Schedule.next_in_turn(self, recipe: Recipe, busy: [Span], supplies: [Supply], now: Int) -> Run {
   if @runs.last() is some(ahead) and ahead.made == 0 {
-    return first_run(card, times, pace, max(now, ahead.start()), busy, supplies)
+    return first_run(recipe, max(now, ahead.start()), busy, supplies)
   }
 
   // A start that has just come due is held for the leeway, so that there's time to press its key.
-  lapsed = now - pace.leeway
-  held = first_run(card, times, pace, lapsed, busy, supplies)
-  if held.start() > lapsed { held } else { first_run(card, times, pace, now, busy, supplies) }
+  lapsed = now - recipe.pace.leeway
+  held = first_run(recipe, lapsed, busy, supplies)
+  if held.start() > lapsed { held } else { first_run(recipe, now, busy, supplies) }
 }
 
 // The first timetable, from `earliest` on, for which hands are free and no bottle is short.
-fn first_run(
-  card: Card,
-  times: Times,
-  pace: Pace,
-  earliest: Int,
-  busy: [Span],
-  supplies: [Supply],
-) -> Run {
-  proved require every time in times { time > 0 }
-  claim result.card == card and result.times == times and result.pace == pace and result.made == 0
+fn first_run(recipe: Recipe, earliest: Int, busy: [Span], supplies: [Supply]) -> Run {
+  claim result.is_plan_for(recipe)
   claim result.start() >= earliest and result.is_clear_of(busy) and is_supplied(result, supplies)
   claim result.is_shaken_throughout() and result.has_time_to_pour(0)
 
-  var tank = Run(card, times, pace, earliest, busy)
-  while delay_for(tank, supplies) is some(delay) {
-    tank = Run(card, times, pace, tank.start() + delay, busy)
-  }
+  var tank = Run(recipe, earliest, busy)
+  while delay_for(tank, supplies) is some(delay) { tank = Run(recipe, tank.start() + delay, busy) }
 
   tank
 }
@@ -180,29 +150,23 @@ pub fn Schedule.awaited_by(self, number: Int, shelf: [Bottle], now: Int) -> List
   supplies = supplies_for(tank.card, tank.pace, @runs[..index], shelf, now)
   if supplies.is_empty() { return [] }
   ahead = Schedule { runs: @runs[..index] }
-  by_hands = ahead.next_in_turn(tank.card, tank.times, tank.pace, ahead.busy(shelf, now), [], now)
+  recipe = Recipe(tank.card, tank.times, tank.pace)
+  by_hands = ahead.next_in_turn(recipe, ahead.busy(shelf, now), [], now)
   if by_hands.start() < tank.start() { short_for(by_hands, supplies) } else { [] }
 }
 
-pub fn Schedule.add(edit self, card: Card, times: Times, pace: Pace, shelf: [Bottle], now: Int) {
-  proved require every time in times { time > 0 }
-  claim @runs == old @runs + [old @next_run(card, times, pace, shelf, now)]
+pub fn Schedule.add(edit self, recipe: Recipe, shelf: [Bottle], now: Int) {
+  claim @runs == old @runs + [old @next_run(recipe, shelf, now)]
 
-  tank = @next_run(card, times, pace, shelf, now)
+  tank = @next_run(recipe, shelf, now)
   proof fits_among(tank, @runs, @busy(shelf, now))
   @runs.push(tank)
 }
 
 // There's room if the start is due, or else if nothing is in the way of the developer's jobs.
-pub spec fn Schedule.has_room_to_start(
-  self,
-  card: Card,
-  times: Times,
-  pace: Pace,
-  shelf: [Bottle],
-  now: Int,
-) -> Bool {
-  is_due = (now - @next_run(card, times, pace, shelf, now).start()).abs() < pace.leeway
+pub spec fn Schedule.has_room_to_start(self, recipe: Recipe, shelf: [Bottle], now: Int) -> Bool {
+  (card, times, pace) = (recipe.card, recipe.times, recipe.pace)
+  is_due = (now - @next_run(recipe, shelf, now).start()).abs() < pace.leeway
   is_due
     or (pour_at(now, pace).is_clear_of(@busy(shelf, now))
       and pour_at(now + times[0], pace).is_clear_of(@busy(shelf, now))
@@ -215,39 +179,26 @@ pub spec fn Schedule.has_room_to_start(
 pub spec fn Schedule.has_started(
   self,
   before: Schedule,
-  card: Card,
-  times: Times,
-  pace: Pace,
+  recipe: Recipe,
   shelf: [Bottle],
   now: Int,
 ) -> Bool {
   tank = @runs.last() else return false
   @runs == before.runs + [tank]
-    and tank.follows(
-      before.next_run(card, times, pace, shelf, now),
-      now,
-      0,
-      before.busy(shelf, now),
-    )
-    and tank.is_shaken(:develop, card.rhythm)
+    and tank.follows(before.next_run(recipe, shelf, now), now, 0, before.busy(shelf, now))
+    and tank.is_shaken(:develop, recipe.card.rhythm)
     and are_clear(tank.pours, before.busy(shelf, now))
     and has_enough(tank, before.runs, shelf, now)
 }
 
 // The timetable that a tank would get if its developer went in now, if hands are free for that.
-fn Schedule.run_from_now(
-  self,
-  card: Card,
-  times: Times,
-  pace: Pace,
-  shelf: [Bottle],
-  now: Int,
-) -> Run? {
-  proved require every time in times { time > 0 }
-  claim if result is some(tank) { tank.card == card and tank.pace == pace and tank.made == 1 }
+fn Schedule.run_from_now(self, recipe: Recipe, shelf: [Bottle], now: Int) -> Run? {
+  claim if result is some(tank) {
+    tank.card == recipe.card and tank.pace == recipe.pace and tank.made == 1
+  }
 
   busy = @busy(shelf, now)
-  var tank = @next_run(card, times, pace, shelf, now)
+  var tank = @next_run(recipe, shelf, now)
   if not tank.can_start(now, busy) { return none }
   tank.pour(now, busy)
   tank
@@ -255,46 +206,26 @@ fn Schedule.run_from_now(
 
 // The bottles that a start now would leave short. If hands aren't free for it either, it's judged
 // by the timetable that it would have alone.
-pub fn Schedule.short_for_start(
-  self,
-  card: Card,
-  times: Times,
-  pace: Pace,
-  shelf: [Bottle],
-  now: Int,
-) -> List<Bottle> {
-  proved require every time in times { time > 0 }
-  claim if result.is_empty() and @run_from_now(card, times, pace, shelf, now) is some(tank) {
+pub fn Schedule.short_for_start(self, recipe: Recipe, shelf: [Bottle], now: Int) -> List<Bottle> {
+  claim if result.is_empty() and @run_from_now(recipe, shelf, now) is some(tank) {
     has_enough(tank, @runs, shelf, now)
   }
 
-  tank = @run_from_now(card, times, pace, shelf, now) else Run(card, times, pace, now, [])
-  supplies = supplies_for(card, pace, @runs, shelf, now)
+  tank = @run_from_now(recipe, shelf, now) else Run(recipe, now, [])
+  supplies = supplies_for(recipe.card, recipe.pace, @runs, shelf, now)
   short_for(tank, supplies)
 }
 
 // Adds a tank whose developer goes in now. Returns false if the others leave no room for that, or
 // too little in a bottle.
-pub fn Schedule.start(
-  edit self,
-  card: Card,
-  times: Times,
-  pace: Pace,
-  shelf: [Bottle],
-  now: Int,
-) -> Bool {
-  proved require every time in times { time > 0 }
+pub fn Schedule.start(edit self, recipe: Recipe, shelf: [Bottle], now: Int) -> Bool {
   claim result
-    == (old @has_room_to_start(card, times, pace, shelf, now)
-      and old @short_for_start(card, times, pace, shelf, now).is_empty())
-  claim if result {
-    @has_started(old self, card, times, pace, shelf, now)
-  } else {
-    identical(self, old self)
-  }
+    == (old @has_room_to_start(recipe, shelf, now)
+      and old @short_for_start(recipe, shelf, now).is_empty())
+  claim if result { @has_started(old self, recipe, shelf, now) } else { identical(self, old self) }
 
-  tank = @run_from_now(card, times, pace, shelf, now) else return false
-  if not @short_for_start(card, times, pace, shelf, now).is_empty() { return false }
+  tank = @run_from_now(recipe, shelf, now) else return false
+  if not @short_for_start(recipe, shelf, now).is_empty() { return false }
   proof fits_among(tank, @runs, @busy(shelf, now))
   @runs.push(tank)
   true

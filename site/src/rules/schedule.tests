@@ -1,16 +1,18 @@
+import ./baths { Pace }
+import ./card { Card }
 import ./fixtures { plain_card }
 
-const times = [240, 60, 180, 300]
+fn plain(number: Int) -> Recipe { Recipe(plain_card(number), [240, 60, 180, 300], Pace {}) }
 
 // Its pours are due at 240, 300, 480 and 780, and its shakes at 60, 120, 180, 360 and 420.
 fn one_developing() -> Schedule {
   var schedule = Schedule()
-  _ = schedule.start(plain_card(1), times, Pace {}, [], 0)
+  _ = schedule.start(plain(1), [], 0)
   schedule
 }
 
 fn second_start(take schedule: Schedule, now: Int) -> Int {
-  schedule.add(plain_card(2), times, Pace {}, [], now)
+  schedule.add(plain(2), [], now)
   schedule.runs[1].start()
 }
 
@@ -29,13 +31,13 @@ test "no tank is told to start while a pour is overdue" {
 
 test "a tank can't start during another's pour or shake" {
   var schedule = one_developing()
-  expect not schedule.start(plain_card(2), times, Pace {}, [], each(1, 20, 40, 65))
+  expect not schedule.start(plain(2), [], each(1, 20, 40, 65))
   expect schedule.runs.size == 1
 }
 
 test "a late tank gives way to one that's on time" {
   var schedule = one_developing()
-  expect schedule.start(plain_card(2), times, Pace {}, [], 27)
+  expect schedule.start(plain(2), [], 27)
   schedule.pour(0, [], 250)
   expect schedule.runs[0].pours.map(pour => pour.from) == [0, 250, 350, 530, 830]
   expect schedule.runs[1].pours.map(pour => pour.from) == [25, 265, 325, 505, 805]
@@ -44,18 +46,20 @@ test "a late tank gives way to one that's on time" {
 test "a start out of turn is refused if it would cost the developer a shake" {
   brisk = Card { ..plain_card(2), rhythm: :each_half_minute }
   var schedule = Schedule()
-  expect schedule.start(plain_card(1), [480, 30, 300, 600], Pace {}, [], 0)
-  expect not schedule.start(brisk, [510, 60, 300, 600], Pace {}, [], 82)
+  expect schedule.start(Recipe(plain_card(1), [480, 30, 300, 600], Pace {}), [], 0)
+  expect not schedule.start(Recipe(brisk, [510, 60, 300, 600], Pace {}), [], 82)
 
   // Fewer shakes do fit, and then it's the stop bath that waits for the first tank.
-  expect schedule.start(Card { ..brisk, rhythm: :sparing }, [510, 30, 300, 600], Pace {}, [], 90)
+  sparing = Card { ..brisk, rhythm: :sparing }
+  expect schedule.start(Recipe(sparing, [510, 30, 300, 600], Pace {}), [], 90)
   expect schedule.runs[1].shakes[..2].map(shake => shake.from) == [270, 450]
   expect schedule.runs[1].pours[..3].map(pour => pour.from) == [90, 600, 645]
 }
 
 test "a late tank's next pour waits for the pour that another tank has in hand" {
   var schedule = one_developing()
-  expect schedule.start(plain_card(2), [240, 10, 180, 300], Pace { pour_seconds: 5 }, [], 85)
+  quick = Recipe(plain_card(2), [240, 10, 180, 300], Pace { pour_seconds: 5 })
+  expect schedule.start(quick, [], 85)
   schedule.pour(0, [], 400)
   schedule.pour(1, [], 402)
 

@@ -4,6 +4,7 @@ import ./baths { AllowedPace }
 import ./board { Board, Refusal }
 import ./fixtures { sharing }
 import ./playing { Move, Order, board_for, next_pour, play }
+import ./run { Recipe }
 import ./schedule { Schedule }
 
 // The model looks at every second, so these evenings are the shorter ones.
@@ -73,10 +74,11 @@ test "each waiting tank has the first start with hands and bottles, and says wha
     ahead = plan.runs[..place]
     busy = ahead.flat_map(other => other.jobs() + other.latest_pour())
     earliest = max(now, ahead.last()?.start() else now)
-    by_hands = Run(tank.card, tank.times, pace, earliest, busy)
+    recipe = Recipe(tank.card, tank.times, pace)
+    by_hands = Run(recipe, earliest, busy)
     var first = by_hands
     while not short_names(board, first, ahead).is_empty() {
-      first = Run(tank.card, tank.times, pace, first.start() + 1, busy)
+      first = Run(recipe, first.start() + 1, busy)
     }
 
     expect tank.start() == first.start()
@@ -101,7 +103,7 @@ test "a start out of turn is refused for just the bottles that it would leave sh
     for place in 0..3 { _ = play(edit unmeasured, edit now, :correct(place, :blank)) }
     unmeasured.pour(card.number, now) catch _ { continue }
     tank = unmeasured.started.runs.last() else panic("it has just started")
-    planned = board.started.next_run(card, tank.times, pace, board.bottles, now)
+    planned = board.started.next_run(Recipe(card, tank.times, pace), board.bottles, now)
     if tank.start() != now or planned.timing(now) == :on_time { continue }
     short = short_names(board, tank, board.started.runs)
     if short.is_empty() {
