@@ -50,8 +50,8 @@ test "when an earlier version's long leeway makes two pours due, the earlier com
   cards[0].steps[2].seconds = 62
   cards[1].rhythm = :still
   var started = Schedule()
-  expect started.start(Recipe(cards[0], [62, 60, 62, 300], pace), [], 0)
-  expect started.start(Recipe(cards[1], [122, 60, 180, 300], pace), [], 31)
+  started.start(Recipe(cards[0], [62, 60, 62, 300], pace), [], 0)
+  started.start(Recipe(cards[1], [122, 60, 180, 300], pace), [], 31)
   var board = from_second_version(pace, started, [])
   board.pour(1, 62)
 

@@ -59,7 +59,7 @@ pub fn Board.pour(edit self, number: Int, now: Int) {
       recipe = old @recipe_for(card, [])
       succeeds
           == (old @started.has_room_to_start(recipe, @bottles, now)
-            and old @started.short_for_start(recipe, @bottles, now).is_empty())
+            and old @started.has_enough_to_start(recipe, @bottles, now))
         and if succeeds {
           @started.has_started(old @started, recipe, old @bottles, now)
             and @waiting == old @waiting.without(place)
@@ -126,11 +126,11 @@ spec fn has_its_time(tank: Run, shelf: [Bottle]) -> Bool {
 
 fn Board.start(edit self, place: Size, now: Int) {
   card = copy @waiting[place]
-  recipe = @recipe_for(card, [])
-  if not @started.start(recipe, @bottles, now) {
-    short = @started.short_for_start(recipe, @bottles, now)
-    if short.is_empty() { fail Refusal.no_room_to_start(card.number) }
-    fail Refusal.too_little_to_start(card.number, short.map(bottle => bottle.name))
+  @started.start(@recipe_for(card, []), @bottles, now) catch obstacle {
+    fail match obstacle {
+      :no_room => Refusal.no_room_to_start(card.number)
+      :short(bottles) => Refusal.too_little_to_start(card.number, bottles.map(it => it.name))
+    }
   }
 
   _ = @waiting.remove(place)

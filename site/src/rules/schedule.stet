@@ -9,6 +9,8 @@ import ./supply {
   supplied_has_enough, supplies_for,
 }
 
+part schedule_start
+
 pub type Schedule { pub readonly runs: List<Run> }
   // No job of one tank overlaps a job of another, and nor does a pour that was begun on time.
   // allow(slow-guard): One person starts only a dozen or so tanks in an evening.
@@ -161,74 +163,6 @@ pub fn Schedule.add(edit self, recipe: Recipe, shelf: [Bottle], now: Int) {
   tank = @next_run(recipe, shelf, now)
   proof fits_among(tank, @runs, @busy(shelf, now))
   @runs.push(tank)
-}
-
-// There's room if the start is due, or else if nothing is in the way of the developer's jobs.
-pub spec fn Schedule.has_room_to_start(self, recipe: Recipe, shelf: [Bottle], now: Int) -> Bool {
-  (card, times, pace) = (recipe.card, recipe.times, recipe.pace)
-  is_due = (now - @next_run(recipe, shelf, now).start()).abs() < pace.leeway
-  is_due
-    or (pour_at(now, pace).is_clear_of(@busy(shelf, now))
-      and pour_at(now + times[0], pace).is_clear_of(@busy(shelf, now))
-      and are_clear(beats(now, now + times[0], card.rhythm, pace), @busy(shelf, now)))
-}
-
-// This is `before` with one more tank, which is in its developer. However far out of turn it
-// started, its developer is shaken as its card says, none of its jobs is in another tank's way,
-// and none of its bottles is short.
-pub spec fn Schedule.has_started(
-  self,
-  before: Schedule,
-  recipe: Recipe,
-  shelf: [Bottle],
-  now: Int,
-) -> Bool {
-  tank = @runs.last() else return false
-  @runs == before.runs + [tank]
-    and tank.follows(before.next_run(recipe, shelf, now), now, 0, before.busy(shelf, now))
-    and tank.is_shaken(:develop, recipe.card.rhythm)
-    and are_clear(tank.pours, before.busy(shelf, now))
-    and has_enough(tank, before.runs, shelf, now)
-}
-
-// The timetable that a tank would get if its developer went in now, if hands are free for that.
-fn Schedule.run_from_now(self, recipe: Recipe, shelf: [Bottle], now: Int) -> Run? {
-  claim if result is some(tank) {
-    tank.card == recipe.card and tank.pace == recipe.pace and tank.made == 1
-  }
-
-  busy = @busy(shelf, now)
-  var tank = @next_run(recipe, shelf, now)
-  if not tank.can_start(now, busy) { return none }
-  tank.pour(now, busy)
-  tank
-}
-
-// The bottles that a start now would leave short. If hands aren't free for it either, it's judged
-// by the timetable that it would have alone.
-pub fn Schedule.short_for_start(self, recipe: Recipe, shelf: [Bottle], now: Int) -> List<Bottle> {
-  claim if result.is_empty() and @run_from_now(recipe, shelf, now) is some(tank) {
-    has_enough(tank, @runs, shelf, now)
-  }
-
-  tank = @run_from_now(recipe, shelf, now) else Run(recipe, now, [])
-  supplies = supplies_for(recipe.card, recipe.pace, @runs, shelf, now)
-  short_for(tank, supplies)
-}
-
-// Adds a tank whose developer goes in now. Returns false if the others leave no room for that, or
-// too little in a bottle.
-pub fn Schedule.start(edit self, recipe: Recipe, shelf: [Bottle], now: Int) -> Bool {
-  claim result
-    == (old @has_room_to_start(recipe, shelf, now)
-      and old @short_for_start(recipe, shelf, now).is_empty())
-  claim if result { @has_started(old self, recipe, shelf, now) } else { identical(self, old self) }
-
-  tank = @run_from_now(recipe, shelf, now) else return false
-  if not @short_for_start(recipe, shelf, now).is_empty() { return false }
-  proof fits_among(tank, @runs, @busy(shelf, now))
-  @runs.push(tank)
-  true
 }
 
 // Records a started tank's next pour, just as the cue gave it. However late that is, no other tank

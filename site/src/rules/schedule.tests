@@ -7,7 +7,7 @@ fn plain(number: Int) -> Recipe { Recipe(plain_card(number), [240, 60, 180, 300]
 // Its pours are due at 240, 300, 480 and 780, and its shakes at 60, 120, 180, 360 and 420.
 fn one_developing() -> Schedule {
   var schedule = Schedule()
-  _ = schedule.start(plain(1), [], 0)
+  schedule.start(plain(1), [], 0)
   schedule
 }
 
@@ -31,13 +31,13 @@ test "no tank is told to start while a pour is overdue" {
 
 test "a tank can't start during another's pour or shake" {
   var schedule = one_developing()
-  expect not schedule.start(plain(2), [], each(1, 20, 40, 65))
+  expect schedule.start(plain(2), [], each(1, 20, 40, 65)) fails Obstacle.no_room
   expect schedule.runs.size == 1
 }
 
 test "a late tank gives way to one that's on time" {
   var schedule = one_developing()
-  expect schedule.start(plain(2), [], 27)
+  schedule.start(plain(2), [], 27)
   schedule.pour(0, [], 250)
   expect schedule.runs[0].pours.map(pour => pour.from) == [0, 250, 350, 530, 830]
   expect schedule.runs[1].pours.map(pour => pour.from) == [25, 265, 325, 505, 805]
@@ -46,12 +46,12 @@ test "a late tank gives way to one that's on time" {
 test "a start out of turn is refused if it would cost the developer a shake" {
   brisk = Card { ..plain_card(2), rhythm: :each_half_minute }
   var schedule = Schedule()
-  expect schedule.start(Recipe(plain_card(1), [480, 30, 300, 600], Pace {}), [], 0)
-  expect not schedule.start(Recipe(brisk, [510, 60, 300, 600], Pace {}), [], 82)
+  schedule.start(Recipe(plain_card(1), [480, 30, 300, 600], Pace {}), [], 0)
+  expect schedule.start(Recipe(brisk, [510, 60, 300, 600], Pace {}), [], 82) fails Obstacle.no_room
 
   // Fewer shakes do fit, and then it's the stop bath that waits for the first tank.
   sparing = Card { ..brisk, rhythm: :sparing }
-  expect schedule.start(Recipe(sparing, [510, 30, 300, 600], Pace {}), [], 90)
+  schedule.start(Recipe(sparing, [510, 30, 300, 600], Pace {}), [], 90)
   expect schedule.runs[1].shakes[..2].map(shake => shake.from) == [270, 450]
   expect schedule.runs[1].pours[..3].map(pour => pour.from) == [90, 600, 645]
 }
@@ -59,7 +59,7 @@ test "a start out of turn is refused if it would cost the developer a shake" {
 test "a late tank's next pour waits for the pour that another tank has in hand" {
   var schedule = one_developing()
   quick = Recipe(plain_card(2), [240, 10, 180, 300], Pace { pour_seconds: 5 })
-  expect schedule.start(quick, [], 85)
+  schedule.start(quick, [], 85)
   schedule.pour(0, [], 400)
   schedule.pour(1, [], 402)
 

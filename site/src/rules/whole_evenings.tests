@@ -92,7 +92,7 @@ test "a tank that was started with any leeway keeps its plan, among new ones wit
   reaction: u8,
 ) {
   var started = Schedule(), now = 0
-  expect started.start(Recipe(plain_card(9), [240, 60, 180, 300], pace), [], 0)
+  started.start(Recipe(plain_card(9), [240, 60, 180, 300], pace), [], 0)
   queue = board_for(shelf(), orders, Pace { ..pace, leeway: min(pace.leeway, 10) })
   var board = from_second_version(pace, started, queue.waiting.map(card => card.limited_to([])))
   promised = board.plan(0).runs.map(tank => tank.pours)
