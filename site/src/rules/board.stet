@@ -14,6 +14,8 @@ part board_shelf
 part board_queue
 part board_plan
 part board_pour
+part board_start
+part board_move_on
 part board_minute
 part board_v1
 part board_v2

@@ -45,6 +45,10 @@ pub fn Board.plan(self, now: Int) -> Schedule {
 
   var plan = @started
   for place, card in @waiting {
+    invariant if place > 0 {
+      plan.runs[begun] == @started.next_run(@recipe_for(@waiting[0], []), @bottles, now)
+    }
+
     plan.add(@recipe_for(card, @waiting[..place]), @bottles, now)
     prove has_enough(plan.runs[begun + place], plan.runs[..begun + place], @bottles, now)
   }
@@ -62,8 +66,6 @@ pub fn Board.plan(self, now: Int) -> Schedule {
 }
 
 fn Board.recipe_for(self, card: Card, ahead: [Card]) -> Recipe {
-  claim result.card == card and result.times == @times_for(card, ahead) and result.pace == @pace
-
   Recipe(card, @times_for(card, ahead), @pace)
 }
 
