@@ -99,6 +99,15 @@ test "a card can't be changed once its tank has started" {
   expect board.replace_card(plain_card(2), plain_card(2, develop: 300)) fails Refusal.out_of_date
 }
 
+test "a pace's form is too late once the pace has changed, whatever else is wrong with it" {
+  var board = Board()
+  board.add_card(plain_card(1, develop: 30))
+  board.replace_pace(Pace {}, Pace { leeway: 6 })
+  slow = Pace { pour_seconds: 60 }
+  expect board.replace_pace(Pace {}, slow) fails Refusal.out_of_date
+  expect board.replace_pace(Pace { leeway: 6 }, slow) fails Refusal.too_brief(1)
+}
+
 test "a tank that's finished or unknown can't be poured" {
   var board = evening()
   for now in 0..5 { board.pour(1, now) }

@@ -81,6 +81,15 @@ pub fn Board.set_pace(edit self, pace: AllowedPace) {
   @pace = pace
 }
 
+// Saves a form that opened on `seen`. That's too late if the pace has changed since.
+pub fn Board.replace_pace(edit self, seen: Pace, pace: AllowedPace) {
+  claim succeeds == (old @pace == seen and developers_outlast_a_pour(pace, @waiting))
+  claim if fails { identical(self, old self) } else { @pace == pace and @waiting == old @waiting }
+
+  if @pace != seen { fail Refusal.out_of_date }
+  @set_pace(pace)
+}
+
 // A developer can't be made to last, as the other baths are, until its own pour is over.
 spec fn developers_outlast_a_pour(pace: Pace, queue: [Card]) -> Bool {
   every card in queue { card.steps[0].seconds >= pace.pour_seconds + pace.leeway }

@@ -3,37 +3,32 @@ import icons { Icon }
 import widgets/menus
 import ../evening
 import ../rules/bottle { Bottle }
+import ../rules/bottle_draft { BottleDraft }
 import ../rules/supply
 import ../words
 import ./board_menu { BoardMenu }
 import ./bottle_form { BottleForm }
 
-type Form = closed | adding | revising(Bottle)
-
 pub view Shelf() {
-  var shown_form = Form.closed
+  var draft: BottleDraft? = none
 
   <section aria-label="Bottles">
     <header class="section-head">
       <h2>"Bottles"</h2>
       <p>"A roll is reserved when it's put on a card, and counted when it's poured."</p>
-      <button class="small" on.click={@shown_form = :adding}>
+      <button class="small" on.click={@draft = BottleDraft {}}>
         <Icon name={icons.plus}/>"Add a bottle"
       </button>
     </header>
     <ul>
       for bottle in evening.board.bottles key bottle.id.serial {
-        <BottleCard bottle={bottle} on.revise={@shown_form = :revising(bottle)}/>
+        <BottleCard bottle={bottle} on.revise={@draft = bottle_draft.from_bottle(bottle)}/>
       }
     </ul>
     if evening.board.bottles.is_empty() {
       <p class="empty">"With no bottles, every bath is one-shot."</p>
     }
-    match @shown_form {
-      :closed => {}
-      :adding => <BottleForm first={none} on.close={@shown_form = :closed}/>
-      :revising(bottle) => <BottleForm first={bottle} on.close={@shown_form = :closed}/>
-    }
+    if @draft is some(first) { <BottleForm first={first} on.close={@draft = none}/> }
   </section>
 }
 

@@ -3,13 +3,14 @@ import icons { Icon }
 import widgets/dialog
 import widgets/menus
 import ../evening
+import ../rules/pace_draft { PaceDraft }
 import ../words
 import ./board_menu { BoardMenu }
 import ./key_list { KeyList }
 import ./pace_form { PaceForm }
 
 pub view TopBar() {
-  var shows_pace = false
+  var draft: PaceDraft? = none
   var shows_keys = false
 
   <header>
@@ -35,13 +36,15 @@ pub view TopBar() {
       </button>
       <BoardMenu aria-label="Settings" class="ghost icon">
         view label() { <Icon name={icons.settings}/> }
-        <menus.MenuItem on.click={@shows_pace = true}>"Your pace"</menus.MenuItem>
+        <menus.MenuItem on.click={@draft = pace_draft.from_pace(evening.board.pace)}>
+          "Your pace"
+        </menus.MenuItem>
         <menus.MenuItem on.click={@shows_keys = true}>"Keys"</menus.MenuItem>
         <menus.MenuItem on.click={ask_to_empty()}>"Empty the board"</menus.MenuItem>
       </BoardMenu>
     </div>
   </header>
-  if @shows_pace { <PaceForm on.close={@shows_pace = false}/> }
+  if @draft is some(first) { <PaceForm first={first} on.close={@draft = none}/> }
   if @shows_keys { <KeyList on.close={@shows_keys = false}/> }
 }
 
