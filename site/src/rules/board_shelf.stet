@@ -13,6 +13,11 @@ pub fn Board.free_serial(self) -> Int {
 
 pub fn Board.reserved(self, id: BottleId) -> Int { rolls_to_come(@started.runs, @waiting, id) }
 
+// The rolls that a bottle can still be promised.
+pub fn Board.free_rolls(self, bottle: Bottle) -> Int {
+  bottle.capacity - bottle.treated - @reserved(bottle.id)
+}
+
 // The rolls that are meant for a bottle and haven't yet been in it.
 fn rolls_to_come(started: [Run], waiting: [Card], id: BottleId) -> Int {
   started.sum(tank => tank.rolls_to_come(id)) + waiting.sum(card => Int(card.rolls_for(id)))

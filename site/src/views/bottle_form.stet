@@ -2,12 +2,10 @@
 import ../evening
 import ../rules/baths { Bath }
 import ../rules/bottle_draft { BottleDraft }
-import ../words
 import ./form_dialog { FormDialog }
 
 pub view BottleForm(first: BottleDraft, on.close) {
   var draft = first
-  var problem: Text? = none
   live caution: Text? = if (first.seen, evening.pour_due) is (some(seen), some(pour))
       and @draft.treated.trim().to_int() != Int(seen.treated)
       and evening.bottle_on_card(pour)?.id == seen.id {
@@ -17,28 +15,17 @@ pub view BottleForm(first: BottleDraft, on.close) {
   }
 
   fn save() {
-    filled = @draft.to_bottle(evening.board.free_serial()) catch mistake {
-      @problem = mistake.message
-      return
-    }
-
-    opened_on = copy first.seen
-    evening.change(board => match opened_on {
-      some(seen) => board.revise_bottle(seen, filled)
-      none => board.add_bottle(filled)
-    }) catch refusal {
-      @problem = words.explain(refusal)
-      return
-    }
-
-    on.close()
+    (seen, bottle) = (copy first.seen, @draft.to_bottle(evening.board.free_serial()))
+    evening.change(board => match seen {
+      some(was) => board.revise_bottle(was, bottle)
+      none => board.add_bottle(bottle)
+    })
   }
 
   <FormDialog
     title={if first.seen is none { "A new bottle" } else { "Change a bottle" }}
-    problem={@problem}
     caution={@caution}
-    on.save={save()}
+    save={save}
     on.close={on.close()}
   >
     <div class="field-pair">

@@ -1,24 +1,41 @@
 // The frame that the page's forms share. A stray click outside it doesn't lose what's been typed.
 import widgets/dialog
 import ../evening
+import ../rules/board { Refusal }
+import ../rules/typed { Mistake }
 import ../words
 import ./cue { FormCue }
 
-// `caution` is for when the pour that's due would get this form refused.
+// The form closes once `save` succeeds, and until then says why it failed. `caution` is for when
+// the pour that's due would get this form refused.
 pub view FormDialog(
   title: Str,
-  problem: Text?,
   caution: Text? = none,
+  save: later nonblocking fn() fails Mistake | Refusal,
   children: view(),
-  on.save,
   on.close,
 ) {
+  var problem: Text? = none
+
+  fn submit() {
+    save() catch failure {
+      @problem = match failure {
+        Mistake(mistake) => mistake.message
+        Refusal(refusal) => words.explain(refusal)
+      }
+
+      return
+    }
+
+    on.close()
+  }
+
   <dialog.AlertDialog aria-label={title} class="form-dialog" on.close={on.close()}>
-    <form on.submit={on.save()}>
+    <form on.submit={submit()}>
       <h2>{title}</h2>
       if evening.board.is_sample { <p class="muted">{words.sample_warning}</p> }
       children()
-      if problem is some(message) { <p class="alert danger" role="alert">{message}</p> }
+      if @problem is some(message) { <p class="alert danger" role="alert">{message}</p> }
       <footer>
         <button type="button" on.click={on.close()}>"Cancel"</button>
         <button class="primary">"Save"</button>

@@ -1,34 +1,17 @@
 // The form for how much time the plan allows the volunteer.
 import ../evening
 import ../rules/pace_draft { PaceDraft }
-import ../words
 import ./form_dialog { FormDialog }
 
 pub view PaceForm(first: PaceDraft, on.close) {
   var draft = first
-  var problem: Text? = none
 
   fn save() {
-    pace = @draft.to_pace() catch mistake {
-      @problem = mistake.message
-      return
-    }
-
-    seen = first.seen
-    evening.change(board => board.replace_pace(seen, pace)) catch refusal {
-      @problem = words.explain(refusal)
-      return
-    }
-
-    on.close()
+    (seen, pace) = (first.seen, @draft.to_pace())
+    evening.change(board => board.replace_pace(seen, pace))
   }
 
-  <FormDialog
-    title="How fast do you work?"
-    problem={@problem}
-    on.save={save()}
-    on.close={on.close()}
-  >
+  <FormDialog title="How fast do you work?" save={save} on.close={on.close()}>
     <label>
       "Seconds for a pour"
       <input id="pour-seconds" inputmode="numeric" value={edit @draft.pour_seconds}/>

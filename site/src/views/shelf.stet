@@ -34,7 +34,7 @@ pub view Shelf() {
 
 view BottleCard(bottle: Bottle, on.revise) {
   live reserved = evening.board.reserved(bottle.id)
-  live free = bottle.capacity - bottle.treated - @reserved
+  live free = evening.board.free_rolls(bottle)
 
   <li data-bath={bottle.id.bath}>
     <svg viewBox="0 0 56 96" aria-hidden="true">

@@ -6,12 +6,10 @@ import ../rules/bottle { BottleId }
 import ../rules/card { Roll }
 import ../rules/card_draft { CardDraft, StepDraft }
 import ../rules/minutes
-import ../words
 import ./form_dialog { FormDialog }
 
 pub view TankForm(first: CardDraft, on.close) {
   var draft = first
-  var problem: Text? = none
   live title = if first.seen is some(card) { "Tank {card.number}'s card" } else { "A new tank" }
   live caution: Text? = if evening.pour_due is some(pour)
       and pour.chore == :pour(:develop)
@@ -22,30 +20,14 @@ pub view TankForm(first: CardDraft, on.close) {
   }
 
   fn save() {
-    card = @draft.to_card() catch mistake {
-      @problem = mistake.message
-      return
-    }
-
-    opened_on = copy first.seen
-    evening.change(board => match opened_on {
-      some(seen) => board.replace_card(seen, card)
+    (seen, card) = (copy first.seen, @draft.to_card())
+    evening.change(board => match seen {
+      some(was) => board.replace_card(was, card)
       none => board.add_card(card)
-    }) catch refusal {
-      @problem = words.explain(refusal)
-      return
-    }
-
-    on.close()
+    })
   }
 
-  <FormDialog
-    title={@title}
-    problem={@problem}
-    caution={@caution}
-    on.save={save()}
-    on.close={on.close()}
-  >
+  <FormDialog title={@title} caution={@caution} save={save} on.close={on.close()}>
     <RollFields rolls={edit @draft.rolls}/>
     for index, bath in Bath.all key bath {
       // allow(old-index): The four baths never change places.
@@ -123,7 +105,7 @@ view StepFields(bath: Bath, edit step: StepDraft) {
         }
         for bottle in evening.board.bottles key bottle.id.serial {
           if bottle.id.bath != bath { continue }
-          free = bottle.capacity - bottle.treated - evening.board.reserved(bottle.id)
+          free = evening.board.free_rolls(bottle)
           <option value="{bottle.id.serial}">"{bottle.name} ({free} free)"</option>
         }
       </select>
