@@ -23,7 +23,7 @@ pub table Rhythm   | label: Str             | shake_seconds: Int | period: Int {
 
 pub Rhythm is Json
 
-pub type PourSeconds = Int where 5 <= it <= 120, "Enter 5 to 120 seconds."
+pub type PourSeconds = Int where 5 <= it <= 120
 
 // A tank that an earlier version started keeps its leeway, which may be longer than is now allowed.
 pub type Leeway = Int where 2 <= it <= 30

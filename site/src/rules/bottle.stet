@@ -5,9 +5,9 @@ import ./baths { Bath }
 // An id names its bath, so a bottle of fixer can never turn into a bottle of developer.
 pub data BottleId is Json { bath: Bath, serial: Int }
 
-pub type Rolls = Int where 0 <= it <= 999, "Enter 0 to 999 rolls."
-pub type SomeRolls = Int where 1 <= it <= 999, "Enter 1 to 999 rolls."
-pub type Percent = Int where 0 <= it <= 100, "Enter 0 to 100 percent."
+pub type Rolls = Int where 0 <= it <= 999
+pub type SomeRolls = Int where 1 <= it <= 999
+pub type Percent = Int where 0 <= it <= 100
 
 // Here and in the other rules, a volume is a whole number of ml.
 pub type BottleVolume = Int where 100 <= it <= 20_000
