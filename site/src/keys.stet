@@ -6,6 +6,11 @@ import ./pouring
 
 pub type Key = pour_due | pour_tank(Int) | no_tank(Int) | undo | redo
 
+// A tank's key is its number, which has to be one digit.
+pub const last_with_key = 9
+
+pub fn has_key(number: Int) -> Bool { 1 <= number <= last_with_key }
+
 var listener = shortcuts.Listener()
 
 const board_commands: List<Command<Key>> = [
@@ -17,7 +22,7 @@ const board_commands: List<Command<Key>> = [
 pub live commands = board_commands + @tank_commands
 
 live tank_commands = evening.plan.runs
-  .filter(tank => not tank.is_done() and pouring.has_key(tank.card.number))
+  .filter(tank => not tank.is_done() and has_key(tank.card.number))
   .map(tank => tank_command(tank.card.number))
 
 fn tank_command(number: Int) -> Command<Key> {
@@ -41,8 +46,9 @@ fn obey(key: Key) {
   match key {
     :pour_due => pouring.press_most_urgent()
     :pour_tank(number) => pouring.press(number)
-    :no_tank(digit) =>
-      toasts.show("{digit} moves no tank. Only unfinished tanks from 1 to 9 have keys.")
+    :no_tank(digit) => toasts.show(
+      "{digit} moves no tank. Only unfinished tanks from 1 to {last_with_key} have keys."
+    )
     :undo => evening.step_back()
     :redo => evening.step_forward()
   }

@@ -12,8 +12,6 @@ const bounce = 1500ms
 
 var last_poured: Moment? = none
 
-pub fn has_key(number: Int) -> Bool { 1 <= number <= 9 }
-
 pub fn press_most_urgent() {
   clock.catch_up()
   if evening.pour_due is some(next) {

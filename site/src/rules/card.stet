@@ -17,7 +17,7 @@ pub fn Step.lacks_bottle(self, bath: Bath, shelf: [Bottle]) -> Bool {
   @bottle is some(id) and (id.bath != bath or not shelf.any(it => it.id == id))
 }
 
-// `number` is the tank's name on the board, and up to 9 its key. `steps` has one for each bath.
+// `number` is the tank's name on the board, and may be its key. `steps` has one for each bath.
 pub data Card is Json {
   number: Int,
   rolls: List<Roll>,

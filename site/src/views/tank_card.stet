@@ -4,6 +4,7 @@ import locale
 import widgets/dialog
 import widgets/menus
 import ../evening
+import ../keys
 import ../pouring
 import ../rules/agenda
 import ../rules/baths { Bath }
@@ -56,14 +57,14 @@ pub view TankCard(tank: Run, on.revise) {
       for bath in Bath.all { <BathRow tank={tank} bath={bath}/> }
     </ol>
     if not tank.is_done() {
-      if not pouring.has_key(tank.card.number) { <p>"No key. Use Space or this button."</p> }
+      if not keys.has_key(tank.card.number) { <p>"No key. Use Space or this button."</p> }
       label = words.instruction(agenda.chore_of_pour(tank.made))
       <button
         aria-label="Tank {tank.card.number}: {label}"
         on.click={pouring.press(tank.card.number)}
       >
         {label}
-        if pouring.has_key(tank.card.number) { <kbd>"{tank.card.number}"</kbd> }
+        if keys.has_key(tank.card.number) { <kbd>"{tank.card.number}"</kbd> }
       </button>
     }
   </article>

@@ -1,6 +1,7 @@
 // Every tank's card, in the order in which they start.
 import icons { Icon }
 import ../evening
+import ../keys
 import ../rules/card_draft { CardDraft }
 import ./tank_card { TankCard }
 import ./tank_form { TankForm }
@@ -16,7 +17,9 @@ pub view Tanks() {
   <section aria-label="Tanks">
     <header class="section-head">
       <h2>"Tanks"</h2>
-      <p>"Only tanks 1 to 9 have keys. Press a tank's number first, and then pour."</p>
+      <p>
+        "Only tanks 1 to {keys.last_with_key} have keys. Press a tank's number first, and then pour."
+      </p>
       if evening.plan.runs.any(tank => tank.is_done()) {
         <button class="small" on.click={evening.change_or_warn(board => board.clear_finished())}>
           "Clear finished tanks"
