@@ -173,16 +173,22 @@ spec fn is_off_time_pour(job: Job, tank: Run) -> Bool {
   tank.made > 0 and not tank.was_on_time and job == pour_job(tank, tank.made - 1, :under_way)
 }
 
+// The list has its jobs in these groups, in this order.
+type Rank = overdue_developer | current | earlier_pour | upcoming
+
 // A film that's overstaying its developer comes before anything else. Any other pour that's already
 // late can be a little later, so it gives way to each job that begins before it could be over.
 // A pour in hand steps back once another has been pressed, since the hands have moved on.
 fn Job.urgency(self, now: Int, last_press: Int?) -> (Int, Int, Int) {
-  if @pressed_at is some(time) and time != last_press { return (2, -time, @at) }
+  if @pressed_at is some(time) and time != last_press {
+    return (Int(Rank.earlier_pour), -time, @at)
+  }
+
   match @stage {
-    :late if @chore == :pour(:stop) => (0, @at, @at)
-    :due | :under_way => (1, @at, @at)
-    :late => (3, now + @until - @at, @at)
-    :ahead => (3, @at, @at)
+    :late if @chore == :pour(:stop) => (Int(Rank.overdue_developer), @at, @at)
+    :due | :under_way => (Int(Rank.current), @at, @at)
+    :late => (Int(Rank.upcoming), now + @until - @at, @at)
+    :ahead => (Int(Rank.upcoming), @at, @at)
   }
 }
 
